@@ -1,0 +1,38 @@
+// The numbers in a chart. They're exact decimals, so that a reading which is off by just the
+// tolerance is within it, and so that a distance is carried between panels unchanged.
+
+pub type Amount = Decimal(3)
+
+pub spec fn is_between(value: Amount, one_end: Amount, other_end: Amount) -> Bool {
+  one_end <= value <= other_end or other_end <= value <= one_end
+}
+
+// Whether (x, y) is on the straight line from (x0, y0) to (x1, y1), to the nearest thousandth.
+pub spec fn is_on_line(
+  x: Amount,
+  y: Amount,
+  x0: Amount,
+  y0: Amount,
+  x1: Amount,
+  y1: Amount,
+) -> Bool {
+  run = x1.units - x0.units
+  excess = (y.units - y0.units) * run - (y1.units - y0.units) * (x.units - x0.units)
+  -run <= 2 * excess <= run
+}
+
+// Returns the height at x of the straight line from (x0, y0) to (x1, y1).
+pub fn interpolate(x: Amount, x0: Amount, y0: Amount, x1: Amount, y1: Amount) -> Amount {
+  require x0 <= x <= x1, x0 < x1
+  claim is_on_line(x, result, x0, y0, x1, y1)
+  claim is_between(result, y0, y1)
+  claim if y0 == x0 and y1 == x1 { result == x }
+
+  rise = (y1 - y0).units.mul_div((x - x0).units, (x1 - x0).units, :half_even)
+    else panic("a part of the rise is no larger than the whole")
+  y0 + Amount.units(rise)
+}
+
+expect interpolate(15, 10, 100, 30, 200) == 125
+expect interpolate(15, 10, 200, 30, 100) == 175
+expect interpolate(2, 0, 0, 3, 1) == 0.667
