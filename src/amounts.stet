@@ -36,3 +36,8 @@ pub fn interpolate(x: Amount, x0: Amount, y0: Amount, x1: Amount, y1: Amount) ->
 expect interpolate(15, 10, 100, 30, 200) == 125
 expect interpolate(15, 10, 200, 30, 100) == 175
 expect interpolate(2, 0, 0, 3, 1) == 0.667
+
+// Writes an amount as a chart does, as in 1,250 or 0.5.
+pub fn show(amount: Amount) -> Text { amount.text().without_trailing_zeros().with_commas() }
+
+expect show(1250) == "1,250" and show(-0.5) == "-0.5" and show(0) == "0"

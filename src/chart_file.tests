@@ -1,0 +1,64 @@
+import ./samples { small, small_with }
+import ./tables { Quantity }
+
+test "reads every part of a file" {
+  sheet =
+    read_sheet(small_with("title Small", "title Small  #2\n\n  # A comment\nnote Dry\nnote Level"))
+  expect sheet.title == "Small #2" and sheet.notes == ["Dry", "Level"] and sheet.tolerance == 5
+  expect sheet.distance == Quantity { name: "Roll", unit: "ft" }
+  expect sheet.altitude == Quantity { name: "Altitude", unit: "ft" }
+  expect sheet.example == Conditions { altitude: 500, settings: [25, 1900] }
+  expect sheet.tables[0].reference == 1
+  expect sheet.tables[0].rows[2] == Curve { key: 2000, cells: [800, 1000, none] }
+  expect sheet.tables[1].columns == [2000, 1800]
+}
+
+test "a table pasted from a spreadsheet reads the same" {
+  expect read_sheet("\u{feff}" + small.replace(" ", "\t").replace("\n", "\r\n"))
+    == read_sheet(small)
+}
+
+test "a quantity needn't have a unit" {
+  expect read_sheet(small_with("Roll (ft)", "Roll")).distance.show(1200) == "1,200"
+}
+
+fn mistake_with(before: Str, after: Str) -> Text {
+  _ = read_sheet(small_with(before, after)) catch e { return "{e.line_number}: {e.message}" }
+  "accepted"
+}
+
+test "a mistake in the heading is reported with its line" {
+  expect read_sheet("") fails Mistake { message: "there's no `panel`", .. }
+  expect mistake_with("title Small", "") == "1: `title` is missing"
+  expect mistake_with("title Small", "title") == "1: `title` needs some words after it"
+  expect mistake_with("Small", "S\u{1}") == "1: there's a character here that can't be printed"
+  expect mistake_with("scale", "scales").starts_with("2: `scales` isn't one of title, note")
+  expect mistake_with("scale", "title") == "2: `title` is given twice"
+  expect mistake_with("tolerance 5", "tolerance -1") == "4: the tolerance can't be negative"
+  expect mistake_with("tolerance 5", "tolerance 5 ft") == "4: `tolerance` takes one number"
+  expect mistake_with(" 1900", "").starts_with("5: `example` takes 3 numbers")
+}
+
+test "a number that can't be held exactly is refused" {
+  word = each("1,900", "0.0001", "1000000001", "-1000000001", "NaN")
+  expect mistake_with("1900", word).starts_with("5: `{word}` isn't a number")
+}
+
+test "a mistake in a table is reported with its line" {
+  expect mistake_with("reference 15", "") == "6: `reference` is missing"
+  expect mistake_with("reference 15", "note Dry").starts_with("7: `note` isn't one of panel")
+  expect mistake_with("ence 15", "ence 16") == "7: the reference has to be one of the columns"
+  expect mistake_with("0 15 35", "15") == "8: a panel needs at least two columns"
+  expect mistake_with("0 15 35", "0 15 15") == "8: the columns must all rise, or all fall"
+  expect mistake_with("500 600 800", "500 600") == "9: expected 3 cells, but found 2"
+  expect mistake_with("500 600 800", "-1 600 800") == "9: a distance can't be negative"
+  expect mistake_with("500 600 800", "500 - 800") == "9: the reference column can't be blank"
+  expect mistake_with("2000 800", "1000 800") == "11: the rows must rise by their first number"
+  expect mistake_with("2000 800", "2000 599")
+    == "11: this curve would fall below the one before at 0 C"
+  expect mistake_with("500 500 400\n1000 1000 800", "") == "12: this panel has no rows"
+  expect mistake_with("500 500 400", "500 501 400")
+    == "15: nothing is corrected at the reference, so that cell must be 500"
+  expect mistake_with("1800\n500 500 400", "1800 1600\n500 500 - 300")
+    == "15: only the ends of a row can be blank"
+}

@@ -1,0 +1,81 @@
+// The lines of a chart file. Each is a word and then its value, and `panel` begins a new section.
+import ./amounts { Amount }
+import ./tables { Quantity }
+
+// Far beyond any airplane, and small enough that no later arithmetic overflows.
+const largest_amount: Amount = 1_000_000_000
+
+pub data Mistake { line_number: Int, message: Text }
+
+pub data Line { number: Int, word: Text, values: List<Text> }
+
+pub fn Line.mistake(self, message: Str) -> Mistake { Mistake { line_number: @number, message } }
+
+pub fn Line.is_row(self) -> Bool { @word[0] is '0'..='9' | '-' | '+' | '.' }
+
+pub fn Line.phrase(self) -> Text {
+  if @values.is_empty() { fail @mistake("`{@word}` needs some words after it") }
+  @values.join(" ")
+}
+
+// Reads a name, with its unit in parentheses if it has one.
+pub fn Line.quantity(self) -> Quantity {
+  phrase = @phrase()
+  if phrase.cut_last('(') is (name, some(rest)) and rest.strip_suffix(")") is some(unit) {
+    return Quantity { name: name.trim(), unit: unit.trim() }
+  }
+
+  Quantity { name: phrase, unit: "" }
+}
+
+pub fn Line.read_amount(self, word: Str) -> Amount {
+  if Amount.read(word) is some(amount) and -largest_amount <= amount <= largest_amount {
+    return amount
+  }
+
+  fail @mistake("`{word}` isn't a number within a billion of zero, with at most 3 decimals")
+}
+
+pub fn Line.amounts(self) -> List<Amount> { @values.map(word => @read_amount(word)) }
+
+pub fn Line.amount(self) -> Amount {
+  [word] = @values else fail @mistake("`{@word}` takes one number")
+  @read_amount(word)
+}
+
+pub data Section { first_line_number: Int, lines: List<Line> = [] }
+
+// Returns the line that begins with `word`, and fails if there's more than one.
+pub fn Section.optional(self, word: Str) -> Line? {
+  found = @lines.filter(line => line.word == word)
+  if found.get(1) is some(second) { fail second.mistake("`{word}` is given twice") }
+  found.first()
+}
+
+pub fn Section.required(self, word: Str) -> Line {
+  @optional(word)
+    else fail Mistake { line_number: @first_line_number, message: "`{word}` is missing" }
+}
+
+// Returns the lines above the first panel, and then a section for each panel.
+pub fn read_sections(text: Str) -> List<Section> {
+  var sections: List<Section> = [Section { first_line_number: 1 }]
+  for index, written in text.trim_prefix("\u{feff}").lines() {
+    words: List<Text> = written.words().map(word => copy word)
+    if words.is_empty() or words[0].starts_with("#") { continue }
+    line = Line { number: index + 1, word: words[0], values: copy words[1..] }
+    if words.any(word => word.chars.any(is_unprintable)) {
+      fail line.mistake("there's a character here that can't be printed")
+    }
+
+    if line.word == "panel" { sections.push(Section { first_line_number: line.number }) }
+    sections[sections.size - 1].lines.push(line)
+  }
+
+  sections
+}
+
+// XML has no way to write the last two, even as escapes.
+fn is_unprintable(char: Char) -> Bool {
+  char.is_unsafe_to_print() or char is '\u{fffe}' | '\u{ffff}'
+}

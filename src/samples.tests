@@ -1,0 +1,30 @@
+// Chart files that several modules' tests share.
+
+pub const wren: Str = embed "../examples/wren.chart"
+
+// Small enough to work by hand.
+pub const small = """
+  title Small
+  scale Roll (ft)
+  curves Altitude (ft)
+  tolerance 5
+  example 500 25 1900
+  panel Temperature (C)
+  reference 15
+  columns 0 15 35
+  0 500 600 800
+  1000 600 800 1000
+  2000 800 1000 -
+  panel Weight (lb)
+  reference 2000
+  columns 2000 1800
+  500 500 400
+  1000 1000 800
+  """
+
+// Returns the small chart with one piece of it rewritten.
+pub fn small_with(before: Str, after: Str) -> Text {
+  require small.count(before) == 1
+
+  small.replace(before, after)
+}

@@ -1,0 +1,34 @@
+// What a simulator builder supplies.
+import ./amounts { Amount, show }
+import ./curves { Curve }
+
+pub data Sheet {
+  title: Text,
+  notes: List<Text>,
+  distance: Quantity,  // The value that's carried across, on the vertical scale.
+  altitude: Quantity,  // What the first table's rows stand for.
+  tolerance: Amount,
+  tables: List<Table>,  // The takeoff distances, and then each correction.
+  example: Conditions,
+}
+
+// One panel's data. The columns all rise or all fall, and the rows' keys rise.
+pub data Table {
+  axis: Quantity,
+  columns: List<Amount>,
+  reference: Size,  // The column of the reference line.
+  rows: List<Curve>,
+}
+
+// The question that the worked example answers. It has a setting for each panel's axis.
+pub data Conditions { altitude: Amount, settings: List<Amount> }
+
+pub data Quantity { name: Text, unit: Text }
+
+pub fn Quantity.heading(self) -> Text {
+  if @unit.is_empty() { @name } else { "{@name} ({@unit})" }
+}
+
+pub fn Quantity.show(self, amount: Amount) -> Text {
+  if @unit.is_empty() { show(amount) } else { "{show(amount)} {@unit}" }
+}
