@@ -41,3 +41,33 @@ expect interpolate(2, 0, 0, 3, 1) == 0.667
 pub fn show(amount: Amount) -> Text { amount.text().without_trailing_zeros().with_commas() }
 
 expect show(1250) == "1,250" and show(-0.5) == "-0.5" and show(0) == "0"
+
+// Returns the smallest step of 1, 2 or 5 times a power of ten that crosses `span` in at most
+// `step_count` steps.
+pub fn round_step(span: Amount, step_count: Int) -> Amount {
+  require step_count >= 1
+
+  var power = Amount.units(1)
+  loop {
+    for factor in [1, 2, 5] {
+      if power * factor * step_count >= span { return power * factor }
+    }
+
+    power = power * 10
+  }
+}
+
+// Returns the multiples of `step` from `low` to `high`, inclusive.
+pub fn multiples(step: Amount, low: Amount, high: Amount) -> List<Amount> {
+  require step > 0
+
+  var found = List<Amount>()
+  for count in low.units.ceil_div(step.units)..=high.units.floor_div(step.units) {
+    found.push(step * count)
+  }
+
+  found
+}
+
+expect round_step(8000, 6) == 2000 and round_step(1200, 6) == 200 and round_step(0, 6) == 0.001
+expect multiples(5, -11, 10) == [-10, -5, 0, 5, 10] and multiples(5, 1, 4).is_empty()

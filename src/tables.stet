@@ -20,6 +20,15 @@ pub data Table {
   rows: List<Curve>,
 }
 
+pub fn Table.first_row(self) -> read Curve { @rows[0] }
+
+pub fn Table.last_row(self) -> read Curve { @rows[@rows.size - 1] }
+
+// Returns where a curve that was read from this table crosses the reference line.
+pub fn Table.reference_distance(self, curve: Curve) -> Amount {
+  curve.at(@reference) else panic("no row is blank at the reference")
+}
+
 // The question that the worked example answers. It has a setting for each panel's axis.
 pub data Conditions { altitude: Amount, settings: List<Amount> }
 

@@ -1,0 +1,89 @@
+// Chooses a panel's guide curves: evenly spaced ones first, and then more wherever reading between
+// them misses the table.
+import ./accuracy { compare, worst }
+import ./amounts { Amount, multiples, round_step }
+import ./curves { Curve, curve_at, is_read_from }
+import ./tables { Table }
+
+// The even spacing makes at most this many bands.
+const even_band_count = 8
+
+// An added curve is for a row, or for a round number on a scale with up to this many steps.
+const fine_step_count = 100
+
+// `min_gap` is how close together two curves may be on the reference line.
+pub fn choose_guides(table: Table, tolerance: Amount, min_gap: Amount) -> List<Curve> {
+  claim every guide in result { is_read_from(guide, table.rows) }
+
+  var guides = even_guides(table, min_gap), band = 1
+  while band < guides.size {
+    if extra_guide(table, guides[band - 1], guides[band], tolerance, min_gap) is some(guide) {
+      guides.insert(band, guide)
+    } else {
+      band += 1
+    }
+  }
+
+  guides
+}
+
+// Returns the table's first and last rows, with curves at round numbers between them.
+fn even_guides(table: Table, min_gap: Amount) -> List<Curve> {
+  claim every guide in result { is_read_from(guide, table.rows) }
+
+  first = table.first_row()
+  last = table.last_row()
+  step = round_step(last.key - first.key, even_band_count)
+  margin = step.div(2, :ceiling)
+  var guides: List<Curve> = [first]
+  for key in multiples(step, first.key + margin, last.key - margin) {
+    guide = prefer_nearby_row(table, guide_at(table, key), min_gap)
+    if has_room(table, guides[guides.size - 1], guide, last, min_gap) { guides.push(guide) }
+  }
+
+  if table.rows.size > 1 { guides.push(last) }
+  guides
+}
+
+// A round curve right beside a row would leave no room for that row's own, which may be needed.
+fn prefer_nearby_row(table: Table, guide: Curve, min_gap: Amount) -> Curve {
+  claim result == guide or table.rows.has(result)
+
+  nearby = table.rows.filter(row => separation(table, row, guide).abs() < min_gap)
+  nearby.min_by(row => (row.key - guide.key).abs()) else guide
+}
+
+// Returns a curve to add between two neighbors, as near as there's room to the worst miss between
+// them. Returns none if nothing is missed there, or if there's no room.
+fn extra_guide(
+  table: Table,
+  lower: Curve,
+  upper: Curve,
+  tolerance: Amount,
+  min_gap: Amount,
+) -> Curve? {
+  claim if result is some(guide) { is_read_from(guide, table.rows) }
+
+  rows = table.rows.filter(row => lower.key < row.key < upper.key)
+  target = try worst(compare([lower, upper], rows))
+  if not target.is_miss(tolerance) { return none }
+
+  fine_step = round_step(table.last_row().key - table.first_row().key, fine_step_count)
+  keys = rows.map(row => row.key) + multiples(fine_step, lower.key, upper.key)
+  with_room = keys.filter(key => has_room(table, lower, guide_at(table, key), upper, min_gap))
+  guide_at(table, try with_room.min_by(key => (key - target.key).abs()))
+}
+
+fn guide_at(table: Table, key: Amount) -> Curve {
+  curve_at(table.rows, key) else panic("a guide's key is within the table's rows")
+}
+
+fn has_room(table: Table, lower: Curve, guide: Curve, upper: Curve, min_gap: Amount) -> Bool {
+  lower.key < guide.key < upper.key
+    and separation(table, lower, guide) >= min_gap
+    and separation(table, guide, upper) >= min_gap
+}
+
+fn separation(table: Table, lower: Curve, upper: Curve) -> Amount {
+  table.reference_distance(upper) - table.reference_distance(lower)
+}

@@ -1,0 +1,52 @@
+// A table, with the guide curves that stand for it and how well they do.
+import ./accuracy { Comparison, compare, matches_table, worst }
+import ./amounts { Amount }
+import ./curves { Curve, is_read_from }
+import ./guides { choose_guides }
+import ./tables { Table }
+
+pub type Panel {
+  pub readonly table: Table,
+  pub readonly tolerance: Amount,
+  pub readonly guides: List<Curve>,
+  pub readonly misses: List<Comparison>,
+  pub readonly worst: Comparison,
+}
+  claim @misses.is_empty() == matches_table(@guides, @table.rows, @tolerance)
+  claim every guide in @guides { is_read_from(guide, @table.rows) }
+
+pub fn Panel.new(table: Table, tolerance: Amount, min_gap: Amount) -> Panel {
+  claim result.table == table and result.tolerance == tolerance
+
+  chosen = choose_guides(table, tolerance, min_gap)
+  points = compare(chosen, table.rows)
+  Panel {
+    table,
+    tolerance,
+    guides: chosen,
+    misses: points.filter(point => point.is_miss(tolerance)),
+    worst: worst(points) else panic("a table has at least one point"),
+  }
+}
+
+pub fn Panel.is_flagged(self) -> Bool {
+  claim result == not matches_table(@guides, @table.rows, @tolerance)
+
+  not @misses.is_empty()
+}
+
+// The harm to rule out is an invented distance. Wherever a guide curve shows one, the table has
+// data in that column on both sides of the curve, and the distance is between the two.
+pub proof fn guides_stay_within_data(panel: Panel, guide: Curve, column: Int) {
+  require panel.guides.has(guide)
+  claim if guide.at(column) is some(shown) {
+    any below in panel.table.rows {
+      any above in panel.table.rows {
+        below.key <= guide.key <= above.key
+          and below.at(column) is some(low)
+          and above.at(column) is some(high)
+          and min(low, high) <= shown <= max(low, high)
+      }
+    }
+  }
+}

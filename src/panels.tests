@@ -1,0 +1,81 @@
+// Each row is its key, which is also its distance at the reference, and one corrected distance.
+fn correction(rows: [(Amount, Amount?)]) -> Table {
+  Table {
+    axis: tables.Quantity { name: "Weight", unit: "lb" },
+    columns: [2000, 1800],
+    reference: 0,
+    rows: rows.map(((key, corrected)) => Curve { key, cells: [key, corrected] }),
+  }
+}
+
+fn Panel.keys(self) -> List<Amount> { @guides.map(guide => guide.key) }
+
+test "a proportional correction gets only evenly spaced curves, and the table's edges" {
+  panel = Panel(correction([(430, 215), (1000, 500), (1610, 805)]), tolerance: 0, min_gap: 20)
+  expect panel.keys() == [430, 600, 800, 1000, 1200, 1400, 1610] and not panel.is_flagged()
+}
+
+test "a curve is added only when the tolerance needs it" {
+  table = correction([(0, 0), (500, 270), (1000, 500)])
+  loose = Panel(table, tolerance: 4, min_gap: 20)
+  expect loose.keys() == [0, 200, 400, 600, 800, 1000] and loose.worst.error() == 4
+  tight = Panel(table, tolerance: 3.999, min_gap: 20)
+  expect tight.keys() == [0, 200, 400, 500, 600, 800, 1000] and tight.worst.error() == 0
+  expect not loose.is_flagged() and not tight.is_flagged()
+}
+
+test "a curve is added to reach a point beside a blank" {
+  panel = Panel(correction([(0, 0), (900, 450), (1000, none)]), tolerance: 99, min_gap: 20)
+  expect panel.keys() == [0, 200, 400, 600, 800, 900, 1000] and not panel.is_flagged()
+}
+
+test "a round curve gives way to a row right beside it" {
+  panel = Panel(correction([(0, 0), (405, 300), (1000, 500)]), tolerance: 0.01, min_gap: 20)
+  expect panel.keys() == [0, 200, 405, 600, 800, 1000] and not panel.is_flagged()
+}
+
+test "with no room for a row's curve, the nearest that fits is added, and then the panel is flagged" {
+  table = correction([(0, 0), (10, 50), (1000, 545)])
+  panel = Panel(table, tolerance: 5, min_gap: 20)
+  expect panel.keys() == [0, 20, 200, 400, 600, 800, 1000] and panel.is_flagged()
+  expect panel.misses == [Comparison { key: 10, column: 1, tabulated: 50, reading: 27.5 }]
+  expect not Panel(table, tolerance: 22.5, min_gap: 20).is_flagged()
+}
+
+test "a table of one row is one curve" {
+  expect Panel(correction([(500, 400)]), tolerance: 0, min_gap: 20).keys() == [500]
+}
+
+// How much higher a generated row is than the one before, and whether it ends early.
+data Rise { key: u8, distance: u8, is_blank: Bool }
+
+fn rising_table(rises: [Rise]) -> Table {
+  var key: Amount = 100, distance: Amount = 80
+  var rows: List<(Amount, Amount?)> = [(key, distance)]
+  for rise in rises {
+    key += Amount.units(1000) * (Int(rise.key) + 1)
+    distance += Amount.units(1000) * rise.distance
+    rows.push((key, if rise.is_blank { none } else { distance }))
+  }
+
+  correction(rows)
+}
+
+test "a panel is never flagged if there's room for a curve at every row" (
+  rises: List<Rise>,
+  tolerance: u16,
+) {
+  closest_rows = rises.map(rise => Int(rise.key) + 1).min() else 1
+  panel = Panel(rising_table(rises), Amount.units(tolerance), Amount.units(1000) * closest_rows)
+  expect not panel.is_flagged()
+}
+
+test "curves span the table, and no added curve crowds another" (rises: List<Rise>, gap: u16) {
+  table = rising_table(rises)
+  keys = Panel(table, tolerance: 1, min_gap: Amount.units(gap)).keys()
+  expect keys.first() == table.first_row().key and keys.last() == table.last_row().key
+  for i in 1..keys.size {
+    expect keys[i] > keys[i - 1]
+    expect keys.size == 2 or keys[i] - keys[i - 1] >= Amount.units(gap)
+  }
+}
