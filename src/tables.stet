@@ -24,10 +24,17 @@ pub fn Table.first_row(self) -> read Curve { @rows[0] }
 
 pub fn Table.last_row(self) -> read Curve { @rows[@rows.size - 1] }
 
+pub fn Table.distances(self) -> List<Amount> {
+  @rows.flat_map(row => row.cells.filter_map(cell => cell))
+}
+
 // Returns where a curve that was read from this table crosses the reference line.
 pub fn Table.reference_distance(self, curve: Curve) -> Amount {
   curve.at(@reference) else panic("no row is blank at the reference")
 }
+
+// A correction changes nothing at its reference line.
+pub fn Table.is_correction(self) -> Bool { @rows.all(row => row.at(@reference) == row.key) }
 
 // The question that the worked example answers. It has a setting for each panel's axis.
 pub data Conditions { altitude: Amount, settings: List<Amount> }

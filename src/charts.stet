@@ -1,0 +1,46 @@
+// A whole chart, worked out but not yet drawn.
+import ./amounts { Amount, round_step }
+import ./example { Leg, is_unbroken, trace_example }
+import ./panels { Panel }
+import ./tables { Sheet, Table }
+
+// The vertical scale has about this many numbered steps, at most.
+const scale_step_count = 14
+
+// A pencil needs this fraction of the scale between two curves: 1/50, or about 2.5 mm on paper.
+const gaps_in_scale = 50
+
+// The vertical scale, which all the panels share.
+pub data Scale { low: Amount, high: Amount, step: Amount } where low < high and step > 0
+
+pub type Chart {
+  pub readonly sheet: Sheet,
+  pub readonly scale: Scale,
+  pub readonly panels: List<Panel>,
+  pub readonly legs: List<Leg>,
+}
+  claim @legs.size == @panels.size and is_unbroken(@legs)
+  claim @panels.size == @sheet.tables.size and every i, panel in @panels {
+    panel.table == @sheet.tables[i] and panel.tolerance == @sheet.tolerance
+  }
+
+pub fn Chart.new(sheet: Sheet) -> Chart {
+  claim if succeeds { result.sheet == sheet }
+
+  scale = scale_for(sheet.tables)
+  min_gap = (scale.high - scale.low).div(gaps_in_scale, :ceiling)
+  fitted = sheet.tables.map(table => Panel(table, sheet.tolerance, min_gap))
+  Chart { sheet, scale, legs: trace_example(fitted, sheet.example), panels: fitted }
+}
+
+pub fn Chart.answer(self) -> Amount { @legs[@legs.size - 1].exit.distance }
+
+// Returns a scale that holds every tabulated distance, and begins and ends at round numbers.
+fn scale_for(all_tables: [Table]) -> Scale {
+  distances = all_tables.flat_map(table => table.distances())
+  least = distances.min() else panic("a table has at least one point")
+  most = distances.max() else panic("a table has at least one point")
+  step = round_step(if most > least { most - least } else { most }, scale_step_count)
+  low = step * least.units.floor_div(step.units)
+  Scale { low, high: max(step * most.units.ceil_div(step.units), low + step), step }
+}

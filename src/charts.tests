@@ -1,0 +1,68 @@
+import ./chart_file { read_sheet }
+import ./example { OffChart, answer_from_tables }
+import ./samples { small, small_with, wren }
+
+fn small_example(conditions: Str) -> Chart {
+  Chart(read_sheet(small_with("500 25 1900", conditions)))
+}
+
+fn Chart.path(self) -> List<(Amount, Amount)> {
+  @legs.flat_map(leg => leg.points().map(point => (point.setting, point.distance)))
+}
+
+test "the scale holds every table, from one round number to another" {
+  expect Chart(read_sheet(wren)).scale == Scale { low: 200, high: 2000, step: 200 }
+}
+
+test "the example carries one distance across, as worked by hand" {
+  expect Chart(read_sheet(small)).path() == [(15, 700), (25, 800), (2000, 800), (1900, 720)]
+  expect answer_from_tables(read_sheet(small)) == 720
+}
+
+test "the line goes back for a setting before the reference, and stays for one on it" {
+  expect small_example("500 0 2000").path() == [(15, 700), (0, 550), (2000, 550), (2000, 550)]
+}
+
+test "the example follows the drawn curves, and bends where they do" {
+  chart = Chart(read_sheet(wren.replace("5400 28", "5500 25")))
+  expect chart.path()[..3] == [(15, 1362.5), (20, 1420), (25, 1481.25)]
+}
+
+test "the example shows the chart's reading, even where the table differs" {
+  // The row for 900 is 4 above the straight line from the guide for 800 to the one for 1,000.
+  text = small_with("500 500 400\n1000 1000 800", "0 0 0\n800 800 640\n900 900 724\n1000 1000 800")
+  sheet = read_sheet(text.replace("500 25 1900", "500 35 1800"))
+  expect Chart(sheet).answer() == 720 and answer_from_tables(sheet) == 724
+}
+
+test "an example may touch the edge of the data" {
+  expect small_example("1000 35 1800").answer() == 800
+  expect small_example("2000 15 2000").answer() == 1000
+}
+
+test "an example beyond the data is refused" {
+  conditions = each("-1 15 2000", "2001 15 2000", "0 -1 2000", "0 36 2000", "1001 16 2000")
+  expect small_example(conditions) fails OffChart { panel: 0, reason: :no_data, .. }
+  expect small_example("0 15 1799") fails OffChart { panel: 1, reason: :no_data, .. }
+}
+
+test "an example is refused at a blank, though guides pass on both sides of it" {
+  text = small_with("1000 600 800 1000", "500 550 700 900\n700 570 740 -\n1000 600 800 1000")
+  expect Chart(read_sheet(text.replace("500 25", "700 25"))) fails OffChart { reason: :no_data, .. }
+}
+
+test "an example is refused where a flagged panel has no guides to follow" {
+  text = small_with("2000 800 1000 -", "1990 798 998 1000\n2000 800 1000 -")
+  expect Chart(read_sheet(text.replace("500 25", "1990 25"))) fails OffChart {
+    reason: :no_guides,
+    ..,
+  }
+}
+
+test "the Wren's chart answers a grid of examples within its tolerance of the tables" {
+  var sheet = read_sheet(wren)
+  sheet.example.altitude = each(0, 2750, 5900)
+  sheet.example.settings = [each(-20, 3, 15, 22), each(2290, 2000, 1800), each(-4, 0, 20)]
+  by_tables = answer_from_tables(sheet) else panic("these are all within the data")
+  expect (Chart(sheet).answer() - by_tables).abs() <= sheet.tolerance
+}

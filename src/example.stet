@@ -1,0 +1,106 @@
+// Traces the worked example through the panels, as a student's pencil would.
+import ./amounts { Amount, interpolate }
+import ./curves { Curve, curve_at }
+import ./panels { Panel }
+import ./tables { Conditions, Sheet, Table }
+
+// A place in a panel: `setting` is on the panel's own axis, and `distance` is on the shared scale.
+pub data Point { setting: Amount, distance: Amount }
+
+// The part of the line that follows one panel's curves, from the reference line to the example's
+// setting. It bends at each column on the way. The rest of the line is level.
+pub data Leg { entry: Point, bends: List<Point>, exit: Point }
+
+pub fn Leg.points(self) -> List<Point> { [@entry] + @bends + [@exit] }
+
+// The example can't be traced through this panel, which it came to with `key`.
+pub data OffChart { panel: Size, key: Amount, reason: Reason }
+pub type Reason = no_data | no_guides
+
+pub spec fn is_unbroken(legs: [Leg]) -> Bool {
+  every i in 1..legs.size { legs[i - 1].exit.distance == legs[i].entry.distance }
+}
+
+// Returns a leg for each panel.
+pub fn trace_example(panels: [Panel], conditions: Conditions) -> List<Leg> {
+  require conditions.settings.size == panels.size
+  require every i in 1..panels.size { panels[i].table.is_correction() }
+  claim if succeeds { result.size == panels.size and is_unbroken(result) }
+
+  var legs = List<Leg>()
+  for index, panel in panels {
+    invariant legs.size == index and is_unbroken(legs)
+
+    key = legs.last()?.exit.distance else conditions.altitude
+    setting = conditions.settings[index]
+
+    // Two guides can pass on either side of a blank, so they alone don't show that there's data.
+    if follow(panel.table, panel.table.rows, key, setting) is none {
+      fail OffChart { panel: index, key, reason: :no_data }
+    }
+
+    leg = follow(panel.table, panel.guides, key, setting)
+      else fail OffChart { panel: index, key, reason: :no_guides }
+    prove if index > 0 { leg.entry.distance == key } by { guides_start_at_their_keys(panel) }
+    legs.push(leg)
+  }
+
+  legs
+}
+
+spec fn start_at_keys(family: [Curve], reference: Int) -> Bool {
+  every curve in family { curve.at(reference) == curve.key }
+}
+
+proof fn guides_start_at_their_keys(panel: Panel) {
+  require panel.table.is_correction()
+  claim start_at_keys(panel.guides, panel.table.reference)
+}
+
+// Works the example from the tables alone. It can leave the data where the chart's reading stays
+// just inside, and then there's no answer.
+pub fn answer_from_tables(sheet: Sheet) -> Amount? {
+  var carried = sheet.example.altitude
+  for index, table in sheet.tables {
+    leg = try follow(table, table.rows, carried, sheet.example.settings[index])
+    carried = leg.exit.distance
+  }
+
+  carried
+}
+
+// Starts at `key` on the reference line, and follows the family's curves as far as `setting`.
+// Returns none if they don't go there.
+fn follow(table: Table, family: [Curve], key: Amount, setting: Amount) -> Leg? {
+  claim if result is some(leg) and start_at_keys(family, table.reference) {
+    leg.entry.distance == key
+  }
+
+  pencil = try curve_at(family, key)
+  entry = try point_at(table, pencil, table.reference)
+  if setting == entry.setting { return Leg { entry, bends: [], exit: entry } }
+
+  columns_rise = table.columns[0] < table.columns[1]
+  direction = if (setting > entry.setting) == columns_rise { 1 } else { -1 }
+  var bends = List<Point>(), column: Int = table.reference
+  loop {
+    column += direction
+    next = try point_at(table, pencil, column)
+    if point_between(bends.last() else entry, next, setting) is some(exit) {
+      return Leg { entry, bends, exit }
+    }
+
+    bends.push(next)
+  }
+}
+
+pub fn point_at(table: Table, curve: Curve, column: Int) -> Point? {
+  Point { setting: try table.columns.get(column), distance: try curve.at(column) }
+}
+
+fn point_between(one: Point, other: Point, setting: Amount) -> Point? {
+  (low, high) = if one.setting < other.setting { (one, other) } else { (other, one) }
+  if setting < low.setting or setting > high.setting { return none }
+  distance = interpolate(setting, low.setting, low.distance, high.setting, high.distance)
+  Point { setting, distance }
+}
