@@ -3,7 +3,10 @@ import cli
 import io
 import system
 import ./chart_file { read_sheet }
+import ./charts { Chart }
+import ./wording
 
+const exit_flagged: u8 = 1
 const exit_bad_input: u8 = 2
 
 // Draws linked performance panels from a file of tables.
@@ -22,9 +25,7 @@ fn main() -> u8 {
     return report(exit_bad_input, "line {e.line_number}: {e.message}")
   }
 
-  for table in sheet.tables {
-    Console.print("{table.axis.heading()}: {table.rows.size} rows")
-  }
-
-  0
+  chart = Chart(sheet) catch e { return report(exit_bad_input, wording.explain(sheet, e)) }
+  io.print_error(wording.summary(chart))
+  if chart.panels.any(panel => panel.is_flagged()) { exit_flagged } else { 0 }
 }

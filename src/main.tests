@@ -1,6 +1,6 @@
 // These tests run the real main on a simulated machine.
 import server/scenarios { CommandResult, run_command }
-import ./samples { small_with, wren }
+import ./samples { kinked, small, small_with }
 
 fn with_chart(text: Str, scene: fn()) {
   scenarios.run(main, autostart: false, files: [("in", text)], scene)
@@ -10,9 +10,34 @@ fn refusal(message: Str) -> CommandResult {
   CommandResult { exit_code: 2, stderr: "follow-the-line: {message}\n" }
 }
 
-test "lists the tables" with scenarios {
-  with_chart(wren, () => {
-    expect run_command("in").stdout.contains("Weight (lb): 7 rows\n")
+test "the summary gives each panel's accuracy, and the example" with scenarios {
+  with_chart(small, () => {
+    run = run_command("in")
+    expect run.exit_code == 0
+    expect run.stderr.lines() == [
+      "Temperature: 5 guide curves, within 5 ft of the table",
+      "Weight: 6 guide curves, within 5 ft of the table",
+      "Example: 800 ft -> 720 ft (the tables give 720 ft)",
+    ]
+  })
+}
+
+test "a flagged panel's misses are listed, and the exit code is 1" with scenarios {
+  with_chart(kinked(), () => {
+    run = run_command("in")
+    expect run.exit_code == 1
+    expect run.stderr.lines()[1..3] == [
+      "Weight: FLAGGED: 1 point not within 5 ft",
+      "  missed: at 505 ft and 1,800 lb, the table has 503 ft and the curves give 436.333 ft",
+    ]
+  })
+}
+
+test "an example that leaves the data is refused" with scenarios {
+  with_chart(small_with("25 1900", "25 1700"), () => {
+    place = "from 800 ft to 1,700 lb in the panel for Weight"
+    expect run_command("in")
+      == refusal("the example can't be traced {place}: the table has no data there")
   })
 }
 

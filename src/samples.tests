@@ -28,3 +28,6 @@ pub fn small_with(before: Str, after: Str) -> Text {
 
   small.replace(before, after)
 }
+
+// The weight table jumps between two rows that are too close to have a curve each.
+pub fn kinked() -> Text { small_with("500 500 400", "500 500 400\n505 505 503") }

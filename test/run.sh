@@ -31,7 +31,7 @@ columns 0 15 35
 1000 600 800 1000
 CHART
 expect_exit 0 "$PROGRAM" in
-expect_text out 'Temperature (C)'
+expect_text err 'Example: 800 ft'
 
 expect_exit 2 "$PROGRAM" missing
 expect_text err 'no such file or folder'

@@ -1,0 +1,68 @@
+// What's said about a chart, in the summary and on the page.
+import ./accuracy { Comparison }
+import ./amounts { Amount }
+import ./charts { Chart }
+import ./example { OffChart, answer_from_tables }
+import ./tables { Quantity, Sheet }
+
+// What picks out a curve in this panel.
+pub fn key_quantity(sheet: Sheet, panel: Size) -> Quantity {
+  if panel == 0 { sheet.altitude } else { sheet.distance }
+}
+
+// Rounds a reading to the fewest decimals that still show a twentieth of the scale's step.
+pub fn reading(chart: Chart, distance: Amount) -> Text {
+  step = chart.scale.step
+  places = if step >= 20 { 0 } else if step >= 2 { 1 } else if step >= 0.2 { 2 } else { 3 }
+  chart.sheet.distance.show(distance.round(places, :half_up) else panic("a distance is small"))
+}
+
+pub fn verdict(chart: Chart, index: Size) -> Text {
+  panel = chart.panels[index]
+  guide_count = panel.guides.size.with_noun("guide curve", "guide curves")
+  tolerance = chart.sheet.distance.show(panel.tolerance)
+  if not panel.is_flagged() { return "{guide_count}, within {tolerance} of the table" }
+  "FLAGGED: {panel.misses.size.with_noun("point", "points")} not within {tolerance}"
+}
+
+fn describe(chart: Chart, index: Size, point: Comparison) -> Text {
+  table = chart.panels[index].table
+  distance = chart.sheet.distance
+  row = key_quantity(chart.sheet, index).show(point.key)
+  column = table.axis.show(table.columns[point.column])
+  found = if point.reading is some(amount) {
+    "give {distance.show(amount)}"
+  } else {
+    "don't reach it"
+  }
+
+  "at {row} and {column}, the table has {distance.show(point.tabulated)} and the curves {found}"
+}
+
+pub fn summary(chart: Chart) -> Text {
+  var lines = List<Text>()
+  for index, panel in chart.panels {
+    lines.push("{panel.table.axis.name}: {verdict(chart, index)}")
+    for miss in panel.misses { lines.push("  missed: {describe(chart, index, miss)}") }
+    if not panel.is_flagged() and panel.worst.is_miss(tolerance: 0) {
+      lines.push("  worst: {describe(chart, index, panel.worst)}")
+    }
+  }
+
+  carried = chart.legs.map(leg => reading(chart, leg.exit.distance)).join(" -> ")
+  by_tables = answer_from_tables(chart.sheet).map(answer => reading(chart, answer))
+  lines.push("Example: {carried} (the tables give {by_tables else "no answer"})")
+  lines.join("\n")
+}
+
+pub fn explain(sheet: Sheet, failure: OffChart) -> Text {
+  axis = sheet.tables[failure.panel].axis
+  key = key_quantity(sheet, failure.panel).show(failure.key)
+  setting = axis.show(sheet.example.settings[failure.panel])
+  reason = match failure.reason {
+    :no_data => "the table has no data there"
+    :no_guides => "there's no room for a guide curve that reaches it"
+  }
+
+  "the example can't be traced from {key} to {setting} in the panel for {axis.name}: {reason}"
+}
