@@ -4,18 +4,37 @@ import io
 import system
 import ./chart_file { read_sheet }
 import ./charts { Chart }
+import ./picture
 import ./wording
 
 const exit_flagged: u8 = 1
 const exit_bad_input: u8 = 2
+const exit_not_written: u8 = 3
 
 // Draws linked performance panels from a file of tables.
-data Options { file: cli.File }
+data Options {
+  file: cli.File,  // the tables
+  out: cli.File?,  // save the SVG here, and don't print it
+}
 
-Options is cli.Cli { file as "FILE" }
+Options is cli.Cli { file as "FILE", out as "-o --out" }
 
 fn report(exit_code: u8, message: Str) -> u8 {
   io.report(exit_code, "follow-the-line: {system.unquoted_line(message)}")
+}
+
+type OutputIsInput {}
+
+OutputIsInput is Shown {
+  fn text(self) -> LogLine { "the picture would replace the tables" }
+}
+
+fn write(options: Options, svg: Str) {
+  if options.out is some(out) and io.is_same_file(options.file.path(), out.path()) {
+    fail OutputIsInput {}
+  }
+
+  io.save_or_print(options.out?.path(), add => add(svg))
 }
 
 fn main() -> u8 {
@@ -26,6 +45,7 @@ fn main() -> u8 {
   }
 
   chart = Chart(sheet) catch e { return report(exit_bad_input, wording.explain(sheet, e)) }
+  write(options, picture.draw(chart)) catch e { return report(exit_not_written, "{e}") }
   io.print_error(wording.summary(chart))
   if chart.panels.any(panel => panel.is_flagged()) { exit_flagged } else { 0 }
 }

@@ -1,5 +1,5 @@
 // These tests run the real main on a simulated machine.
-import server/scenarios { CommandResult, run_command }
+import server/scenarios { CommandResult, read_file, run_command }
 import ./samples { kinked, small, small_with }
 
 fn with_chart(text: Str, scene: fn()) {
@@ -45,5 +45,25 @@ test "input that can't be used is refused" with scenarios {
   with_chart(small_with("tolerance 5", "tolerance -5"), () => {
     expect run_command("in") == refusal("line 4: the tolerance can't be negative")
     expect run_command("x") == refusal("\"x\": no such file or folder")
+  })
+}
+
+test "the picture is printed, or saved with --out" with scenarios {
+  with_chart(small, () => {
+    printed = run_command("in").stdout
+    expect printed.starts_with("<svg ") and printed.ends_with("</svg>\n")
+    expect run_command("in --out chart.svg").stdout == ""
+    expect read_file("chart.svg") == printed
+  })
+}
+
+test "the picture never replaces the tables" with scenarios {
+  with_chart(small, () => {
+    expect run_command("in --out ./in") == CommandResult {
+      exit_code: 3,
+      stderr: "follow-the-line: the picture would replace the tables\n",
+    }
+
+    expect read_file("in") == small
   })
 }

@@ -20,6 +20,8 @@ pub data Table {
   rows: List<Curve>,
 }
 
+pub fn Table.last_column(self) -> Amount { @columns[@columns.size - 1] }
+
 pub fn Table.first_row(self) -> read Curve { @rows[0] }
 
 pub fn Table.last_row(self) -> read Curve { @rows[@rows.size - 1] }

@@ -30,7 +30,8 @@ columns 0 15 35
 0 500 600 800
 1000 600 800 1000
 CHART
-expect_exit 0 "$PROGRAM" in
+expect_exit 0 "$PROGRAM" in --out chart.svg
+expect_text chart.svg '</svg>'
 expect_text err 'Example: 800 ft'
 
 expect_exit 2 "$PROGRAM" missing

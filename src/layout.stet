@@ -1,0 +1,82 @@
+// Where things go on the page, in pixels from its top left corner.
+import unicode
+import ./amounts { Amount }
+import ./charts { Chart, Scale }
+import ./curves { Curve }
+import ./example { Point, point_at }
+import ./tables { Table }
+
+pub const side_margin = 96.0
+pub const title_baseline = 52.0
+pub const line_height = 19.0
+const plot_height = 580.0
+const min_plot_width = 1020.0
+const min_panel_width = 300.0
+const footer_height = 190.0
+
+pub data Spot { x: F64, y: F64 }
+
+pub data Page { scale: Scale, top: F64, panel_width: F64, panel_count: Size }
+
+pub fn Page.new(chart: Chart) -> Page {
+  Page {
+    scale: chart.scale,
+    top: title_baseline + line_height * F64(chart.sheet.notes.size) + 48.0,
+    panel_width: max(min_plot_width / F64(chart.panels.size), min_panel_width),
+    panel_count: chart.panels.size,
+  }
+}
+
+// The left edge of this panel, which is also the right edge of the one before.
+pub fn Page.edge(self, panel: Int) -> F64 { side_margin + @panel_width * F64(panel) }
+
+pub fn Page.right(self) -> F64 { @edge(@panel_count) }
+
+pub fn Page.bottom(self) -> F64 { @top + plot_height }
+
+pub fn Page.width(self) -> F64 { @right() + side_margin }
+
+pub fn Page.height(self) -> F64 { @bottom() + footer_height }
+
+// This is the only way from a distance to a height, and it doesn't know which panel is asking.
+pub fn Page.y(self, distance: Amount) -> F64 {
+  @bottom() - plot_height * fraction(distance, @scale.low, @scale.high)
+}
+
+// One panel's part of the page. Its axis runs from the table's first column to its last.
+pub data Frame { page: Page, left: F64, right: F64, table: read Table }
+
+pub fn Page.frame(self, index: Int, table: Table) -> Frame {
+  Frame { page: self, left: @edge(index), right: @edge(index + 1), table }
+}
+
+pub fn Frame.middle(self) -> F64 { (@left + @right) / 2.0 }
+
+pub fn Frame.x(self, setting: Amount) -> F64 {
+  @left + @page.panel_width * fraction(setting, @table.columns[0], @table.last_column())
+}
+
+pub fn Frame.reference_x(self) -> F64 { @x(@table.columns[@table.reference]) }
+
+pub fn Frame.spot(self, point: Point) -> Spot {
+  Spot { x: @x(point.setting), y: @page.y(point.distance) }
+}
+
+// Returns a curve's spots from left to right, for just the columns where it has data.
+pub fn Frame.path(self, curve: Curve) -> List<Spot> {
+  var spots = List<Spot>()
+  for column in 0..curve.cells.size {
+    if point_at(@table, curve, column) is some(point) { spots.push(@spot(point)) }
+  }
+
+  spots
+}
+
+fn fraction(amount: Amount, from: Amount, to: Amount) -> F64 {
+  F64((amount - from).units) / F64((to - from).units)
+}
+
+// An estimate, since the viewer chooses the font. It's the width of Helvetica's digits.
+pub fn text_width(text: Str, font_size: F64) -> F64 {
+  0.56 * font_size * F64(unicode.display_width(text))
+}

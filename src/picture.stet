@@ -1,0 +1,130 @@
+// Draws a chart as SVG.
+import markup
+import ./amounts { multiples, round_step, show }
+import ./charts { Chart }
+import ./layout { Frame, Page, Spot, line_height, side_margin, text_width, title_baseline }
+import ./shapes { Anchor, Lettering, horizontal, pixels, polyline, rectangle, text, vertical }
+
+const style: Html = embed "style.svg"
+
+// The most steps that each set of grid lines has.
+const axis_step_count = 7
+const fine_axis_step_count = 50
+const fine_scale_step_count = 100
+
+pub fn draw(chart: Chart) -> Text {
+  page = Page(chart)
+  var parts: List<Html> = [
+    rectangle("paper", Spot { x: 0.0, y: 0.0 }, page.width(), page.height()),
+    heading(chart, page),
+    shared_scale(chart, page),
+  ]
+
+  // Panels share their edges, so every grid goes down before any ink does.
+  for index, panel in chart.panels { parts.push(axis(page.frame(index, panel.table))) }
+  for index, panel in chart.panels {
+    frame = page.frame(index, panel.table)
+    parts.push(outline("frame", frame))
+    parts.push(reference_line(frame))
+    for guide in panel.guides { parts.push(polyline("guide", frame.path(guide))) }
+  }
+
+  (width, height) = (pixels(page.width()), pixels(page.height()))
+  svg: Html = """
+    <svg xmlns='http://www.w3.org/2000/svg' width='{width}' height='{height}' viewBox='0 0 {width} {height}'>
+    <title>{chart.sheet.title}</title>
+    {style}{parts}</svg>
+
+    """
+  svg.xml()
+}
+
+fn heading(chart: Chart, page: Page) -> Html {
+  lettering = Lettering { size: 13.0, anchor: :start, max_width: page.right() - side_margin }
+  var at = Spot { x: side_margin, y: title_baseline }
+  var parts: List<Html> = [
+    text("strong", chart.sheet.title, at, Lettering { ..lettering, size: 26.0 }),
+  ]
+  at.y += 4.0
+  for note in chart.sheet.notes {
+    at.y += line_height
+    parts.push(text("quiet", note, at, lettering))
+  }
+
+  Html.join(parts)
+}
+
+// Rules the vertical scale across all the panels, and numbers it on both sides.
+fn shared_scale(chart: Chart, page: Page) -> Html {
+  scale = page.scale
+  var parts = List<Html>()
+  fine_step = round_step(scale.high - scale.low, fine_scale_step_count)
+  for distance in multiples(fine_step, scale.low, scale.high) {
+    parts.push(horizontal("fine-grid", page.y(distance), side_margin, page.right()))
+  }
+
+  before = Lettering { anchor: :end, max_width: 56.0 }
+  after = Lettering { ..before, anchor: :start }
+  for distance in multiples(scale.step, scale.low, scale.high) {
+    y = page.y(distance)
+    parts.push(horizontal("grid", y, side_margin - 4.0, page.right() + 4.0))
+    parts.push(text("number", show(distance), Spot { x: side_margin - 9.0, y: y + 4.0 }, before))
+    parts.push(text("number", show(distance), Spot { x: page.right() + 9.0, y: y + 4.0 }, after))
+  }
+
+  at = Spot { x: 28.0, y: (page.top + page.bottom()) / 2.0 }
+  upright = Lettering { size: 14.0, degrees: -90.0, max_width: page.bottom() - page.top }
+  parts.push(text("strong", chart.sheet.distance.heading(), at, upright))
+  Html.join(parts)
+}
+
+// Rules, numbers and names a panel's own axis.
+fn axis(frame: Frame) -> Html {
+  page = frame.page
+  low = min(frame.table.columns[0], frame.table.last_column())
+  high = max(frame.table.columns[0], frame.table.last_column())
+  var parts = List<Html>()
+  for setting in multiples(round_step(high - low, fine_axis_step_count), low, high) {
+    parts.push(vertical("fine-grid", frame.x(setting), page.top, page.bottom()))
+  }
+
+  // A number at an edge moves inward by half its width, so each gets under two thirds of a step.
+  step = round_step(high - low, axis_step_count)
+  ticks = multiples(step, low, high)
+  room = 0.6 * (frame.x(low + step) - frame.x(low)).abs() - 3.0
+  var size = 12.0
+  for setting in ticks { size = min(size, room / text_width(show(setting), 1.0)) }
+  for setting in ticks {
+    parts.push(vertical("grid", frame.x(setting), page.top, page.bottom() + 5.0))
+    x = keep_inside(frame, frame.x(setting), text_width(show(setting), size))
+    parts.push(
+      text("number", show(setting), Spot { x, y: page.bottom() + 19.0 }, Lettering { size })
+    )
+  }
+
+  at = Spot { x: frame.middle(), y: page.bottom() + 42.0 }
+  lettering = Lettering { size: 14.0, max_width: page.panel_width - 16.0 }
+  parts.push(text("strong", frame.table.axis.heading(), at, lettering))
+  Html.join(parts)
+}
+
+fn outline(class: Str, frame: Frame) -> Html {
+  page = frame.page
+  rectangle(class, Spot { x: frame.left, y: page.top }, page.panel_width, page.bottom() - page.top)
+}
+
+fn reference_line(frame: Frame) -> Html {
+  name = "REFERENCE LINE"
+  lettering = Lettering { size: 10.0 }
+  x = keep_inside(frame, frame.reference_x(), text_width(name, lettering.size) + 8.0)
+  Html.join([
+    vertical("reference", frame.reference_x(), frame.page.top - 6.0, frame.page.bottom()),
+    text("strong", name, Spot { x, y: frame.page.top - 11.0 }, lettering),
+  ])
+}
+
+// Returns the nearest place to x where text of this width can be centered within the panel.
+fn keep_inside(frame: Frame, x: F64, width: F64) -> F64 {
+  reach = width / 2.0 + 3.0
+  x.clamp(frame.left + reach, frame.right - reach)
+}

@@ -1,0 +1,34 @@
+import ./chart_file { read_sheet }
+import ./samples { small, small_with }
+
+fn svg_of(file: Str) -> Text { draw(Chart(read_sheet(file))) }
+
+// Returns the points of each line of this class, as they're written.
+fn lines_of(svg: Str, class: Str) -> List<Text> {
+  start = "<polyline class='{class}' points='"
+  svg.lines().filter_map(line => copy (try line.strip_prefix(start)).trim_suffix("'/>"))
+}
+
+// In the small chart, the panels meet at x = 606, and the scale runs from 400 ft at y = 680 to
+// 1,000 ft at y = 100.
+test "a distance has the same height in both panels, and a curve stops with its data" {
+  guides = lines_of(svg_of(small), "guide")
+  expect guides.size == 11
+  expect guides[2] == "96,486.67 314.57,293.33 606,100"
+  expect guides[4] == "96,293.33 314.57,100"
+  expect guides[10] == "606,100 1116,293.33"
+}
+
+test "each panel has a reference line" {
+  expect lines_of(svg_of(small), "reference") == ["314.57,94 314.57,680", "606,94 606,680"]
+}
+
+test "a curve with data in only one column is a dot" {
+  svg = svg_of(small_with("2000 800 1000 -", "2000 - 1000 -"))
+  expect lines_of(svg, "guide")[4] == "314.57,100 314.57,100"
+}
+
+test "the builder's words can't become markup" {
+  svg = svg_of(small_with(each("Small", "Roll", "Weight"), "<b> & co"))
+  expect svg.contains("&lt;b&gt; &amp; co") and not svg.contains("<b>")
+}

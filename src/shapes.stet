@@ -1,0 +1,42 @@
+// The SVG elements that a chart is made of. style.svg says what each class looks like.
+import markup
+import ./layout { Spot, text_width }
+
+pub type Anchor = start | middle | end
+
+pub fn pixels(length: F64) -> Text { length.to_fixed(2).without_trailing_zeros() }
+
+pub fn polyline(class: Str, spots: [Spot]) -> Html {
+  // A line through one spot shows as a dot only if the spot is given twice.
+  drawn = if spots.size == 1 { spots + spots } else { copy spots }
+  points = drawn.map(spot => "{pixels(spot.x)},{pixels(spot.y)}").join(" ")
+  "<polyline class='{class}' points='{points}'/>\n"
+}
+
+pub fn horizontal(class: Str, y: F64, left: F64, right: F64) -> Html {
+  polyline(class, [Spot { x: left, y }, Spot { x: right, y }])
+}
+
+pub fn vertical(class: Str, x: F64, top: F64, bottom: F64) -> Html {
+  polyline(class, [Spot { x, y: top }, Spot { x, y: bottom }])
+}
+
+pub fn rectangle(class: Str, corner: Spot, width: F64, height: F64) -> Html {
+  "<rect class='{class}' x='{pixels(corner.x)}' y='{pixels(corner.y)}' width='{pixels(width)}' height='{pixels(height)}'/>\n"
+}
+
+pub data Lettering {
+  size: F64 = 12.0,
+  anchor: Anchor = :middle,
+  degrees: F64 = 0.0,      // Clockwise.
+  max_width: F64? = none,  // Longer text is set smaller.
+}
+
+pub fn text(class: Str, words: Str, at: Spot, lettering: Lettering = Lettering {}) -> Html {
+  var size = lettering.size
+  if lettering.max_width is some(room) { size = min(size, room / text_width(words, 1.0)) }
+  var place = "translate({pixels(at.x)} {pixels(at.y)})"
+  if lettering.degrees != 0.0 { place += " rotate({pixels(lettering.degrees)})" }
+  anchor = lettering.anchor.name
+  "<text class='{class}' transform='{place}' font-size='{pixels(size)}' text-anchor='{anchor}'>{words}</text>\n"
+}

@@ -1,0 +1,12 @@
+<style>
+  text { font-family: Helvetica, Arial, sans-serif; fill: #1b2530 }
+  polyline { fill: none; stroke-linecap: round; stroke-linejoin: round }
+  .paper { fill: #fff }
+  .strong { font-weight: bold }
+  .quiet { fill: #566370 }
+  .fine-grid { stroke: #dde8ee; stroke-width: 0.6 }
+  .grid { stroke: #aec4d1; stroke-width: 0.8 }
+  .frame { fill: none; stroke: #1b2530; stroke-width: 1.2 }
+  .reference { stroke: #1b2530; stroke-width: 3.2; stroke-linecap: butt }
+  .guide { stroke: #1b2530; stroke-width: 1.4 }
+</style>
