@@ -12,9 +12,18 @@ pub const line_height = 19.0
 const plot_height = 580.0
 const min_plot_width = 1020.0
 const min_panel_width = 300.0
-const footer_height = 190.0
+const footer_height = 166.0
 
 pub data Spot { x: F64, y: F64 }
+
+pub fn Spot.distance_to(self, other: Spot) -> F64 { (other.x - @x).hypot(other.y - @y) }
+
+pub fn Spot.degrees_to(self, other: Spot) -> F64 { (other.y - @y).atan2(other.x - @x).to_degrees() }
+
+// Returns the spot that's this part of the way to `other`.
+pub fn Spot.toward(self, other: Spot, part: F64) -> Spot {
+  Spot { x: @x + part * (other.x - @x), y: @y + part * (other.y - @y) }
+}
 
 pub data Page { scale: Scale, top: F64, panel_width: F64, panel_count: Size }
 

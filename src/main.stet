@@ -15,6 +15,7 @@ const exit_not_written: u8 = 3
 data Options {
   file: cli.File,  // the tables
   out: cli.File?,  // save the SVG here, and don't print it
+  blank: Bool,     // leave the example off the picture, for a student to trace
 }
 
 Options is cli.Cli { file as "FILE", out as "-o --out" }
@@ -45,7 +46,8 @@ fn main() -> u8 {
   }
 
   chart = Chart(sheet) catch e { return report(exit_bad_input, wording.explain(sheet, e)) }
-  write(options, picture.draw(chart)) catch e { return report(exit_not_written, "{e}") }
+  svg = picture.draw(chart, shows_example: not options.blank)
+  write(options, svg) catch e { return report(exit_not_written, "{e}") }
   io.print_error(wording.summary(chart))
   if chart.panels.any(panel => panel.is_flagged()) { exit_flagged } else { 0 }
 }

@@ -67,3 +67,11 @@ test "the picture never replaces the tables" with scenarios {
     expect read_file("in") == small
   })
 }
+
+test "--blank keeps the answer off the picture, and in the summary" with scenarios {
+  with_chart(small, () => {
+    run = run_command("in --blank")
+    expect not run.stdout.contains("class='example'") and not run.stdout.contains("720 ft")
+    expect run.stdout.contains("class='guide'") and run.stderr.contains("720 ft")
+  })
+}

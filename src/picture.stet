@@ -3,6 +3,7 @@ import markup
 import ./amounts { multiples, round_step, show }
 import ./charts { Chart }
 import ./layout { Frame, Page, Spot, line_height, side_margin, text_width, title_baseline }
+import ./pencil
 import ./shapes { Anchor, Lettering, horizontal, pixels, polyline, rectangle, text, vertical }
 
 const style: Html = embed "style.svg"
@@ -12,7 +13,7 @@ const axis_step_count = 7
 const fine_axis_step_count = 50
 const fine_scale_step_count = 100
 
-pub fn draw(chart: Chart) -> Text {
+pub fn draw(chart: Chart, shows_example: Bool = true) -> Text {
   page = Page(chart)
   var parts: List<Html> = [
     rectangle("paper", Spot { x: 0.0, y: 0.0 }, page.width(), page.height()),
@@ -27,6 +28,12 @@ pub fn draw(chart: Chart) -> Text {
     parts.push(outline("frame", frame))
     parts.push(reference_line(frame))
     for guide in panel.guides { parts.push(polyline("guide", frame.path(guide))) }
+  }
+
+  if shows_example {
+    for index, panel in chart.panels {
+      parts.push(pencil.draw(chart, index, page.frame(index, panel.table)))
+    }
   }
 
   (width, height) = (pixels(page.width()), pixels(page.height()))

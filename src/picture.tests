@@ -32,3 +32,11 @@ test "the builder's words can't become markup" {
   svg = svg_of(small_with(each("Small", "Roll", "Weight"), "<b> & co"))
   expect svg.contains("&lt;b&gt; &amp; co") and not svg.contains("<b>")
 }
+
+test "the example's line leaves one panel where it enters the next" {
+  svg = svg_of(small)
+  expect lines_of(svg, "example")
+    == ["314.57,390 460.29,293.33 606,293.33", "606,293.33 861,370.67 1116,370.67"]
+  expect lines_of(svg, "riser") == ["460.29,680 460.29,293.33", "861,680 861,370.67"]
+  expect svg.contains(">Carry 800 ft across.<") and svg.contains(">Roll: 720 ft<")
+}

@@ -25,6 +25,19 @@ pub fn rectangle(class: Str, corner: Spot, width: F64, height: F64) -> Html {
   "<rect class='{class}' x='{pixels(corner.x)}' y='{pixels(corner.y)}' width='{pixels(width)}' height='{pixels(height)}'/>\n"
 }
 
+pub fn circle(class: Str, center: Spot, radius: F64) -> Html {
+  "<circle class='{class}' cx='{pixels(center.x)}' cy='{pixels(center.y)}' r='{pixels(radius)}'/>\n"
+}
+
+pub fn arrowhead(class: Str, at: Spot, degrees: F64) -> Html {
+  "<path class='{class}' transform='{placement(at, degrees)}' d='M6 0L-5 4.5L-3 0L-5 -4.5Z'/>\n"
+}
+
+fn placement(at: Spot, degrees: F64) -> Text {
+  moved = "translate({pixels(at.x)} {pixels(at.y)})"
+  if degrees == 0.0 { moved } else { "{moved} rotate({pixels(degrees)})" }
+}
+
 pub data Lettering {
   size: F64 = 12.0,
   anchor: Anchor = :middle,
@@ -35,8 +48,7 @@ pub data Lettering {
 pub fn text(class: Str, words: Str, at: Spot, lettering: Lettering = Lettering {}) -> Html {
   var size = lettering.size
   if lettering.max_width is some(room) { size = min(size, room / text_width(words, 1.0)) }
-  var place = "translate({pixels(at.x)} {pixels(at.y)})"
-  if lettering.degrees != 0.0 { place += " rotate({pixels(lettering.degrees)})" }
+  place = placement(at, lettering.degrees)
   anchor = lettering.anchor.name
   "<text class='{class}' transform='{place}' font-size='{pixels(size)}' text-anchor='{anchor}'>{words}</text>\n"
 }

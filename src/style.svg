@@ -9,4 +9,8 @@
   .frame { fill: none; stroke: #1b2530; stroke-width: 1.2 }
   .reference { stroke: #1b2530; stroke-width: 3.2; stroke-linecap: butt }
   .guide { stroke: #1b2530; stroke-width: 1.4 }
+  .example { stroke: #0b62c4; stroke-width: 2.4 }
+  .riser { stroke: #0b62c4; stroke-width: 1.3; stroke-dasharray: 5 5 }
+  .turn { fill: #fff; stroke: #0b62c4; stroke-width: 2 }
+  .pencil { fill: #0b62c4 }
 </style>

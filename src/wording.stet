@@ -17,6 +17,28 @@ pub fn reading(chart: Chart, distance: Amount) -> Text {
   chart.sheet.distance.show(distance.round(places, :half_up) else panic("a distance is small"))
 }
 
+// What the example does in this panel. The last step is what it finds.
+pub fn steps(chart: Chart, index: Size) -> List<Text> {
+  sheet = chart.sheet
+  leg = chart.legs[index]
+  start = if index == 0 {
+    "Start on the reference line at {sheet.altitude.show(sheet.example.altitude)}."
+  } else {
+    "Go straight across to the reference line."
+  }
+
+  found = reading(chart, leg.exit.distance)
+  [
+    "{index + 1}. {start}",
+    "Follow the curves to {sheet.tables[index].axis.show(leg.exit.setting)}.",
+    if index == chart.legs.size - 1 {
+      "{sheet.distance.name}: {found}"
+    } else {
+      "Carry {found} across."
+    },
+  ]
+}
+
 pub fn verdict(chart: Chart, index: Size) -> Text {
   panel = chart.panels[index]
   guide_count = panel.guides.size.with_noun("guide curve", "guide curves")

@@ -1,0 +1,56 @@
+// Draws the worked example.
+import markup
+import ./charts { Chart }
+import ./layout { Frame, Spot, line_height }
+import ./shapes { Lettering, arrowhead, circle, polyline, text }
+import ./wording
+
+const min_arrow_stretch = 22.0
+
+// The example's lines in one panel.
+pub data Strokes {
+  line: List<Spot>,  // From the left edge, or from the start in the first panel, to the right edge.
+  riser: List<Spot>,  // From the setting on the axis, up to where the line leaves the curves.
+}
+
+pub fn strokes(chart: Chart, index: Size, frame: Frame) -> Strokes {
+  leg = chart.legs[index]
+  (entry, exit) = (frame.spot(leg.entry), frame.spot(leg.exit))
+  var line = leg.points().map(point => frame.spot(point))
+  if index > 0 { line.insert(0, Spot { x: frame.left, y: entry.y }) }
+  line.push(Spot { x: frame.right, y: exit.y })
+  line.dedup()
+  Strokes { line, riser: [Spot { x: exit.x, y: frame.page.bottom() }, exit] }
+}
+
+pub fn draw(chart: Chart, index: Size, frame: Frame) -> Html {
+  Strokes { line, riser } = strokes(chart, index, frame)
+  leg = chart.legs[index]
+  var parts: List<Html> = [polyline("riser", riser), polyline("example", line)]
+  for i in 1..line.size {
+    if line[i - 1].distance_to(line[i]) >= min_arrow_stretch {
+      parts.push(
+        arrowhead("pencil", line[i - 1].toward(line[i], 0.5), line[i - 1].degrees_to(line[i]))
+      )
+    }
+  }
+
+  parts.push(circle("turn", frame.spot(leg.entry), 3.6))
+  parts.push(circle("turn", frame.spot(leg.exit), 3.6))
+  parts.push(caption(chart, index, frame))
+  Html.join(parts)
+}
+
+fn caption(chart: Chart, index: Size, frame: Frame) -> Html {
+  lettering = Lettering { size: 13.0, max_width: frame.page.panel_width - 16.0 }
+  steps = wording.steps(chart, index)
+  var parts = List<Html>()
+  for row, step in steps {
+    at = Spot { x: frame.middle(), y: frame.page.bottom() + 96.0 + line_height * F64(row) }
+    parts.push(
+      text(if row == steps.size - 1 { "pencil strong" } else { "pencil" }, step, at, lettering)
+    )
+  }
+
+  Html.join(parts)
+}
