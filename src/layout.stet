@@ -4,6 +4,7 @@ import ./amounts { Amount }
 import ./charts { Chart, Scale }
 import ./curves { Curve }
 import ./example { Point, point_at }
+import ./geometry { Spot }
 import ./tables { Table }
 
 pub const side_margin = 96.0
@@ -13,17 +14,6 @@ const plot_height = 580.0
 const min_plot_width = 1020.0
 const min_panel_width = 300.0
 const footer_height = 166.0
-
-pub data Spot { x: F64, y: F64 }
-
-pub fn Spot.distance_to(self, other: Spot) -> F64 { (other.x - @x).hypot(other.y - @y) }
-
-pub fn Spot.degrees_to(self, other: Spot) -> F64 { (other.y - @y).atan2(other.x - @x).to_degrees() }
-
-// Returns the spot that's this part of the way to `other`.
-pub fn Spot.toward(self, other: Spot, part: F64) -> Spot {
-  Spot { x: @x + part * (other.x - @x), y: @y + part * (other.y - @y) }
-}
 
 pub data Page { scale: Scale, top: F64, panel_width: F64, panel_count: Size }
 
@@ -79,6 +69,12 @@ pub fn Frame.path(self, curve: Curve) -> List<Spot> {
   }
 
   spots
+}
+
+// Returns the nearest place to x where text of this width can be centered within the panel.
+pub fn Frame.keep_inside(self, x: F64, width: F64) -> F64 {
+  leeway = max((@page.panel_width - width) / 2.0 - 3.0, 0.0)
+  x.clamp(@middle() - leeway, @middle() + leeway)
 }
 
 fn fraction(amount: Amount, from: Amount, to: Amount) -> F64 {

@@ -1,7 +1,8 @@
 // Draws the worked example.
 import markup
 import ./charts { Chart }
-import ./layout { Frame, Spot, line_height }
+import ./geometry { Spot }
+import ./layout { Frame, line_height }
 import ./shapes { Lettering, arrowhead, circle, polyline, text }
 import ./wording
 

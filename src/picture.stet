@@ -2,7 +2,9 @@
 import markup
 import ./amounts { multiples, round_step, show }
 import ./charts { Chart }
-import ./layout { Frame, Page, Spot, line_height, side_margin, text_width, title_baseline }
+import ./geometry { Spot }
+import ./labels
+import ./layout { Frame, Page, line_height, side_margin, text_width, title_baseline }
 import ./pencil
 import ./shapes { Anchor, Lettering, horizontal, pixels, polyline, rectangle, text, vertical }
 
@@ -28,6 +30,10 @@ pub fn draw(chart: Chart, shows_example: Bool = true) -> Text {
     parts.push(outline("frame", frame))
     parts.push(reference_line(frame))
     for guide in panel.guides { parts.push(polyline("guide", frame.path(guide))) }
+  }
+
+  for index, panel in chart.panels {
+    parts.push(labels.draw(chart, index, page.frame(index, panel.table), shows_example))
   }
 
   if shows_example {
@@ -103,7 +109,7 @@ fn axis(frame: Frame) -> Html {
   for setting in ticks { size = min(size, room / text_width(show(setting), 1.0)) }
   for setting in ticks {
     parts.push(vertical("grid", frame.x(setting), page.top, page.bottom() + 5.0))
-    x = keep_inside(frame, frame.x(setting), text_width(show(setting), size))
+    x = frame.keep_inside(frame.x(setting), text_width(show(setting), size))
     parts.push(
       text("number", show(setting), Spot { x, y: page.bottom() + 19.0 }, Lettering { size })
     )
@@ -123,15 +129,9 @@ fn outline(class: Str, frame: Frame) -> Html {
 fn reference_line(frame: Frame) -> Html {
   name = "REFERENCE LINE"
   lettering = Lettering { size: 10.0 }
-  x = keep_inside(frame, frame.reference_x(), text_width(name, lettering.size) + 8.0)
+  x = frame.keep_inside(frame.reference_x(), text_width(name, lettering.size) + 8.0)
   Html.join([
     vertical("reference", frame.reference_x(), frame.page.top - 6.0, frame.page.bottom()),
     text("strong", name, Spot { x, y: frame.page.top - 11.0 }, lettering),
   ])
-}
-
-// Returns the nearest place to x where text of this width can be centered within the panel.
-fn keep_inside(frame: Frame, x: F64, width: F64) -> F64 {
-  reach = width / 2.0 + 3.0
-  x.clamp(frame.left + reach, frame.right - reach)
 }

@@ -1,6 +1,7 @@
 // The SVG elements that a chart is made of. style.svg says what each class looks like.
 import markup
-import ./layout { Spot, text_width }
+import ./geometry { Spot }
+import ./layout { text_width }
 
 pub type Anchor = start | middle | end
 

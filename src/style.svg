@@ -9,6 +9,8 @@
   .frame { fill: none; stroke: #1b2530; stroke-width: 1.2 }
   .reference { stroke: #1b2530; stroke-width: 3.2; stroke-linecap: butt }
   .guide { stroke: #1b2530; stroke-width: 1.4 }
+  .break { stroke: #fff; stroke-width: 5 }
+  .label { stroke: #fff; stroke-width: 3; stroke-linejoin: round; paint-order: stroke }
   .example { stroke: #0b62c4; stroke-width: 2.4 }
   .riser { stroke: #0b62c4; stroke-width: 1.3; stroke-dasharray: 5 5 }
   .turn { fill: #fff; stroke: #0b62c4; stroke-width: 2 }

@@ -1,0 +1,131 @@
+// Writes a label along each guide curve, wherever it's most clear of other lines and labels.
+import markup
+import ./charts { Chart }
+import ./geometry { Segment, Spot, path_length, spot_along }
+import ./layout { Frame, text_width }
+import ./pencil
+import ./shapes { Lettering, polyline, text }
+import ./wording { key_quantity }
+
+const font_size = 10.5
+const half_height = 3.8       // From the middle of a digit to its baseline.
+const lift = 7.5              // From a curve to the middle of a label above it.
+const wanted_clearance = 9.0  // More than `lift`, so that a label is nearest to its own curve.
+const search_step = 4.0
+
+// These costs compare with that of a pixel of missing clearance, which is 1.
+const cost_of_breaking_curve = 1.5
+const cost_of_pixel_astray = 0.004
+
+// A label goes above its curve if there's room, and otherwise in a break in it, as on a contour
+// map.
+data Label { words: Text, center: Spot, degrees: F64, breaks_curve: Bool }
+
+// Returns the spot that's `along` the writing from the label's center, and `up` from there.
+fn Label.offset(self, along: F64, up: F64) -> Spot {
+  (sin, cos) = (@degrees.to_radians().sin(), @degrees.to_radians().cos())
+  Spot { x: @center.x + along * cos + up * sin, y: @center.y + along * sin - up * cos }
+}
+
+// The line through the middle of the letters.
+fn Label.spine(self) -> Segment {
+  reach = text_width(@words, font_size) / 2.0
+  Segment { from: @offset(-reach, 0.0), to: @offset(reach, 0.0) }
+}
+
+pub fn draw(chart: Chart, index: Size, frame: Frame, shows_example: Bool) -> Html {
+  var parts = List<Html>()
+  for label in place_labels(chart, index, frame, shows_example) {
+    if label.breaks_curve {
+      parts.push(polyline("break", [label.spine().from, label.spine().to]))
+    }
+
+    lettering = Lettering { size: font_size, degrees: label.degrees }
+    parts.push(text("label", label.words, label.offset(0.0, -half_height), lettering))
+  }
+
+  Html.join(parts)
+}
+
+fn place_labels(chart: Chart, index: Size, frame: Frame, shows_example: Bool) -> List<Label> {
+  var obstacles = List<List<Spot>>()
+  for x in [frame.left, frame.reference_x(), frame.right] {
+    obstacles.push([Spot { x, y: frame.page.top }, Spot { x, y: frame.page.bottom() }])
+  }
+
+  for y in [frame.page.top, frame.page.bottom()] {
+    obstacles.push([Spot { x: frame.left, y }, Spot { x: frame.right, y }])
+  }
+
+  if shows_example {
+    strokes = pencil.strokes(chart, index, frame)
+    obstacles.push(strokes.line)
+    obstacles.push(strokes.riser)
+  }
+
+  paths = chart.panels[index].guides.map(guide => frame.path(guide))
+  var placed = List<Label>()
+  for at, words in label_words(chart, index, paths) {
+    nearby = copy obstacles + paths[..at].last_items(1) + paths[at + 1..].first_items(1)
+    label = candidates(words, paths[at], frame)
+        .min_by(each => cost_of(each, paths[at], nearby, frame))
+      else panic("every curve has a place for a label")
+    obstacles.push([label.spine().from, label.spine().to])
+    placed.push(label)
+  }
+
+  placed
+}
+
+// In the first panel, the highest curve that's long enough also says what its number means.
+fn label_words(chart: Chart, index: Size, paths: [List<Spot>]) -> List<Text> {
+  quantity = key_quantity(chart.sheet, index)
+  var words = chart.panels[index].guides.map(guide => quantity.show(guide.key))
+  if index > 0 { return words }
+  for at in reverse 0..words.size {
+    named = "{quantity.name} {words[at]}"
+    if text_width(named, font_size) < path_length(paths[at]) {
+      words[at] = named
+      break
+    }
+  }
+
+  words
+}
+
+// Returns places all along the path. One that's shorter than the words has only its middle.
+fn candidates(words: Str, path: [Spot], frame: Frame) -> List<Label> {
+  width = text_width(words, font_size)
+  last_start = max(path_length(path) - width, 0.0)
+  var found = List<Label>(), start = 0.0
+  while start <= last_start {
+    (from, to) = (spot_along(path, start), spot_along(path, start + width))
+    var center = from.toward(to, 0.5)
+    if last_start == 0.0 { center.x = frame.keep_inside(center.x, width) }
+    on_curve = Label { words, center, degrees: from.degrees_to(to), breaks_curve: true }
+    found.push(Label { ..on_curve, center: on_curve.offset(0.0, lift), breaks_curve: false })
+
+    // A break mustn't hide most of its curve.
+    if last_start > width { found.push(on_curve) }
+    start += search_step
+  }
+
+  found
+}
+
+fn cost_of(label: Label, own_path: [Spot], obstacles: [List<Spot>], frame: Frame) -> F64 {
+  spine = label.spine()
+  var total = if label.breaks_curve {
+    cost_of_breaking_curve
+  } else {
+    max(half_height + 2.0 - spine.clearance(own_path), 0.0)
+  }
+
+  for obstacle in obstacles {
+    total += max(wanted_clearance - spine.clearance(obstacle), 0.0)
+  }
+
+  // Other things being equal, labels line up in the middle of the reference line's wider side.
+  far_edge = if frame.reference_x() < frame.middle() { frame.right } else { frame.left }
+  total + cost_of_pixel_astray * (label.center.x - (frame.reference_x() + far_edge) / 2.0).abs()
+}
