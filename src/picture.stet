@@ -6,7 +6,8 @@ import ./geometry { Spot }
 import ./labels
 import ./layout { Frame, Page, line_height, side_margin, text_width, title_baseline }
 import ./pencil
-import ./shapes { Anchor, Lettering, horizontal, pixels, polyline, rectangle, text, vertical }
+import ./shapes { Lettering, circle, horizontal, pixels, polyline, rectangle, text, vertical }
+import ./wording
 
 const style: Html = embed "style.svg"
 
@@ -33,7 +34,9 @@ pub fn draw(chart: Chart, shows_example: Bool = true) -> Text {
   }
 
   for index, panel in chart.panels {
-    parts.push(labels.draw(chart, index, page.frame(index, panel.table), shows_example))
+    frame = page.frame(index, panel.table)
+    parts.push(labels.draw(chart, index, frame, shows_example))
+    parts.push(verdict(chart, index, frame))
   }
 
   if shows_example {
@@ -118,6 +121,24 @@ fn axis(frame: Frame) -> Html {
   at = Spot { x: frame.middle(), y: page.bottom() + 42.0 }
   lettering = Lettering { size: 14.0, max_width: page.panel_width - 16.0 }
   parts.push(text("strong", frame.table.axis.heading(), at, lettering))
+  Html.join(parts)
+}
+
+// Says how well a panel matches its table. A flagged one is tinted, and its missed points are
+// ringed.
+fn verdict(chart: Chart, index: Size, frame: Frame) -> Html {
+  panel = chart.panels[index]
+  words = wording.verdict(chart, index)
+  at = Spot { x: frame.middle(), y: frame.page.bottom() + 61.0 }
+  lettering = Lettering { max_width: frame.page.panel_width - 16.0 }
+  if not panel.is_flagged() { return text("quiet", words, at, lettering) }
+
+  var parts: List<Html> = [outline("flagged", frame), text("warning strong", words, at, lettering)]
+  for miss in panel.misses {
+    center = Spot { x: frame.x(panel.table.columns[miss.column]), y: frame.page.y(miss.tabulated) }
+    parts.push(circle("miss", center, 4.5))
+  }
+
   Html.join(parts)
 }
 

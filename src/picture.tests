@@ -1,5 +1,5 @@
 import ./chart_file { read_sheet }
-import ./samples { small, small_with }
+import ./samples { kinked, small, small_with }
 
 fn svg_of(file: Str) -> Text { draw(Chart(read_sheet(file))) }
 
@@ -39,4 +39,12 @@ test "the example's line leaves one panel where it enters the next" {
     == ["314.57,390 460.29,293.33 606,293.33", "606,293.33 861,370.67 1116,370.67"]
   expect lines_of(svg, "riser") == ["460.29,680 460.29,293.33", "861,680 861,370.67"]
   expect svg.contains(">Carry 800 ft across.<") and svg.contains(">Roll: 720 ft<")
+}
+
+test "a flag is on the picture, with or without the example" {
+  svg = draw(Chart(read_sheet(kinked())), shows_example: each(true, false))
+  expect svg.count("class='flagged'") == 1 and svg.contains("<rect class='flagged' x='606'")
+  expect svg.contains("<circle class='miss' cx='1116' cy='580.43'")
+  expect svg.contains(">FLAGGED: 1 point not within 5 ft<")
+  expect svg.contains(">5 guide curves, within 5 ft of the table<")
 }

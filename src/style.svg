@@ -15,4 +15,7 @@
   .riser { stroke: #0b62c4; stroke-width: 1.3; stroke-dasharray: 5 5 }
   .turn { fill: #fff; stroke: #0b62c4; stroke-width: 2 }
   .pencil { fill: #0b62c4 }
+  .flagged { fill: #c62828; fill-opacity: 0.06; stroke: #c62828; stroke-width: 1.2 }
+  .miss { fill: none; stroke: #c62828; stroke-width: 1.6 }
+  .warning { fill: #c62828 }
 </style>
