@@ -2,11 +2,12 @@
 import markup
 import ./charts { Chart }
 import ./geometry { Spot }
-import ./layout { Frame, line_height }
-import ./shapes { Lettering, arrowhead, circle, polyline, text }
+import ./layout { Frame, Page, line_height }
+import ./shapes { Lettering, arrowhead, circle, polyline, rectangle, text }
 import ./wording
 
 const min_arrow_stretch = 22.0
+const tag_height = 20.0
 
 // The example's lines in one panel.
 pub data Strokes {
@@ -39,7 +40,24 @@ pub fn draw(chart: Chart, index: Size, frame: Frame) -> Html {
   parts.push(circle("turn", frame.spot(leg.entry), 3.6))
   parts.push(circle("turn", frame.spot(leg.exit), 3.6))
   parts.push(caption(chart, index, frame))
+  if index == chart.legs.size - 1 { parts.push(answer_tag(chart, frame)) }
   Html.join(parts)
+}
+
+// Writes the answer where the line meets the scale.
+fn answer_tag(chart: Chart, frame: Frame) -> Html {
+  (left, y, width) = (frame.right + 5.0, frame.page.y(chart.answer()), 66.0)
+  answer = wording.reading(chart, chart.answer())
+  lettering = Lettering { size: 13.0, max_width: width - 6.0 }
+  Html.join([
+    rectangle("pencil", Spot { x: left, y: y - tag_height / 2.0 }, width, tag_height),
+    text("paper strong", answer, Spot { x: left + width / 2.0, y: y + 4.5 }, lettering),
+  ])
+}
+
+// Whether the answer's tag is in the way of a number at this height on the right-hand scale.
+pub fn tag_covers(chart: Chart, page: Page, y: F64) -> Bool {
+  (page.y(chart.answer()) - y).abs() < tag_height
 }
 
 fn caption(chart: Chart, index: Size, frame: Frame) -> Html {

@@ -21,7 +21,7 @@ pub fn draw(chart: Chart, shows_example: Bool = true) -> Text {
   var parts: List<Html> = [
     rectangle("paper", Spot { x: 0.0, y: 0.0 }, page.width(), page.height()),
     heading(chart, page),
-    shared_scale(chart, page),
+    shared_scale(chart, page, shows_example),
   ]
 
   // Panels share their edges, so every grid goes down before any ink does.
@@ -71,7 +71,7 @@ fn heading(chart: Chart, page: Page) -> Html {
 }
 
 // Rules the vertical scale across all the panels, and numbers it on both sides.
-fn shared_scale(chart: Chart, page: Page) -> Html {
+fn shared_scale(chart: Chart, page: Page, shows_example: Bool) -> Html {
   scale = page.scale
   var parts = List<Html>()
   fine_step = round_step(scale.high - scale.low, fine_scale_step_count)
@@ -85,6 +85,7 @@ fn shared_scale(chart: Chart, page: Page) -> Html {
     y = page.y(distance)
     parts.push(horizontal("grid", y, side_margin - 4.0, page.right() + 4.0))
     parts.push(text("number", show(distance), Spot { x: side_margin - 9.0, y: y + 4.0 }, before))
+    if shows_example and pencil.tag_covers(chart, page, y) { continue }
     parts.push(text("number", show(distance), Spot { x: page.right() + 9.0, y: y + 4.0 }, after))
   }
 

@@ -39,6 +39,7 @@ test "the example's line leaves one panel where it enters the next" {
     == ["314.57,390 460.29,293.33 606,293.33", "606,293.33 861,370.67 1116,370.67"]
   expect lines_of(svg, "riser") == ["460.29,680 460.29,293.33", "861,680 861,370.67"]
   expect svg.contains(">Carry 800 ft across.<") and svg.contains(">Roll: 720 ft<")
+  expect svg.contains(">1. Start at Altitude 500 ft.<") and svg.contains(">720 ft<")
 }
 
 test "a flag is on the picture, with or without the example" {
@@ -47,4 +48,9 @@ test "a flag is on the picture, with or without the example" {
   expect svg.contains("<circle class='miss' cx='1116' cy='580.43'")
   expect svg.contains(">FLAGGED: 1 point not within 5 ft<")
   expect svg.contains(">5 guide curves, within 5 ft of the table<")
+}
+
+test "a number on the scale gives way to the answer's tag" {
+  chart = Chart(read_sheet(small))
+  expect draw(chart).count(">700<") == 1 and draw(chart, shows_example: false).count(">700<") == 2
 }

@@ -22,9 +22,9 @@ pub fn steps(chart: Chart, index: Size) -> List<Text> {
   sheet = chart.sheet
   leg = chart.legs[index]
   start = if index == 0 {
-    "Start on the reference line at {sheet.altitude.show(sheet.example.altitude)}."
+    "Start at {sheet.altitude.name} {sheet.altitude.show(sheet.example.altitude)}."
   } else {
-    "Go straight across to the reference line."
+    "Go across to the reference line."
   }
 
   found = reading(chart, leg.exit.distance)
