@@ -75,3 +75,30 @@ test "--blank keeps the answer off the picture, and in the summary" with scenari
     expect run.stdout.contains("class='guide'") and run.stderr.contains("720 ft")
   })
 }
+
+// Words that take a table to its limits, or break it.
+const odd_words: List<Text> = [
+  "", "-", "0", "0.001", "1000", "1000000000", "-1000000000", "()", "panel",
+]
+
+fn draw_or_refuse(text: Str) -> Text? {
+  chart = Chart(read_sheet(text)) catch _ { return none }
+  picture.draw(chart) + wording.summary(chart)
+}
+
+test "a file with any one word changed is drawn or refused, and never crashes" {
+  var lines: List<List<Text>> = small.lines().map(line => line.words().map(word => copy word))
+  row = each(0..lines.size)
+  column = each(0..lines[row].size)
+  lines[row][column] = odd_words[each(0..odd_words.size)]
+  if draw_or_refuse(lines.map(words => words.join(" ")).join("\n")) is some(output) {
+    expect not output.contains("NaN") and not output.contains("Infinity")
+  }
+}
+
+test "a table whose distances are all the same is drawn" {
+  distance = each("0", "0.001", "500", "1000000000")
+  heading = "title T\nscale S\ncurves C\ntolerance 0\nexample 0 0.001"
+  table = "panel P\nreference 0\ncolumns 0 0.001\n0 {distance} {distance}"
+  expect draw_or_refuse("{heading}\n{table}") is some(output) and not output.contains("NaN")
+}

@@ -1,0 +1,192 @@
+#!/usr/bin/env python3
+"""Checks the brief's rules on the SVG itself, as a student with a ruler would.
+
+It makes up tables, runs the built program, and measures the lines against the scale that's printed
+beside them. It shares no code with the program.
+"""
+import os
+import random
+import subprocess
+import xml.etree.ElementTree as xml
+from collections import Counter, namedtuple
+
+Table = namedtuple("Table", "columns reference rows")  # rows maps a key to its cells.
+
+RULER = 0.03  # Pixels. Coordinates are written to 0.01, and a reading combines several.
+
+
+def between(x, x0, y0, x1, y1):
+    return y0 + (y1 - y0) * (x - x0) / (x1 - x0)
+
+
+def read_family(family, key, column):
+    """Reads between the curves of a family. Gives None where there's nothing to read."""
+    if key in family:
+        return family[key][column]
+    below = max((k for k in family if k < key), default=None)
+    above = min((k for k in family if k > key), default=None)
+    if None in (below, above) or None in (family[below][column], family[above][column]):
+        return None
+    return between(key, below, family[below][column], above, family[above][column])
+
+
+def make_table(rng, keys, column_count, distance_at_reference):
+    columns = sorted(rng.sample(range(-500, 500, 5), column_count), reverse=rng.random() < 0.5)
+    reference = rng.randrange(column_count)
+    slope, noise = rng.uniform(-3e-4, 3e-4), rng.choice([0, 5, 40])
+    rows, highest = {}, [0] * column_count
+    for key in sorted(keys):
+        base = distance_at_reference(key)
+        cells = [base * (1 + slope * (c - columns[reference])) + rng.uniform(0, noise) for c in columns]
+        highest = [max(round(cell), before) for cell, before in zip(cells, highest)]
+        highest[reference] = base
+        first, last = 0, column_count - 1
+        if rng.random() < 0.1:
+            first, last = rng.randint(0, reference), rng.randint(reference, last)
+        rows[key] = [cell if first <= c <= last else None for c, cell in enumerate(highest)]
+    return Table(columns, reference, rows)
+
+
+def make_tables(rng, row_count, column_count):
+    altitudes = rng.sample(range(0, 9000, 10), row_count)
+    tables = [make_table(rng, altitudes, column_count, lambda key: round(800 * 1.0001**key))]
+    for _ in range(rng.randint(1, 3)):
+        distances = [300, 2800] + rng.sample(range(301, 2800), row_count)
+        tables.append(make_table(rng, distances, column_count, lambda key: key))
+    return tables
+
+
+def run_program(tables, tolerance, example):
+    lines = [["title T"], ["scale Roll (ft)"], ["curves Altitude (ft)"]]
+    lines += [["tolerance", tolerance], ["example", *example]]
+    for table in tables:
+        lines += [["panel P"], ["reference", table.columns[table.reference]], ["columns", *table.columns]]
+        lines += [[key, *cells] for key, cells in table.rows.items()]
+    with open("made-up.chart", "w") as file:
+        for line in lines:
+            print(*("-" if word is None else word for word in line), file=file)
+    return subprocess.run([os.environ["PROGRAM"], "made-up.chart"], capture_output=True, text=True)
+
+
+class Picture:
+    def __init__(self, svg):
+        self.elements = list(xml.fromstring(svg))
+        self.edges = [(float(e.get("x")), float(e.get("x")) + float(e.get("width"))) for e in self.all("frame")]
+        heights = [line[0][1] for line in self.lines("grid") if line[0][1] == line[1][1]]
+        numbers = [e.text for e in self.all("number") if e.get("text-anchor") == "end"]
+        self.scale = (self.number(numbers[0]), heights[0], self.number(numbers[-1]), heights[-1])
+
+    @staticmethod
+    def number(text):
+        return float(text.replace(",", ""))
+
+    @staticmethod
+    def points(element):
+        return [tuple(map(float, point.split(","))) for point in element.get("points").split()]
+
+    def all(self, name):
+        return [e for e in self.elements if e.get("class") == name]
+
+    def lines(self, name):
+        return [self.points(e) for e in self.all(name)]
+
+    def y(self, distance):
+        return between(distance, *self.scale)
+
+    def x(self, panel, table, setting):
+        left, right = self.edges[panel]
+        return between(setting, table.columns[0], left, table.columns[-1], right)
+
+    def is_flagged(self, panel):
+        return any(float(e.get("x")) == self.edges[panel][0] for e in self.all("flagged"))
+
+    def guides(self, panel, table):
+        """Maps the number on each of a panel's curves to its height in each column."""
+        labels, found, current = iter(self.all("label")), {}, -1
+        xs = [self.x(panel, table, setting) for setting in table.columns]
+        for element in self.elements:
+            current += element.get("class") == "frame"
+            if element.get("class") != "guide":
+                continue
+            key = self.number(next(labels).text.split()[-2])
+            if current == panel:
+                found[key] = [None] * len(xs)
+                for x, y in self.points(element):
+                    [column] = [c for c in range(len(xs)) if abs(xs[c] - x) < RULER]
+                    found[key][column] = y
+        return found
+
+
+def check_guides(picture, panel, table, tolerance):
+    guides = picture.guides(panel, table)
+    for key, heights in guides.items():
+        for column, height in enumerate(heights):
+            if height is not None:
+                supplied = read_family(table.rows, key, column)
+                assert supplied is not None, "a curve extends beyond the data"
+                assert abs(picture.y(supplied) - height) < RULER, "a curve is off the shared scale"
+
+    worst = 0
+    for key, cells in table.rows.items():
+        for column, cell in enumerate(cells):
+            if cell is not None:
+                reading = read_family(guides, key, column)
+                worst = max(worst, float("inf") if reading is None else abs(reading - picture.y(cell)))
+    allowed = picture.y(0) - picture.y(tolerance)
+    if picture.is_flagged(panel):
+        assert worst > allowed - RULER, "a good panel is flagged"
+    else:
+        assert worst < allowed + RULER, "a bad panel isn't flagged"
+
+
+def check_example(picture, panel, table, key, setting):
+    """Traces one panel from its drawn curves, and returns the distance to carry on."""
+    guides, lines = picture.guides(panel, table), picture.lines("example")
+    xs = [picture.x(panel, table, column) for column in table.columns]
+    start, stop = xs[table.reference], picture.x(panel, table, setting)
+    pencil = {x: [read_family(guides, key, column)] for column, x in enumerate(xs)}
+    passed = sorted((x for x in xs if min(start, stop) < x < max(start, stop)), reverse=stop < start)
+    expected = [(x, read_family(pencil, x, 0)) for x in [start, *passed, stop]]
+    left, right = picture.edges[panel]
+    expected.append((right, expected[-1][1]))
+    if panel > 0:
+        assert lines[panel - 1][-1] == lines[panel][0], "the line jumps between panels"
+        expected.insert(0, (left, expected[0][1]))
+    expected = [spot for at, spot in enumerate(expected) if at == 0 or spot != expected[at - 1]]
+    if len(expected) == 1:
+        expected *= 2  # That's how SVG draws a dot.
+
+    assert len(expected) == len(lines[panel]), "the line has the wrong number of bends"
+    for (x, y), (drawn_x, drawn_y) in zip(expected, lines[panel]):
+        assert abs(x - drawn_x) < RULER and abs(y - drawn_y) < RULER, "the line strays from the curves"
+    low, bottom, high, top = picture.scale
+    return between(lines[panel][-1][1], bottom, low, top, high)
+
+
+def check_chart(seed, row_count, column_count):
+    """Returns the program's exit code."""
+    print("seed", seed)
+    rng = random.Random(seed)
+    tables, tolerance = make_tables(rng, row_count, column_count), rng.choice([1, 5, 25])
+
+    # Blanks put some examples beyond the data. One at every reference line is always inside it.
+    key = rng.randint(min(tables[0].rows), max(tables[0].rows))
+    settings = [rng.randint(min(table.columns), max(table.columns)) for table in tables]
+    run = run_program(tables, tolerance, [key, *settings])
+    first_code = run.returncode
+    if "the example can't be traced" in run.stderr:
+        settings = [table.columns[table.reference] for table in tables]
+        run = run_program(tables, tolerance, [key, *settings])
+
+    assert run.stdout, run.stderr
+    picture = Picture(run.stdout)
+    assert run.returncode == (1 if picture.all("flagged") else 0)
+    for panel, table in enumerate(tables):
+        check_guides(picture, panel, table, tolerance)
+        key = check_example(picture, panel, table, key, settings[panel])
+    return first_code
+
+
+codes = Counter(check_chart(seed, 1 + seed % 17, 2 + seed % 7) for seed in range(200))
+assert codes[0] >= 50 and codes[1] >= 25, f"too few charts of one kind were traced: {codes}"
+check_chart(200, row_count=800, column_count=100)
