@@ -93,17 +93,15 @@ fn read_row(line: Line, table: Table, is_correction: Bool) -> Curve {
     fail line.mistake("nothing is corrected at the reference, so that cell must be {show(row.key)}")
   }
 
-  if table.rows.last() is some(previous) {
-    if row.key <= previous.key {
-      fail line.mistake("the rows must rise by their first number")
-    }
+  if table.rows.last() is some(previous) and row.key <= previous.key {
+    fail line.mistake("the rows must rise by their first number")
+  }
 
-    for column, setting in table.columns {
-      if row.at(column) is some(high) and previous.at(column) is some(low) and high < low {
-        fail line.mistake(
-          "this curve would fall below the one before at {table.axis.show(setting)}"
-        )
-      }
+  for column, setting in table.columns {
+    distance = row.at(column) else continue
+    before = table.rows.last_where(earlier => earlier.at(column) is not none)
+    if before?.at(column) is some(least) and distance < least {
+      fail line.mistake("this curve would fall below the one before at {table.axis.show(setting)}")
     }
   }
 

@@ -62,3 +62,8 @@ test "a mistake in a table is reported with its line" {
   expect mistake_with("1800\n500 500 400", "1800 1600\n500 500 - 300")
     == "15: only the ends of a row can be blank"
 }
+
+test "curves can't cross on either side of a blank" {
+  expect mistake_with("1000 -", "1000 -\n3000 900 1100 999")
+    == "12: this curve would fall below the one before at 35 C"
+}
