@@ -3,17 +3,33 @@
 ## Open questions
 - **What stops curves from being added?** The brief says that a panel may be flagged, but a curve
   for every row of a table always matches it. Here the limit is the pencil: no curve is added
-  within 1/50 of the vertical scale of its neighbor, measured on the reference line.
+  within 1/50 of the vertical scale of its neighbor, measured on the reference line. A curve isn't
+  moved once it's placed, so with rows closer than that, another spacing might have avoided a flag.
 - **Is the tolerance for one panel, or for the whole trace?** Here it's for each panel by itself.
   Errors can add up across panels, so the summary gives the tables' answer beside the chart's.
 - **What is the first panel's reference line for?** No distance is carried into that panel. Here
   the student starts on it, at their pressure altitude, and follows the curves to their temperature.
+- **What form does a correction take?** Here it's a table from the distance carried in to the
+  corrected one, which can express a percentage, a fixed amount or anything else.
 
 ## Rules that always hold
 1. If a panel isn't flagged, I can read every tabulated point from its guide curves, and get the
    table's answer within the tolerance.
-2. A panel is flagged only if some tabulated point really can't be read that well.
+2. A panel is flagged only if some tabulated point really can't be read that well from its curves.
 3. No curve shows me a distance where the tables have no data.
 4. The example's line leaves each panel exactly where it enters the next.
 5. The example is what I'd get with my own pencil, from the curves that are drawn.
 6. A height means the same distance in every panel.
+
+## Other rules
+- Tables are read in straight lines between their rows and columns, so curves bend only at columns.
+- A table's first and last rows are always drawn, however close together they are.
+- A curve at a round number gives way to a row that's too close to be drawn beside it.
+- A curve between two rows ends where the shorter row does.
+- A tabulated point that no guide curves reach is a miss, whatever the tolerance.
+- An example that leaves the data, or that a flagged panel's curves don't reach, is refused, even
+  with `--blank`, and nothing is written.
+- A negative distance is refused, and so are rows whose curves would cross.
+- A number has at most three decimals and no commas, and is within a billion of zero.
+- The example's readings are rounded where they're written, but carried to the thousandth.
+- `--out` replaces an existing file, unless that's the chart file itself.
