@@ -6,13 +6,16 @@ beside them. It shares no code with the program.
 """
 import os
 import random
+import re
 import subprocess
 import xml.etree.ElementTree as xml
 from collections import Counter, namedtuple
 
 Table = namedtuple("Table", "columns reference rows")  # rows maps a key to its cells.
+Writing = namedtuple("Writing", "words x y degrees size anchor")  # x and y are on the baseline.
 
 RULER = 0.03  # Pixels. Coordinates are written to 0.01, and a reading combines several.
+DIGIT_WIDTH, DIGIT_HEIGHT = 0.56, 0.72  # In Helvetica, as parts of the font's size.
 
 
 def between(x, x0, y0, x1, y1):
@@ -90,6 +93,14 @@ class Picture:
     def lines(self, name):
         return [self.points(e) for e in self.all(name)]
 
+    def writings(self, name):
+        found = []
+        for e in self.all(name):
+            if e.tag.endswith("text"):
+                x, y, degrees, *_ = *map(float, re.findall(r"[-\d.]+", e.get("transform"))), 0
+                found.append(Writing(e.text, x, y, degrees, float(e.get("font-size")), e.get("text-anchor")))
+        return found
+
     def y(self, distance):
         return between(distance, *self.scale)
 
@@ -115,6 +126,49 @@ class Picture:
                     [column] = [c for c in range(len(xs)) if abs(xs[c] - x) < RULER]
                     found[key][column] = y
         return found
+
+
+def check_scales(picture):
+    """Checks that the numbers on both sides are level with the lines that they name."""
+    left, right = picture.edges[0][0], picture.edges[-1][1]
+    rules = [line for line in picture.lines("grid") if line[0][1] == line[1][1]]
+    assert all(start < left and right < end for (start, _), (end, _) in rules), "a rule stops short"
+    heights = [line[0][1] for line in rules]
+    tags = [float(e.get("y")) + float(e.get("height")) / 2 for e in picture.all("pencil") if e.get("height")]
+    uncovered = [y for y in heights if all(abs(y - tag) > 20 + RULER for tag in tags)]
+    for anchor, edge, outward, wanted in [("end", left, -1, heights), ("start", right, 1, uncovered)]:
+        named = []
+        for number in picture.writings("number"):
+            if number.anchor == anchor:
+                [y] = [y for y in heights if abs(y - picture.y(picture.number(number.words))) < RULER]
+                assert abs(number.y - number.size * DIGIT_HEIGHT / 2 - y) < 2, "a number is off its rule"
+                assert 0 < (number.x - edge) * outward < 12, "a number is away from its scale"
+                assert all(abs(y - tag) > 15 for tag in tags) or anchor == "end", "the tag hides a number"
+                named.append(y)
+        assert set(wanted) <= set(named), "a rule has no number"
+
+
+def check_axis(picture, panel, table):
+    """Checks that each number under a panel is at the tick for that setting."""
+    (left, right), bottom = picture.edges[panel], picture.scale[1]
+    numbers = [n for n in picture.writings("number") if n.anchor == "middle" and left < n.x < right]
+    ticks = [line[0][0] for line in picture.lines("grid") if line[0][0] == line[1][0]]
+    named = []
+    for number in numbers:
+        x = picture.x(panel, table, picture.number(number.words))
+        assert any(abs(tick - x) < RULER for tick in ticks), "a number has no tick"
+        assert 5 < number.y - bottom < 25, "a number is away from its axis"
+
+        # One at an edge moves just far enough to stay under its own panel.
+        margin = len(number.words) * number.size * DIGIT_WIDTH / 2 + 3
+        assert abs(number.x - min(max(x, left + margin), right - margin)) < 0.1, "a number is off its tick"
+        named.append(x)
+
+    assert len(named) >= 2, "an axis needs two numbers to be read"
+    for tick in ticks:
+        assert not left < tick < right or any(abs(tick - x) < RULER for x in named), "a tick has no number"
+    x = picture.x(panel, table, table.columns[table.reference])
+    assert all(abs(spot[0] - x) < RULER for spot in picture.lines("reference")[panel]), "wrong reference"
 
 
 def check_guides(picture, panel, table, tolerance):
@@ -181,7 +235,9 @@ def check_chart(seed, row_count, column_count):
     assert run.stdout, run.stderr
     picture = Picture(run.stdout)
     assert run.returncode == (1 if picture.all("flagged") else 0)
+    check_scales(picture)
     for panel, table in enumerate(tables):
+        check_axis(picture, panel, table)
         check_guides(picture, panel, table, tolerance)
         key = check_example(picture, panel, table, key, settings[panel])
     return first_code
