@@ -26,6 +26,8 @@
 - A table's first and last rows are always drawn, however close together they are.
 - A curve at a round number gives way to a row that's too close to be drawn beside it.
 - A curve between two rows ends where the shorter row does.
+- A label is nearer to its own curve than to any other, unless curves run together and leave no such
+  place. It goes above its curve or in a break in it, and failing that, below it or past one end.
 - A tabulated point that no guide curves reach is a miss, whatever the tolerance.
 - An example that leaves the data, or that a flagged panel's curves don't reach, is refused, even
   with `--blank`, and nothing is written.

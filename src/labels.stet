@@ -12,13 +12,15 @@ const half_height = 3.8       // From the middle of a digit to its baseline.
 const lift = 7.5              // From a curve to the middle of a label above it.
 const wanted_clearance = 9.0  // More than `lift`, so that a label is nearest to its own curve.
 const search_step = 4.0
+const end_gap = 4.0     // From the end of a curve to a label that's beyond it.
+const clear_lead = 0.5  // How much nearer to its own curve a label has to be than to another.
 
 // These costs compare with that of a pixel of missing clearance, which is 1.
 const cost_of_breaking_curve = 1.5
 const cost_of_pixel_astray = 0.004
 
 // A label goes above its curve if there's room, and otherwise in a break in it, as on a contour
-// map.
+// map. If that would seem to name another curve, it may go below its own, or beyond an end of it.
 data Label { words: Text, center: Spot, degrees: F64, breaks_curve: Bool }
 
 // Returns the spot that's `along` the writing from the label's center, and `up` from there.
@@ -31,6 +33,14 @@ fn Label.offset(self, along: F64, up: F64) -> Spot {
 fn Label.spine(self) -> Segment {
   reach = text_width(@words, font_size) / 2.0
   Segment { from: @offset(-reach, 0.0), to: @offset(reach, 0.0) }
+}
+
+// Whether a reader would take this for the label of `paths[own]`, and of no other.
+fn Label.names(self, paths: [List<Spot>], own: Size) -> Bool {
+  spine = @spine()
+  gap = spine.clearance(paths[own])
+  gap < wanted_clearance
+    and every at, path in paths { at == own or spine.clearance(path) > gap + clear_lead }
 }
 
 pub fn draw(chart: Chart, index: Size, frame: Frame, shows_example: Bool) -> Html {
@@ -67,14 +77,34 @@ fn place_labels(chart: Chart, index: Size, frame: Frame, shows_example: Bool) ->
   var placed = List<Label>()
   for at, words in label_words(chart, index, paths) {
     nearby = copy obstacles + paths[..at].last_items(1) + paths[at + 1..].first_items(1)
-    label = candidates(words, paths[at], frame)
-        .min_by(each => cost_of(each, paths[at], nearby, frame))
-      else panic("every curve has a place for a label")
+    label = choose_label(words, paths, at, nearby, frame)
     obstacles.push([label.spine().from, label.spine().to])
     placed.push(label)
   }
 
   placed
+}
+
+fn choose_label(
+  words: Str,
+  paths: [List<Spot>],
+  own: Size,
+  obstacles: [List<Spot>],
+  frame: Frame,
+) -> Label {
+  usual = candidates(words, paths[own], frame)
+  best = usual.min_by(label => cost_of(label, paths[own], obstacles, frame))
+    else panic("every curve has a place for a label")
+  if best.names(paths, own) { return best }
+
+  below = usual
+    .filter(label => not label.breaks_curve)
+    .map(label => Label { ..label, center: label.offset(0.0, -2.0 * lift) })
+  places = usual + below + beyond_ends(words, paths[own], frame)
+  ranked = places.sorted_by(label => cost_of(label, paths[own], obstacles, frame))
+
+  // Curves that run together leave no such place.
+  ranked.first_where(label => label.names(paths, own)) else best
 }
 
 // In the first panel, the highest curve that's long enough also says what its number means.
@@ -108,6 +138,23 @@ fn candidates(words: Str, path: [Spot], frame: Frame) -> List<Label> {
     // A break mustn't hide most of its curve.
     if last_start > width { found.push(on_curve) }
     start += search_step
+  }
+
+  found
+}
+
+// Returns places just past each end of the path. They fan out, so that one fits between sloping
+// neighbors.
+fn beyond_ends(words: Str, path: [Spot], frame: Frame) -> List<Label> {
+  reach = end_gap + text_width(words, font_size) / 2.0
+  var found = List<Label>()
+  for (end, along) in [(path[0], -reach), (path[path.size - 1], reach)] {
+    for degrees in -60..=60 by 5 {
+      at_end = Label { words, center: end, degrees: F64(degrees), breaks_curve: false }
+      label = Label { ..at_end, center: at_end.offset(along, 0.0) }
+      Segment { from, to } = label.spine()
+      if frame.holds(from) and frame.holds(to) { found.push(label) }
+    }
   }
 
   found

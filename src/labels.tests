@@ -32,3 +32,25 @@ test "the Wren's labels lie along their own curves, and clear of everything else
     }
   }
 }
+
+// Returns how far the middle of each label is above its own curve, in a panel of level curves.
+// Keys that are a thousandth apart have no round curves between them.
+fn lifts(rows: Str) -> List<F64> {
+  heading = "title T\nscale S\ncurves C\ntolerance 0\nexample 0 0"
+  chart = Chart(read_sheet("{heading}\npanel P\nreference 0\ncolumns 0 1\n{rows}"))
+  heights = chart.panels[0].guides.map(guide => Page(chart).y(guide.at(0) else panic("no blank")))
+  labels = labels_of(chart, 0)
+  List.filled_by(labels.size, at => (10.0 * (heights[at] - labels[at].center.y)).round() / 10.0)
+}
+
+test "a label goes below its curve when the example is on it, and another curve is just above" {
+  expect lifts("0 500 500\n0.001 520 520\n0.002 1400 1400") == [-7.5, 7.5, 7.5]
+}
+
+test "a dot's label goes beside it when another curve is just above" {
+  expect lifts("0 0 0\n0.001 500 -\n0.002 520 520\n0.003 1000 1000") == [7.5, 0.0, 7.5, 7.5]
+}
+
+test "curves that run together still have a label each" {
+  expect lifts("0 500 500\n1 500 500").size == 2
+}

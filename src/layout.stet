@@ -51,6 +51,10 @@ pub fn Page.frame(self, index: Int, table: Table) -> Frame {
 
 pub fn Frame.middle(self) -> F64 { (@left + @right) / 2.0 }
 
+pub fn Frame.holds(self, spot: Spot) -> Bool {
+  @left <= spot.x <= @right and @page.top <= spot.y <= @page.bottom()
+}
+
 pub fn Frame.x(self, setting: Amount) -> F64 {
   @left + @page.panel_width * fraction(setting, @table.columns[0], @table.last_column())
 }

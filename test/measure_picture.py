@@ -4,6 +4,7 @@
 It makes up tables, runs the built program, and measures the lines against the scale that's printed
 beside them. It shares no code with the program.
 """
+import math
 import os
 import random
 import re
@@ -20,6 +21,35 @@ DIGIT_WIDTH, DIGIT_HEIGHT = 0.56, 0.72  # In Helvetica, as parts of the font's s
 
 def between(x, x0, y0, x1, y1):
     return y0 + (y1 - y0) * (x - x0) / (x1 - x0)
+
+
+def gap_to_line(spot, line):
+    gaps = []
+    for (x0, y0), (x1, y1) in zip(line, line[1:]):
+        run, rise = x1 - x0, y1 - y0
+        part = ((spot[0] - x0) * run + (spot[1] - y0) * rise) / (run * run + rise * rise or 1)
+        part = min(max(part, 0), 1)
+        gaps.append(math.dist(spot, (x0 + part * run, y0 + part * rise)))
+    return min(gaps)
+
+
+def gap_between(one, other):
+    """How near two lines come to each other."""
+    def side(a, b, spot):
+        return (b[0] - a[0]) * (spot[1] - a[1]) - (b[1] - a[1]) * (spot[0] - a[0])
+
+    for a, b in zip(one, one[1:]):
+        for c, d in zip(other, other[1:]):
+            if side(a, b, c) * side(a, b, d) < 0 and side(c, d, a) * side(c, d, b) < 0:
+                return 0
+    return min([gap_to_line(spot, other) for spot in one] + [gap_to_line(spot, one) for spot in other])
+
+
+def midline(label):
+    """The line through the middle of a label's letters."""
+    sin, cos = math.sin(math.radians(label.degrees)), math.cos(math.radians(label.degrees))
+    reach, up = len(label.words) * label.size * DIGIT_WIDTH / 2, label.size * DIGIT_HEIGHT / 2
+    return [(label.x + along * cos + up * sin, label.y + along * sin - up * cos) for along in (-reach, reach)]
 
 
 def read_family(family, key, column):
@@ -111,20 +141,26 @@ class Picture:
     def is_flagged(self, panel):
         return any(float(e.get("x")) == self.edges[panel][0] for e in self.all("flagged"))
 
-    def guides(self, panel, table):
-        """Maps the number on each of a panel's curves to its height in each column."""
-        labels, found, current = iter(self.all("label")), {}, -1
-        xs = [self.x(panel, table, setting) for setting in table.columns]
+    def labeled_curves(self, panel):
+        """Pairs each of a panel's curves with the label that was written for it."""
+        panels, current = [], -1
         for element in self.elements:
             current += element.get("class") == "frame"
-            if element.get("class") != "guide":
-                continue
-            key = self.number(next(labels).text.split()[-2])
-            if current == panel:
-                found[key] = [None] * len(xs)
-                for x, y in self.points(element):
-                    [column] = [c for c in range(len(xs)) if abs(xs[c] - x) < RULER]
-                    found[key][column] = y
+            if element.get("class") == "guide":
+                panels.append(current)
+        labels = self.writings("label")
+        assert len(labels) == len(panels), "there isn't one label for each curve"
+        return [(line, label) for at, line, label in zip(panels, self.lines("guide"), labels) if at == panel]
+
+    def guides(self, panel, table):
+        """Maps the number on each of a panel's curves to its height in each column."""
+        xs, found = [self.x(panel, table, setting) for setting in table.columns], {}
+        for line, label in self.labeled_curves(panel):
+            key = self.number(label.words.split()[-2])
+            found[key] = [None] * len(xs)
+            for x, y in line:
+                [column] = [c for c in range(len(xs)) if abs(xs[c] - x) < RULER]
+                found[key][column] = y
         return found
 
 
@@ -169,6 +205,24 @@ def check_axis(picture, panel, table):
         assert not left < tick < right or any(abs(tick - x) < RULER for x in named), "a tick has no number"
     x = picture.x(panel, table, table.columns[table.reference])
     assert all(abs(spot[0] - x) < RULER for spot in picture.lines("reference")[panel]), "wrong reference"
+
+
+def check_labels(picture, panel):
+    """Checks that each label is beside its own curve, and nearer to it than to any other."""
+    curves = picture.labeled_curves(panel)
+    for own, (line, label) in enumerate(curves):
+        assert label.anchor == "middle" and abs(label.degrees) <= 90, "a label is upside down or off center"
+        gap = gap_between(midline(label), line)
+        assert gap < 9.1, "a label is away from its curve"
+        others = [other for at, (other, _) in enumerate(curves) if at != own]
+        assert all(gap_between(midline(label), other) > gap for other in others), "a label names another curve"
+
+
+def check_breaks(picture):
+    """Checks that a curve is only rubbed out where a label is written over it."""
+    midlines = [midline(label) for label in picture.writings("label")]
+    for line in picture.lines("break"):
+        assert any(max(map(math.dist, line, other)) < 0.1 for other in midlines), "a break has no label"
 
 
 def check_guides(picture, panel, table, tolerance):
@@ -236,8 +290,10 @@ def check_chart(seed, row_count, column_count):
     picture = Picture(run.stdout)
     assert run.returncode == (1 if picture.all("flagged") else 0)
     check_scales(picture)
+    check_breaks(picture)
     for panel, table in enumerate(tables):
         check_axis(picture, panel, table)
+        check_labels(picture, panel)
         check_guides(picture, panel, table, tolerance)
         key = check_example(picture, panel, table, key, settings[panel])
     return first_code
