@@ -26,6 +26,7 @@
 - A table's first and last rows are always drawn, however close together they are.
 - A curve at a round number gives way to a row that's too close to be drawn beside it.
 - A curve between two rows ends where the shorter row does.
+- A curve with data only at the reference is a dot, which is wider than the reference line.
 - A label is nearer to its own curve than to any other, unless curves run together and leave no such
   place. It goes above its curve or in a break in it, and failing that, below it or past one end.
 - A tabulated point that no guide curves reach is a miss, whatever the tolerance.

@@ -30,7 +30,7 @@ pub fn draw(chart: Chart, shows_example: Bool = true) -> Text {
     frame = page.frame(index, panel.table)
     parts.push(outline("frame", frame))
     parts.push(reference_line(frame))
-    for guide in panel.guides { parts.push(polyline("guide", frame.path(guide))) }
+    for guide in panel.guides { parts.push(guide_curve(frame.path(guide))) }
   }
 
   for index, panel in chart.panels {
@@ -123,6 +123,12 @@ fn axis(frame: Frame) -> Html {
   lettering = Lettering { size: 14.0, max_width: page.panel_width - 16.0 }
   parts.push(text("strong", frame.table.axis.heading(), at, lettering))
   Html.join(parts)
+}
+
+// A curve with data in just one column is on the reference line, which would hide a pen's dot.
+fn guide_curve(path: [Spot]) -> Html {
+  line = polyline("guide", path)
+  if path.size > 1 { line } else { Html.join([line, circle("dot", path[0], 3.4)]) }
 }
 
 // Says how well a panel matches its table. A flagged one is tinted, and its missed points are

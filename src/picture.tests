@@ -26,6 +26,8 @@ test "each panel has a reference line" {
 test "a curve with data in only one column is a dot" {
   svg = svg_of(small_with("2000 800 1000 -", "2000 - 1000 -"))
   expect lines_of(svg, "guide")[4] == "314.57,100 314.57,100"
+  expect svg.contains("<circle class='dot' cx='314.57' cy='100' r='3.4'/>")
+  expect not svg_of(small).contains("class='dot'")
 }
 
 test "the builder's words can't become markup" {

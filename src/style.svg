@@ -9,6 +9,7 @@
   .frame { fill: none; stroke: #1b2530; stroke-width: 1.2 }
   .reference { stroke: #1b2530; stroke-width: 3.2; stroke-linecap: butt }
   .guide { stroke: #1b2530; stroke-width: 1.4 }
+  .dot { fill: #1b2530 }
   .break { stroke: #fff; stroke-width: 5 }
   .label { stroke: #fff; stroke-width: 3; stroke-linejoin: round; paint-order: stroke }
   .example { stroke: #0b62c4; stroke-width: 2.4 }

@@ -123,6 +123,13 @@ class Picture:
     def lines(self, name):
         return [self.points(e) for e in self.all(name)]
 
+    def circles(self, name):
+        return [(float(e.get("cx")), float(e.get("cy"))) for e in self.all(name)]
+
+    def style(self, name):
+        [sheet] = [e.text for e in self.elements if e.tag.endswith("style")]
+        return dict(re.findall(r"([\w-]+): ([^; ]+)", re.search(rf"\.{name} {{(.*)}}", sheet)[1]))
+
     def writings(self, name):
         found = []
         for e in self.all(name):
@@ -225,6 +232,18 @@ def check_breaks(picture):
         assert any(max(map(math.dist, line, other)) < 0.1 for other in midlines), "a break has no label"
 
 
+def check_ink(picture):
+    """Checks that the lines can be seen, even a curve that's only a point on the reference line."""
+    paper = picture.style("paper")["fill"]
+    for name in ["grid", "reference", "guide", "example", "riser", "miss"]:
+        style = picture.style(name)
+        assert style["stroke"] not in ("none", paper) and float(style["stroke-width"]) > 0.5, f"no {name} shows"
+    points = [line[0] for line in picture.lines("guide") if len(set(line)) == 1]
+    assert picture.circles("dot") == points and picture.style("dot")["fill"] not in ("none", paper)
+    hidden = float(picture.style("reference")["stroke-width"]) / 2
+    assert all(float(dot.get("r")) > hidden + 1 for dot in picture.all("dot")), "a dot is hidden"
+
+
 def check_guides(picture, panel, table, tolerance):
     guides = picture.guides(panel, table)
     for key, heights in guides.items():
@@ -291,6 +310,7 @@ def check_chart(seed, row_count, column_count):
     assert run.returncode == (1 if picture.all("flagged") else 0)
     check_scales(picture)
     check_breaks(picture)
+    check_ink(picture)
     for panel, table in enumerate(tables):
         check_axis(picture, panel, table)
         check_labels(picture, panel)
