@@ -36,8 +36,9 @@ test "a flagged panel's misses are listed, and the exit code is 1" with scenario
 test "an example that leaves the data is refused" with scenarios {
   with_chart(small_with("25 1900", "25 1700"), () => {
     place = "from 800 ft to 1,700 lb in the panel for Weight"
-    expect run_command("in")
+    expect run_command(each("in", "in --blank", "in --out chart.svg"))
       == refusal("the example can't be traced {place}: the table has no data there")
+    expect read_file("chart.svg") is none
   })
 }
 

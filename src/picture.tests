@@ -1,5 +1,5 @@
 import ./chart_file { read_sheet }
-import ./samples { kinked, small, small_with }
+import ./samples { kinked, small, small_with, wren }
 
 fn svg_of(file: Str) -> Text { draw(Chart(read_sheet(file))) }
 
@@ -55,4 +55,10 @@ test "a flag is on the picture, with or without the example" {
 test "a number on the scale gives way to the answer's tag" {
   chart = Chart(read_sheet(small))
   expect draw(chart).count(">700<") == 1 and draw(chart, shows_example: false).count(">700<") == 2
+}
+
+test "a blank chart is the same whatever the example, so it gives nothing away" {
+  other = wren.replace("5400 28 2150 12", each("0 15 2400 0", "3200 -3 2100 10", "8000 0 1900 -5"))
+  expect draw(Chart(read_sheet(other)), shows_example: false)
+    == draw(Chart(read_sheet(wren)), shows_example: false)
 }

@@ -89,7 +89,7 @@ def make_tables(rng, row_count, column_count):
     return tables
 
 
-def run_program(tables, tolerance, example):
+def run_program(tables, tolerance, example, *options):
     lines = [["title T"], ["scale Roll (ft)"], ["curves Altitude (ft)"]]
     lines += [["tolerance", tolerance], ["example", *example]]
     for table in tables:
@@ -98,7 +98,7 @@ def run_program(tables, tolerance, example):
     with open("made-up.chart", "w") as file:
         for line in lines:
             print(*("-" if word is None else word for word in line), file=file)
-    return subprocess.run([os.environ["PROGRAM"], "made-up.chart"], capture_output=True, text=True)
+    return subprocess.run([os.environ["PROGRAM"], "made-up.chart", *options], capture_output=True, text=True)
 
 
 class Picture:
@@ -290,6 +290,33 @@ def check_example(picture, panel, table, key, setting):
     return between(lines[panel][-1][1], bottom, low, top, high)
 
 
+def check_panels(run, tables, tolerance):
+    """Checks all that a student needs, which has to be right with or without the example."""
+    assert run.stdout, run.stderr
+    picture = Picture(run.stdout)
+    assert run.returncode == (1 if picture.all("flagged") else 0)
+    check_scales(picture)
+    check_breaks(picture)
+    check_ink(picture)
+    for panel, table in enumerate(tables):
+        check_axis(picture, panel, table)
+        check_labels(picture, panel)
+        check_guides(picture, panel, table, tolerance)
+    return picture
+
+
+def check_blank(blank, worked):
+    """Checks that --blank leaves out the example, and nothing else."""
+    def without(picture, classes):
+        return [(e.attrib, e.text) for e in picture.elements if e.get("class") not in classes]
+
+    # Labels and the scale's numbers make way for the example. Both pictures' are measured above.
+    movable = ["label", "break", "number"]
+    example = ["example", "riser", "turn", "pencil", "pencil strong", "paper strong"]
+    assert without(blank, movable) == without(worked, movable + example), "--blank changes the chart"
+    assert [e.text for e in blank.all("label")] == [e.text for e in worked.all("label")]
+
+
 def check_chart(seed, row_count, column_count):
     """Returns the program's exit code."""
     print("seed", seed)
@@ -305,16 +332,10 @@ def check_chart(seed, row_count, column_count):
         settings = [table.columns[table.reference] for table in tables]
         run = run_program(tables, tolerance, [key, *settings])
 
-    assert run.stdout, run.stderr
-    picture = Picture(run.stdout)
-    assert run.returncode == (1 if picture.all("flagged") else 0)
-    check_scales(picture)
-    check_breaks(picture)
-    check_ink(picture)
+    picture = check_panels(run, tables, tolerance)
+    blank = check_panels(run_program(tables, tolerance, [key, *settings], "--blank"), tables, tolerance)
+    check_blank(blank, picture)
     for panel, table in enumerate(tables):
-        check_axis(picture, panel, table)
-        check_labels(picture, panel)
-        check_guides(picture, panel, table, tolerance)
         key = check_example(picture, panel, table, key, settings[panel])
     return first_code
 
