@@ -23,6 +23,10 @@ def between(x, x0, y0, x1, y1):
     return y0 + (y1 - y0) * (x - x0) / (x1 - x0)
 
 
+def are_near(spots, others):
+    return len(spots) == len(others) and all(math.dist(*pair) < RULER for pair in zip(spots, others))
+
+
 def gap_to_line(spot, line):
     gaps = []
     for (x0, y0), (x1, y1) in zip(line, line[1:]):
@@ -61,6 +65,12 @@ def read_family(family, key, column):
     if None in (below, above) or None in (family[below][column], family[above][column]):
         return None
     return between(key, below, family[below][column], above, family[above][column])
+
+
+def follow(family, table, key, setting):
+    """Follows a family from the reference line to a setting. Gives None if it doesn't go there."""
+    line = {at: [read_family(family, key, column)] for column, at in enumerate(table.columns)}
+    return read_family(line, setting, 0)
 
 
 def make_table(rng, keys, column_count, distance_at_reference):
@@ -126,6 +136,9 @@ class Picture:
     def circles(self, name):
         return [(float(e.get("cx")), float(e.get("cy"))) for e in self.all(name)]
 
+    def tags(self):
+        return [float(e.get("y")) + float(e.get("height")) / 2 for e in self.all("pencil") if e.get("height")]
+
     def style(self, name):
         [sheet] = [e.text for e in self.elements if e.tag.endswith("style")]
         return dict(re.findall(r"([\w-]+): ([^; ]+)", re.search(rf"\.{name} {{(.*)}}", sheet)[1]))
@@ -177,7 +190,7 @@ def check_scales(picture):
     rules = [line for line in picture.lines("grid") if line[0][1] == line[1][1]]
     assert all(start < left and right < end for (start, _), (end, _) in rules), "a rule stops short"
     heights = [line[0][1] for line in rules]
-    tags = [float(e.get("y")) + float(e.get("height")) / 2 for e in picture.all("pencil") if e.get("height")]
+    tags = picture.tags()
     uncovered = [y for y in heights if all(abs(y - tag) > 20 + RULER for tag in tags)]
     for anchor, edge, outward, wanted in [("end", left, -1, heights), ("start", right, 1, uncovered)]:
         named = []
@@ -266,6 +279,32 @@ def check_guides(picture, panel, table, tolerance):
         assert worst < allowed + RULER, "a bad panel isn't flagged"
 
 
+def exact_guides(picture, panel, table):
+    """Gives the curves that are drawn, with the tables' distances in place of measured heights."""
+    columns = range(len(table.columns))
+    return {key: [read_family(table.rows, key, c) for c in columns] for key in picture.guides(panel, table)}
+
+
+def find_misses(guides, table, tolerance):
+    """Lists the tabulated points that can't be read well enough, each as its key and column."""
+    misses = []
+    for key, cells in table.rows.items():
+        for column, cell in enumerate(cells):
+            reading = read_family(guides, key, column)
+            if cell is not None and (reading is None or round(abs(reading - cell), 3) > tolerance):
+                misses.append((key, column))
+    return misses
+
+
+def check_rings(picture, tables, tolerance):
+    missed = [
+        (picture.x(panel, table, table.columns[column]), picture.y(table.rows[key][column]))
+        for panel, table in enumerate(tables)
+        for key, column in find_misses(exact_guides(picture, panel, table), table, tolerance)
+    ]
+    assert are_near(picture.circles("miss"), missed), "the rings aren't on just the missed points"
+
+
 def check_example(picture, panel, table, key, setting):
     """Traces one panel from its drawn curves, and returns the distance to carry on."""
     guides, lines = picture.guides(panel, table), picture.lines("example")
@@ -287,7 +326,41 @@ def check_example(picture, panel, table, key, setting):
     for (x, y), (drawn_x, drawn_y) in zip(expected, lines[panel]):
         assert abs(x - drawn_x) < RULER and abs(y - drawn_y) < RULER, "the line strays from the curves"
     low, bottom, high, top = picture.scale
+    turns = [(start, read_family(pencil, start, 0)), (stop, expected[-1][1])]
+    assert are_near(picture.circles("turn")[2 * panel:][:2], turns), "a turn is marked in the wrong place"
+    assert are_near(picture.lines("riser")[panel], [(stop, bottom), turns[1]]), "the riser misses the setting"
     return between(lines[panel][-1][1], bottom, low, top, high)
+
+
+def work_example(picture, tables, key, settings):
+    """Lists the distance that leaves each panel. Gives None if the data or the curves run out."""
+    readings = []
+    for panel, (table, setting) in enumerate(zip(tables, settings)):
+        reading = follow(exact_guides(picture, panel, table), table, key, setting)
+        if reading is None or follow(table.rows, table, key, setting) is None:
+            return None
+        key = round(reading, 3)
+        readings.append(key)
+    return readings
+
+
+def check_captions(picture, key, settings, readings):
+    """Checks what's written about the example, under each panel and on the answer's tag."""
+    def says(writing, pattern, distance):
+        return abs(picture.number(re.fullmatch(pattern, writing.words)[1]) - distance) < 0.51
+
+    captions = picture.writings("pencil") + picture.writings("pencil strong")
+    for panel, (left, right) in enumerate(picture.edges):
+        start, along, found = sorted((c for c in captions if left < c.x < right), key=lambda c: c.y)
+        entry = "Go across to the reference line" if panel else f"Start at Altitude {key:,} ft"
+        assert (start.words, along.words) == (f"{panel + 1}. {entry}.", f"Follow the curves to {settings[panel]}.")
+        pattern = r"Carry (.*) ft across\." if panel + 1 < len(readings) else "Roll: (.*) ft"
+        assert says(found, pattern, readings[panel]), "a caption has the wrong distance"
+
+    [answer], [tag] = picture.writings("paper strong"), picture.tags()
+    assert says(answer, "(.*) ft", readings[-1]), "the tag has the wrong distance"
+    assert abs(tag - picture.y(readings[-1])) < RULER, "the tag isn't where the line ends"
+    assert abs(answer.y - answer.size * DIGIT_HEIGHT / 2 - tag) < 2 and answer.x > picture.edges[-1][1]
 
 
 def check_panels(run, tables, tolerance):
@@ -298,6 +371,7 @@ def check_panels(run, tables, tolerance):
     check_scales(picture)
     check_breaks(picture)
     check_ink(picture)
+    check_rings(picture, tables, tolerance)
     for panel, table in enumerate(tables):
         check_axis(picture, panel, table)
         check_labels(picture, panel)
@@ -325,7 +399,7 @@ def check_chart(seed, row_count, column_count):
 
     # Blanks put some examples beyond the data. One at every reference line is always inside it.
     key = rng.randint(min(tables[0].rows), max(tables[0].rows))
-    settings = [rng.randint(min(table.columns), max(table.columns)) for table in tables]
+    settings = asked = [rng.randint(min(table.columns), max(table.columns)) for table in tables]
     run = run_program(tables, tolerance, [key, *settings])
     first_code = run.returncode
     if "the example can't be traced" in run.stderr:
@@ -335,11 +409,13 @@ def check_chart(seed, row_count, column_count):
     picture = check_panels(run, tables, tolerance)
     blank = check_panels(run_program(tables, tolerance, [key, *settings], "--blank"), tables, tolerance)
     check_blank(blank, picture)
+    assert (first_code == 2) == (work_example(picture, tables, key, asked) is None), "wrongly refused or traced"
+    check_captions(picture, key, settings, work_example(picture, tables, key, settings))
     for panel, table in enumerate(tables):
         key = check_example(picture, panel, table, key, settings[panel])
     return first_code
 
 
 codes = Counter(check_chart(seed, 1 + seed % 17, 2 + seed % 7) for seed in range(200))
-assert codes[0] >= 50 and codes[1] >= 25, f"too few charts of one kind were traced: {codes}"
+assert codes[0] >= 50 and codes[1] >= 25 and codes[2] >= 25, f"too few charts of one kind: {codes}"
 check_chart(200, row_count=800, column_count=100)
