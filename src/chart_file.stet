@@ -2,7 +2,7 @@
 import ./amounts { Amount, show }
 import ./curves { Curve }
 import ./lines { Line, Mistake, Section, read_sections }
-import ./tables { Conditions, Sheet, Table }
+import ./tables { Conditions, Sheet, Table, is_axis }
 
 const heading_words: List<Text> = ["title", "note", "scale", "curves", "tolerance", "example"]
 const panel_words: List<Text> = ["panel", "reference", "columns"]
@@ -64,9 +64,9 @@ fn read_table(section: Section, is_correction: Bool) -> Table {
   reference = columns.find(reference_line.amount())
     else fail reference_line.mistake("the reference has to be one of the columns")
 
-  var table = Table { axis: panel.quantity(), columns, reference, rows: [] }
+  var table = Table(panel.quantity(), columns, reference)
   for line in section.lines {
-    if line.is_row() { table.rows.push(read_row(line, table, is_correction)) }
+    if line.is_row() { table.add_row(read_row(line, table, is_correction)) }
   }
 
   if table.rows.is_empty() { fail panel.mistake("this panel has no rows") }
@@ -74,6 +74,8 @@ fn read_table(section: Section, is_correction: Bool) -> Table {
 }
 
 fn read_columns(line: Line) -> List<Amount> {
+  claim if succeeds { is_axis(result) }
+
   columns = line.amounts()
   if columns.size < 2 { fail line.mistake("a panel needs at least two columns") }
   all_rise = every i in 1..columns.size { columns[i - 1] < columns[i] }
@@ -84,6 +86,9 @@ fn read_columns(line: Line) -> List<Amount> {
 
 // Reads the row that comes after those that `table` has so far.
 fn read_row(line: Line, table: Table, is_correction: Bool) -> Curve {
+  claim if succeeds { result.at(table.reference) is not none }
+  claim if succeeds and table.rows.last() is some(previous) { previous.key < result.key }
+
   row = Curve { key: line.read_amount(line.word), cells: read_cells(line, table) }
   if row.cells.any(cell => cell is some(distance) and distance < 0) {
     fail line.mistake("a distance can't be negative")

@@ -11,6 +11,12 @@ pub fn Curve.at(self, column: Int) -> Amount? {
   if 0 <= column < @cells.size { @cells[column] } else { none }
 }
 
+pub spec fn keys_rise(family: [Curve]) -> Bool {
+  every i in 0..family.size {
+    every j in i + 1..family.size { family[i].key < family[j].key }
+  }
+}
+
 // Whether `cell` is what a student reads in this column by keeping the place that `key` has between
 // two curves. There's nothing to read once either curve has ended.
 pub spec fn is_reading(

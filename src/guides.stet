@@ -2,7 +2,7 @@
 // them misses the table.
 import ./accuracy { compare, worst }
 import ./amounts { Amount, multiples, round_step }
-import ./curves { Curve, curve_at, is_read_from }
+import ./curves { Curve, curve_at, is_read_from, keys_rise }
 import ./tables { Table }
 
 // The even spacing makes at most this many bands.
@@ -14,6 +14,7 @@ const fine_step_count = 100
 // `min_gap` is how close together two curves may be on the reference line.
 pub fn choose_guides(table: Table, tolerance: Amount, min_gap: Amount) -> List<Curve> {
   claim every guide in result { is_read_from(guide, table.rows) }
+  claim keys_rise(result)
 
   var guides = even_guides(table, min_gap), band = 1
   while band < guides.size {
@@ -30,6 +31,7 @@ pub fn choose_guides(table: Table, tolerance: Amount, min_gap: Amount) -> List<C
 // Returns the table's first and last rows, with curves at round numbers between them.
 fn even_guides(table: Table, min_gap: Amount) -> List<Curve> {
   claim every guide in result { is_read_from(guide, table.rows) }
+  claim keys_rise(result)
 
   first = table.first_row()
   last = table.last_row()
@@ -63,6 +65,7 @@ fn extra_guide(
   min_gap: Amount,
 ) -> Curve? {
   claim if result is some(guide) { is_read_from(guide, table.rows) }
+  claim if result is some(guide) { lower.key < guide.key < upper.key }
 
   rows = table.rows.filter(row => lower.key < row.key < upper.key)
   target = try worst(compare([lower, upper], rows))

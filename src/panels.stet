@@ -1,7 +1,7 @@
 // A table, with the guide curves that stand for it and how well they do.
 import ./accuracy { Comparison, compare, matches_table, worst }
 import ./amounts { Amount }
-import ./curves { Curve, is_read_from }
+import ./curves { Curve, is_read_from, keys_rise }
 import ./guides { choose_guides }
 import ./tables { Table }
 
@@ -14,6 +14,7 @@ pub type Panel {
 }
   claim @misses.is_empty() == matches_table(@guides, @table.rows, @tolerance)
   claim every guide in @guides { is_read_from(guide, @table.rows) }
+  claim keys_rise(@guides)
 
 pub fn Panel.new(table: Table, tolerance: Amount, min_gap: Amount) -> Panel {
   claim result.table == table and result.tolerance == tolerance

@@ -1,11 +1,8 @@
 // Each row is its key, which is also its distance at the reference, and one corrected distance.
 fn correction(rows: [(Amount, Amount?)]) -> Table {
-  Table {
-    axis: tables.Quantity { name: "Weight", unit: "lb" },
-    columns: [2000, 1800],
-    reference: 0,
-    rows: rows.map(((key, corrected)) => Curve { key, cells: [key, corrected] }),
-  }
+  var table = Table(tables.Quantity { name: "Weight", unit: "lb" }, [2000, 1800], reference: 0)
+  for (key, corrected) in rows { table.add_row(Curve { key, cells: [key, corrected] }) }
+  table
 }
 
 fn Panel.keys(self) -> List<Amount> { @guides.map(guide => guide.key) }

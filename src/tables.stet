@@ -1,6 +1,6 @@
 // What a simulator builder supplies.
 import ./amounts { Amount, show }
-import ./curves { Curve }
+import ./curves { Curve, keys_rise }
 
 pub data Sheet {
   title: Text,
@@ -12,12 +12,35 @@ pub data Sheet {
   example: Conditions,
 }
 
-// One panel's data. The columns all rise or all fall, and the rows' keys rise.
-pub data Table {
-  axis: Quantity,
-  columns: List<Amount>,
-  reference: Size,  // The column of the reference line.
-  rows: List<Curve>,
+// One panel's data.
+pub type Table {
+  pub readonly axis: Quantity,
+  pub readonly columns: List<Amount>,
+  pub readonly reference: Size,  // The column of the reference line.
+  pub readonly rows: List<Curve>,
+}
+  claim is_axis(@columns) and @reference < @columns.size
+  claim keys_rise(@rows)
+  claim every row in @rows { row.at(@reference) is not none }
+
+// Whether there are at least two columns, which all rise or all fall.
+pub spec fn is_axis(columns: [Amount]) -> Bool {
+  columns.size >= 2
+    and ((every i in 1..columns.size { columns[i - 1] < columns[i] })
+      or (every i in 1..columns.size { columns[i - 1] > columns[i] }))
+}
+
+pub fn Table.new(axis: Quantity, columns: List<Amount>, reference: Size) -> Table {
+  proved require is_axis(columns) and reference < columns.size
+
+  Table { axis, columns, reference, rows: [] }
+}
+
+pub fn Table.add_row(edit self, take row: Curve) {
+  proved require row.at(@reference) is not none
+  proved require if @rows.last() is some(previous) { previous.key < row.key }
+
+  @rows.push(row)
 }
 
 pub fn Table.last_column(self) -> Amount { @columns[@columns.size - 1] }
