@@ -1,6 +1,6 @@
 // Compares what a student reads between the guide curves with what the table says.
 import ./amounts { Amount }
-import ./curves { Curve, curve_at }
+import ./curves { Curve, curve_at, keys_rise }
 
 // One tabulated point. `reading` is none if the guide curves don't reach it.
 pub data Comparison { key: Amount, column: Size, tabulated: Amount, reading: Amount? }
@@ -26,13 +26,89 @@ pub spec fn matches_table(guides: [Curve], rows: [Curve], tolerance: Amount) -> 
   }
 }
 
+// The same test as a student would make it, without the program's own way of reading or rounding.
+// They read a guide that has the row's key, or keep the key's place between two neighbors. `limit`
+// is the error that's allowed, in halves of a thousandth.
+pub spec fn can_be_read(guides: [Curve], row: Curve, column: Int, limit: Int) -> Bool {
+  tabulated = row.at(column) else return true
+  on_a_guide = any guide in guides {
+    guide.key == row.key
+      and guide.at(column) is some(shown)
+      and -limit <= 2 * (shown.units - tabulated.units) <= limit
+  }
+
+  on_a_guide or any i in 1..guides.size {
+    can_be_read_between(guides[i - 1], guides[i], row, column, limit)
+  }
+}
+
+pub spec fn can_be_read_between(
+  lower: Curve,
+  upper: Curve,
+  row: Curve,
+  column: Int,
+  limit: Int,
+) -> Bool {
+  tabulated = row.at(column) else return true
+  low = lower.at(column) else return false
+  high = upper.at(column) else return false
+
+  // The error is excess / run, which needn't be a whole number of thousandths.
+  run = upper.key.units - lower.key.units
+  excess = (low.units - tabulated.units) * run
+    + (high.units - low.units) * (row.key.units - lower.key.units)
+  lower.key < row.key < upper.key and -limit * run <= 2 * excess <= limit * run
+}
+
+pub spec fn can_all_be_read(guides: [Curve], rows: [Curve], limit: Int) -> Bool {
+  every row in rows {
+    every column in 0..row.cells.size { can_be_read(guides, row, column, limit) }
+  }
+}
+
+// Whether a student would agree with this verdict, but for the half thousandth that's rounded off.
+pub spec fn is_fair(passes: Bool, guides: [Curve], rows: [Curve], tolerance: Amount) -> Bool {
+  if passes {
+    can_all_be_read(guides, rows, 2 * tolerance.units + 1)
+  } else {
+    not can_all_be_read(guides, rows, 2 * tolerance.units)
+  }
+}
+
+spec fn is_fair_at(guides: [Curve], row: Curve, column: Int, tolerance: Amount) -> Bool {
+  if matches_at(guides, row, column, tolerance) {
+    can_be_read(guides, row, column, 2 * tolerance.units + 1)
+  } else {
+    not can_be_read(guides, row, column, 2 * tolerance.units)
+  }
+}
+
+proof fn rounding_is_all_that_differs(guides: [Curve], row: Curve, column: Int, tolerance: Amount) {
+  require keys_rise(guides)
+  claim if curve_at(guides, row.key) returns _ { is_fair_at(guides, row, column, tolerance) }
+}
+
 fn compare_row(guides: [Curve], row: Curve) -> List<Comparison> {
   claim every tolerance: Amount {
     result.all(point => not point.is_miss(tolerance))
       == every column in 0..row.cells.size { matches_at(guides, row, column, tolerance) }
   }
 
+  claim every tolerance: Amount {
+    if keys_rise(guides) {
+      is_fair(result.all(point => not point.is_miss(tolerance)), guides, [row], tolerance)
+    }
+  }
+
   pencil = curve_at(guides, row.key)
+  prove every tolerance: Amount {
+    every column in 0..row.cells.size {
+      if keys_rise(guides) { is_fair_at(guides, row, column, tolerance) }
+    }
+  } by {
+    rounding_is_all_that_differs(guides, row, column, tolerance)
+  }
+
   var points = List<Comparison>()
   for column, cell in row.cells {
     if cell is some(tabulated) {
@@ -47,6 +123,12 @@ fn compare_row(guides: [Curve], row: Curve) -> List<Comparison> {
 pub fn compare(guides: [Curve], rows: [Curve]) -> List<Comparison> {
   claim every tolerance: Amount {
     result.all(point => not point.is_miss(tolerance)) == matches_table(guides, rows, tolerance)
+  }
+
+  claim every tolerance: Amount {
+    if keys_rise(guides) {
+      is_fair(result.all(point => not point.is_miss(tolerance)), guides, rows, tolerance)
+    }
   }
 
   var points = List<Comparison>()

@@ -1,5 +1,5 @@
 // A table, with the guide curves that stand for it and how well they do.
-import ./accuracy { Comparison, compare, matches_table, worst }
+import ./accuracy { Comparison, compare, is_fair, matches_table, worst }
 import ./amounts { Amount }
 import ./curves { Curve, is_read_from, keys_rise }
 import ./guides { choose_guides }
@@ -13,6 +13,7 @@ pub type Panel {
   pub readonly worst: Comparison,
 }
   claim @misses.is_empty() == matches_table(@guides, @table.rows, @tolerance)
+  claim is_fair(@misses.is_empty(), @guides, @table.rows, @tolerance)
   claim every guide in @guides { is_read_from(guide, @table.rows) }
   claim keys_rise(@guides)
 
@@ -32,6 +33,7 @@ pub fn Panel.new(table: Table, tolerance: Amount, min_gap: Amount) -> Panel {
 
 pub fn Panel.is_flagged(self) -> Bool {
   claim result == not matches_table(@guides, @table.rows, @tolerance)
+  claim is_fair(not result, @guides, @table.rows, @tolerance)
 
   not @misses.is_empty()
 }
