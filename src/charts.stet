@@ -23,6 +23,10 @@ pub type Chart {
   claim @panels.size == @sheet.tables.size and every i, panel in @panels {
     panel.table == @sheet.tables[i] and panel.tolerance == @sheet.tolerance
   }
+  // The least gap is 1/50 of the scale, rounded up to a thousandth.
+  claim every panel in @panels {
+    0 <= 50 * panel.min_gap.units - (@scale.high.units - @scale.low.units) < 50
+  }
 
 pub fn Chart.new(sheet: Sheet) -> Chart {
   claim if succeeds { result.sheet == sheet }

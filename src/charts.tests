@@ -66,3 +66,15 @@ test "the Wren's chart answers a grid of examples within its tolerance of the ta
   by_tables = answer_from_tables(sheet) else panic("these are all within the data")
   expect (Chart(sheet).answer() - by_tables).abs() <= sheet.tolerance
 }
+
+// The scale runs from 0 to 1,000, and the middle row needs a curve of its own.
+fn chart_with_row_at(distance: Amount) -> Chart {
+  heading = "title T\nscale S\ncurves C\ntolerance 0\nexample 0 0"
+  rows = "0 0 0\n0.001 {distance} 900\n0.002 1000 1000"
+  Chart(read_sheet("{heading}\npanel P\nreference 0\ncolumns 0 1\n{rows}"))
+}
+
+test "a curve may be just 1/50 of the scale from its neighbor, and no closer" {
+  expect not chart_with_row_at(each(20, 980)).panels[0].is_flagged()
+  expect chart_with_row_at(each(19.999, 980.001)).panels[0].is_flagged()
+}

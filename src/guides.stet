@@ -11,10 +11,39 @@ const even_band_count = 8
 // An added curve is for a row, or for a round number on a scale with up to this many steps.
 const fine_step_count = 100
 
+// Whether `upper` is at least `gap` above `lower` on the table's reference line.
+pub spec fn are_apart(table: Table, lower: Curve, upper: Curve, gap: Amount) -> Bool {
+  lower.at(table.reference) is some(low)
+    and upper.at(table.reference) is some(high)
+    and high.units - low.units >= gap.units
+}
+
+pub spec fn fits_between(
+  table: Table,
+  lower: Curve,
+  curve: Curve,
+  upper: Curve,
+  gap: Amount,
+) -> Bool {
+  lower.key < curve.key < upper.key
+    and are_apart(table, lower, curve, gap)
+    and are_apart(table, curve, upper, gap)
+}
+
+// Whether the guides run from the table's first row to its last, with none crowded in between.
+pub spec fn are_spread(guides: [Curve], table: Table, gap: Amount) -> Bool {
+  guides.size > 0
+    and table.rows.size > 0
+    and guides[0] == table.rows[0]
+    and guides[guides.size - 1] == table.rows[table.rows.size - 1]
+    and (guides.size == 2
+      or every i in 1..guides.size { are_apart(table, guides[i - 1], guides[i], gap) })
+}
+
 // `min_gap` is how close together two curves may be on the reference line.
 pub fn choose_guides(table: Table, tolerance: Amount, min_gap: Amount) -> List<Curve> {
   claim every guide in result { is_read_from(guide, table.rows) }
-  claim keys_rise(result)
+  claim keys_rise(result) and are_spread(result, table, min_gap)
 
   var guides = even_guides(table, min_gap), band = 1
   while band < guides.size {
@@ -31,7 +60,7 @@ pub fn choose_guides(table: Table, tolerance: Amount, min_gap: Amount) -> List<C
 // Returns the table's first and last rows, with curves at round numbers between them.
 fn even_guides(table: Table, min_gap: Amount) -> List<Curve> {
   claim every guide in result { is_read_from(guide, table.rows) }
-  claim keys_rise(result)
+  claim keys_rise(result) and are_spread(result, table, min_gap)
 
   first = table.first_row()
   last = table.last_row()
@@ -65,7 +94,7 @@ fn extra_guide(
   min_gap: Amount,
 ) -> Curve? {
   claim if result is some(guide) { is_read_from(guide, table.rows) }
-  claim if result is some(guide) { lower.key < guide.key < upper.key }
+  claim if result is some(guide) { fits_between(table, lower, guide, upper, min_gap) }
 
   rows = table.rows.filter(row => lower.key < row.key < upper.key)
   target = try worst(compare([lower, upper], rows))
@@ -82,6 +111,8 @@ fn guide_at(table: Table, key: Amount) -> Curve {
 }
 
 fn has_room(table: Table, lower: Curve, guide: Curve, upper: Curve, min_gap: Amount) -> Bool {
+  claim result == fits_between(table, lower, guide, upper, min_gap)
+
   lower.key < guide.key < upper.key
     and separation(table, lower, guide) >= min_gap
     and separation(table, guide, upper) >= min_gap

@@ -2,12 +2,13 @@
 import ./accuracy { Comparison, compare, is_fair, matches_table, worst }
 import ./amounts { Amount }
 import ./curves { Curve, is_read_from, keys_rise }
-import ./guides { choose_guides }
+import ./guides { are_spread, choose_guides }
 import ./tables { Table }
 
 pub type Panel {
   pub readonly table: Table,
   pub readonly tolerance: Amount,
+  pub readonly min_gap: Amount,
   pub readonly guides: List<Curve>,
   pub readonly misses: List<Comparison>,
   pub readonly worst: Comparison,
@@ -15,16 +16,17 @@ pub type Panel {
   claim @misses.is_empty() == matches_table(@guides, @table.rows, @tolerance)
   claim is_fair(@misses.is_empty(), @guides, @table.rows, @tolerance)
   claim every guide in @guides { is_read_from(guide, @table.rows) }
-  claim keys_rise(@guides)
+  claim keys_rise(@guides) and are_spread(@guides, @table, @min_gap)
 
 pub fn Panel.new(table: Table, tolerance: Amount, min_gap: Amount) -> Panel {
-  claim result.table == table and result.tolerance == tolerance
+  claim result.table == table and result.tolerance == tolerance and result.min_gap == min_gap
 
   chosen = choose_guides(table, tolerance, min_gap)
   points = compare(chosen, table.rows)
   Panel {
     table,
     tolerance,
+    min_gap,
     guides: chosen,
     misses: points.filter(point => point.is_miss(tolerance)),
     worst: worst(points) else panic("a table has at least one point"),
