@@ -138,5 +138,13 @@ pub fn compare(guides: [Curve], rows: [Curve]) -> List<Comparison> {
 
 // A point that can't be read at all is worse than any error.
 pub fn worst(points: [Comparison]) -> Comparison? {
-  points.max_by(point => point.error()?.units else Int.max_value())
+  claim (result is none) == points.is_empty()
+  claim if result is some(found) { points.has(found) }
+  claim every tolerance: Amount {
+    if result is some(found) and not found.is_miss(tolerance) {
+      points.all(point => not point.is_miss(tolerance))
+    }
+  }
+
+  points.max_by(point => (point.reading is none, point.error()?.units else 0))
 }

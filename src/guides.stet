@@ -1,6 +1,6 @@
 // Chooses a panel's guide curves: evenly spaced ones first, and then more wherever reading between
 // them misses the table.
-import ./accuracy { compare, worst }
+import ./accuracy { can_be_read_between, compare, worst }
 import ./amounts { Amount, multiples, round_step }
 import ./curves { Curve, curve_at, is_read_from, keys_rise }
 import ./tables { Table }
@@ -40,13 +40,43 @@ pub spec fn are_spread(guides: [Curve], table: Table, gap: Amount) -> Bool {
       or every i in 1..guides.size { are_apart(table, guides[i - 1], guides[i], gap) })
 }
 
+// Whether every row that has room for a curve between these two can be read well enough without it.
+pub spec fn needs_no_more(
+  table: Table,
+  lower: Curve,
+  upper: Curve,
+  tolerance: Amount,
+  gap: Amount,
+) -> Bool {
+  every row in table.rows {
+    if fits_between(table, lower, row, upper, gap) {
+      every column in 0..row.cells.size {
+        can_be_read_between(lower, upper, row, column, 2 * tolerance.units + 1)
+      }
+    }
+  }
+}
+
+// Whether curves were added until the table was matched, wherever there was room.
+pub spec fn are_enough(guides: [Curve], table: Table, tolerance: Amount, gap: Amount) -> Bool {
+  every i in 1..guides.size {
+    needs_no_more(table, guides[i - 1], guides[i], tolerance, gap)
+  }
+}
+
 // `min_gap` is how close together two curves may be on the reference line.
 pub fn choose_guides(table: Table, tolerance: Amount, min_gap: Amount) -> List<Curve> {
   claim every guide in result { is_read_from(guide, table.rows) }
   claim keys_rise(result) and are_spread(result, table, min_gap)
+  claim are_enough(result, table, tolerance, min_gap)
 
   var guides = even_guides(table, min_gap), band = 1
   while band < guides.size {
+    invariant 1 <= band <= guides.size
+    invariant every i in 1..band {
+      needs_no_more(table, guides[i - 1], guides[i], tolerance, min_gap)
+    }
+
     if extra_guide(table, guides[band - 1], guides[band], tolerance, min_gap) is some(guide) {
       guides.insert(band, guide)
     } else {
@@ -95,6 +125,7 @@ fn extra_guide(
 ) -> Curve? {
   claim if result is some(guide) { is_read_from(guide, table.rows) }
   claim if result is some(guide) { fits_between(table, lower, guide, upper, min_gap) }
+  claim if result is none { needs_no_more(table, lower, upper, tolerance, min_gap) }
 
   rows = table.rows.filter(row => lower.key < row.key < upper.key)
   target = try worst(compare([lower, upper], rows))

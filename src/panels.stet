@@ -2,7 +2,7 @@
 import ./accuracy { Comparison, compare, is_fair, matches_table, worst }
 import ./amounts { Amount }
 import ./curves { Curve, is_read_from, keys_rise }
-import ./guides { are_spread, choose_guides }
+import ./guides { are_enough, are_spread, choose_guides }
 import ./tables { Table }
 
 pub type Panel {
@@ -17,6 +17,7 @@ pub type Panel {
   claim is_fair(@misses.is_empty(), @guides, @table.rows, @tolerance)
   claim every guide in @guides { is_read_from(guide, @table.rows) }
   claim keys_rise(@guides) and are_spread(@guides, @table, @min_gap)
+  claim are_enough(@guides, @table, @tolerance, @min_gap)
 
 pub fn Panel.new(table: Table, tolerance: Amount, min_gap: Amount) -> Panel {
   claim result.table == table and result.tolerance == tolerance and result.min_gap == min_gap

@@ -76,3 +76,74 @@ test "curves span the table, and no added curve crowds another" (rises: List<Ris
     expect keys.size == 2 or keys[i] - keys[i - 1] >= Amount.units(gap)
   }
 }
+
+// A first panel's keys are altitudes, and its gaps are distances. Its reference is the middle
+// column.
+fn takeoff(rows: [(Amount, List<Amount?>)]) -> Table {
+  var table = Table(tables.Quantity { name: "Temperature", unit: "C" }, [0, 15, 35], reference: 1)
+  for (key, cells) in rows { table.add_row(Curve { key, cells }) }
+  table
+}
+
+test "a first panel gets a curve for a miss in any column" {
+  // On the straight line between its neighbors, this row would be 550, 650 and 750.
+  var cells: List<Amount?> = [550, 650, 750]
+  (column, raised) = each((0, 556), (1, 656), (2, 756))
+  cells[column] = Amount.units(1000) * raised
+  table = takeoff([(0, [500, 600, 700]), (500, cells), (8000, [1300, 1400, 1500])])
+  tight = Panel(table, tolerance: 1, min_gap: 20)
+  expect tight.keys() == [0, 500, 1000, 2000, 3000, 4000, 5000, 6000, 7000, 8000]
+  expect not tight.is_flagged() and not Panel(table, tolerance: 6, min_gap: 20).keys().has(500)
+}
+
+test "a first panel's room is measured in distance, and not in altitude" {
+  steep = takeoff([(0, [500, 600, 700]), (1, [590, 620, 790]), (8000, [1300, 1400, 1500])])
+  expect Panel(steep, tolerance: 1, min_gap: 20).keys()[..2] == [0, 1]
+  expect not Panel(steep, tolerance: 1, min_gap: 20).is_flagged()
+
+  level = takeoff([(0, [500, 600, 700]), (4000, [590, 619, 790]), (8000, [600, 638, 800])])
+  expect Panel(level, tolerance: 1, min_gap: 20).keys() == [0, 8000]
+  expect Panel(level, tolerance: 1, min_gap: 20).is_flagged()
+}
+
+// How much higher a generated row of a first panel is than the one before, and where it ends early.
+data Climb {
+  altitude: u16,
+  cold: u8,
+  standard: u8,
+  hot: u8,
+  is_cold_blank: Bool,
+  is_hot_blank: Bool,
+}
+
+fn climbing_table(climbs: [Climb]) -> Table {
+  var key: Amount = -1000, cold: Amount = 500, standard: Amount = 600, hot: Amount = 700
+  var rows: List<(Amount, List<Amount?>)> = [(key, [cold, standard, hot])]
+  for climb in climbs {
+    key += Amount.units(1000) * (Int(climb.altitude) + 1)
+    cold += Amount.units(1000) * climb.cold
+    standard += Amount.units(1000) * climb.standard
+    hot += Amount.units(1000) * climb.hot
+    rows.push(
+      (
+        key,
+        [
+          if climb.is_cold_blank { none } else { cold },
+          standard,
+          if climb.is_hot_blank { none } else { hot },
+        ],
+      )
+    )
+  }
+
+  takeoff(rows)
+}
+
+test "a first panel is never flagged if there's room for a curve at every row" (
+  climbs: List<Climb>,
+  tolerance: u16,
+) {
+  closest_rows = climbs.map(climb => Int(climb.standard)).min() else 1
+  panel = Panel(climbing_table(climbs), Amount.units(tolerance), Amount.units(1000) * closest_rows)
+  expect not panel.is_flagged()
+}

@@ -11,6 +11,7 @@ import re
 import subprocess
 import xml.etree.ElementTree as xml
 from collections import Counter, namedtuple
+from functools import cache
 
 Table = namedtuple("Table", "columns reference rows")  # rows maps a key to its cells.
 Writing = namedtuple("Writing", "words x y degrees size anchor")  # x and y are on the baseline.
@@ -127,9 +128,11 @@ class Picture:
     def points(element):
         return [tuple(map(float, point.split(","))) for point in element.get("points").split()]
 
+    @cache
     def all(self, name):
         return [e for e in self.elements if e.get("class") == name]
 
+    @cache
     def lines(self, name):
         return [self.points(e) for e in self.all(name)]
 
@@ -143,6 +146,7 @@ class Picture:
         [sheet] = [e.text for e in self.elements if e.tag.endswith("style")]
         return dict(re.findall(r"([\w-]+): ([^; ]+)", re.search(rf"\.{name} {{(.*)}}", sheet)[1]))
 
+    @cache
     def writings(self, name):
         found = []
         for e in self.all(name):
@@ -296,6 +300,20 @@ def find_misses(guides, table, tolerance):
     return misses
 
 
+def check_spacing(picture, panel, table, tolerance):
+    """Checks that curves are 1/50 of the scale apart, and that only this keeps one from a missed row."""
+    guides = exact_guides(picture, panel, table)
+    assert (min(guides), max(guides)) == (min(table.rows), max(table.rows)), "an end row isn't drawn"
+    low, _, high, _ = picture.scale
+    least_gap = (high - low) / 50
+    starts = [round(cells[table.reference], 3) for cells in guides.values()]
+    gaps = [round(upper - lower, 3) for lower, upper in zip(starts, starts[1:])]
+    assert len(guides) == 2 or all(gap >= least_gap for gap in gaps), "two curves are too close"
+    for key, _ in find_misses(guides, table, tolerance):
+        room = min(abs(table.rows[key][table.reference] - start) for start in starts)
+        assert room < least_gap, "a missed row has room for a curve"
+
+
 def check_rings(picture, tables, tolerance):
     missed = [
         (picture.x(panel, table, table.columns[column]), picture.y(table.rows[key][column]))
@@ -376,6 +394,7 @@ def check_panels(run, tables, tolerance):
         check_axis(picture, panel, table)
         check_labels(picture, panel)
         check_guides(picture, panel, table, tolerance)
+        check_spacing(picture, panel, table, tolerance)
     return picture
 
 
