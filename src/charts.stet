@@ -1,6 +1,6 @@
 // A whole chart, worked out but not yet drawn.
 import ./amounts { Amount, round_step }
-import ./example { Leg, is_unbroken, trace_example }
+import ./example { Leg, is_unbroken, is_worked, trace_example }
 import ./panels { Panel }
 import ./tables { Sheet, Table }
 
@@ -20,6 +20,7 @@ pub type Chart {
   pub readonly legs: List<Leg>,
 }
   claim @legs.size == @panels.size and is_unbroken(@legs)
+  claim is_worked(@legs, @panels, @sheet.example)
   claim @panels.size == @sheet.tables.size and every i, panel in @panels {
     panel.table == @sheet.tables[i] and panel.tolerance == @sheet.tolerance
   }

@@ -1,6 +1,6 @@
 // Traces the worked example through the panels, as a student's pencil would.
-import ./amounts { Amount, interpolate }
-import ./curves { Curve, curve_at }
+import ./amounts { Amount, interpolate, is_on_line }
+import ./curves { Curve, curve_at, is_read_from }
 import ./panels { Panel }
 import ./tables { Conditions, Sheet, Table }
 
@@ -21,11 +21,61 @@ pub spec fn is_unbroken(legs: [Leg]) -> Bool {
   every i in 1..legs.size { legs[i - 1].exit.distance == legs[i].entry.distance }
 }
 
+// Whether each leg follows its panel's guides, from the altitude or the distance that it's given to
+// its own setting.
+pub spec fn is_worked(legs: [Leg], panels: [Panel], conditions: Conditions) -> Bool {
+  legs.size <= panels.size and legs.size <= conditions.settings.size and every i, leg in legs {
+    key = if i == 0 { conditions.altitude } else { legs[i - 1].exit.distance }
+    leg.exit.setting == conditions.settings[i]
+      and is_traced(leg, panels[i].table, panels[i].guides, key)
+  }
+}
+
+// Whether the leg keeps the place that `key` has among the family's curves.
+pub spec fn is_traced(leg: Leg, table: Table, family: [Curve], key: Amount) -> Bool {
+  any line: Curve {
+    line.key == key
+      and is_read_from(line, family)
+      and (runs_along(leg, table, line, 1) or runs_along(leg, table, line, -1))
+  }
+}
+
+// Whether the leg starts where `line` crosses the reference, bends with it at every column on its
+// way, and stops on it. `step` is 1 to the right, and -1 to the left.
+pub spec fn runs_along(leg: Leg, table: Table, line: Curve, step: Int) -> Bool {
+  last = table.reference + step * leg.bends.size
+  is_corner(leg.entry, table, line, table.reference)
+    and (every i, bend in leg.bends {
+      is_corner(bend, table, line, table.reference + step * (i + 1))
+    })
+    and (leg.bends.is_empty() and leg.exit == leg.entry
+      or is_on_stretch(leg.exit, table, line, last, last + step)
+      or is_on_stretch(leg.exit, table, line, last + step, last))
+}
+
+pub spec fn is_corner(point: Point, table: Table, line: Curve, column: Int) -> Bool {
+  0 <= column < min(table.columns.size, line.cells.size)
+    and table.columns[column] == point.setting
+    and line.cells[column] == point.distance
+}
+
+// Whether the point is on `line` between two columns, of which `low` has the lower setting.
+pub spec fn is_on_stretch(point: Point, table: Table, line: Curve, low: Int, high: Int) -> Bool {
+  size = min(table.columns.size, line.cells.size)
+  0 <= low < size
+    and 0 <= high < size
+    and table.columns[low] <= point.setting <= table.columns[high]
+    and line.cells[low] is some(from)
+    and line.cells[high] is some(to)
+    and is_on_line(point.setting, point.distance, table.columns[low], from, table.columns[high], to)
+}
+
 // Returns a leg for each panel.
 pub fn trace_example(panels: [Panel], conditions: Conditions) -> List<Leg> {
   require conditions.settings.size == panels.size
   require every i in 1..panels.size { panels[i].table.is_correction() }
   claim if succeeds { result.size == panels.size and is_unbroken(result) }
+  claim if succeeds { is_worked(result, panels, conditions) }
 
   var legs = List<Leg>()
   for index, panel in panels {
@@ -72,6 +122,10 @@ fn follow(table: Table, family: [Curve], key: Amount, setting: Amount) -> Leg? {
     leg.entry.distance == key
   }
 
+  claim if result is some(leg) {
+    leg.exit.setting == setting and is_traced(leg, table, family, key)
+  }
+
   pencil = try curve_at(family, key)
   entry = try point_at(table, pencil, table.reference)
   if setting == entry.setting { return Leg { entry, bends: [], exit: entry } }
@@ -80,6 +134,13 @@ fn follow(table: Table, family: [Curve], key: Amount, setting: Amount) -> Leg? {
   direction = if (setting > entry.setting) == columns_rise { 1 } else { -1 }
   var bends = List<Point>(), column: Int = table.reference
   loop {
+    invariant column == table.reference + direction * bends.size
+    invariant every i, bend in bends {
+      is_corner(bend, table, pencil, table.reference + direction * (i + 1))
+    }
+
+    invariant is_corner(bends.last() else entry, table, pencil, column)
+
     column += direction
     next = try point_at(table, pencil, column)
     if point_between(bends.last() else entry, next, setting) is some(exit) {
