@@ -100,6 +100,8 @@ fn compare_row(guides: [Curve], row: Curve) -> List<Comparison> {
     }
   }
 
+  claim every point in result { point.key == row.key }
+
   pencil = curve_at(guides, row.key)
   prove every tolerance: Amount {
     every column in 0..row.cells.size {
@@ -129,6 +131,10 @@ pub fn compare(guides: [Curve], rows: [Curve]) -> List<Comparison> {
     if keys_rise(guides) {
       is_fair(result.all(point => not point.is_miss(tolerance)), guides, rows, tolerance)
     }
+  }
+
+  claim every point in result {
+    any row in rows { point.key == row.key }
   }
 
   var points = List<Comparison>()

@@ -1,6 +1,6 @@
 // Chooses a panel's guide curves: evenly spaced ones first, and then more wherever reading between
 // them misses the table.
-import ./accuracy { can_be_read_between, compare, worst }
+import ./accuracy { can_all_be_read, can_be_read_between, compare, worst }
 import ./amounts { Amount, multiples, round_step }
 import ./curves { Curve, curve_at, is_read_from, keys_rise }
 import ./tables { Table }
@@ -64,11 +64,34 @@ pub spec fn are_enough(guides: [Curve], table: Table, tolerance: Amount, gap: Am
   }
 }
 
+// Whether a curve could be drawn for every row.
+pub spec fn is_roomy(table: Table, gap: Amount) -> Bool {
+  gap >= 0 and every i in 0..table.rows.size {
+    every j in i + 1..table.rows.size { are_apart(table, table.rows[i], table.rows[j], gap) }
+  }
+}
+
+// Whether this curve leaves room for every other row's.
+pub spec fn leaves_room(curve: Curve, table: Table, gap: Amount) -> Bool {
+  every row in table.rows {
+    if row.key < curve.key {
+      are_apart(table, row, curve, gap)
+    } else if row.key > curve.key {
+      are_apart(table, curve, row, gap)
+    } else {
+      row == curve
+    }
+  }
+}
+
 // `min_gap` is how close together two curves may be on the reference line.
 pub fn choose_guides(table: Table, tolerance: Amount, min_gap: Amount) -> List<Curve> {
   claim every guide in result { is_read_from(guide, table.rows) }
   claim keys_rise(result) and are_spread(result, table, min_gap)
   claim are_enough(result, table, tolerance, min_gap)
+  claim if is_roomy(table, min_gap) {
+    every guide in result { leaves_room(guide, table, min_gap) }
+  }
 
   var guides = even_guides(table, min_gap), band = 1
   while band < guides.size {
@@ -91,6 +114,9 @@ pub fn choose_guides(table: Table, tolerance: Amount, min_gap: Amount) -> List<C
 fn even_guides(table: Table, min_gap: Amount) -> List<Curve> {
   claim every guide in result { is_read_from(guide, table.rows) }
   claim keys_rise(result) and are_spread(result, table, min_gap)
+  claim if is_roomy(table, min_gap) {
+    every guide in result { leaves_room(guide, table, min_gap) }
+  }
 
   first = table.first_row()
   last = table.last_row()
@@ -109,6 +135,9 @@ fn even_guides(table: Table, min_gap: Amount) -> List<Curve> {
 // A round curve right beside a row would leave no room for that row's own, which may be needed.
 fn prefer_nearby_row(table: Table, guide: Curve, min_gap: Amount) -> Curve {
   claim result == guide or table.rows.has(result)
+  claim if is_roomy(table, min_gap) and is_read_from(guide, table.rows) {
+    leaves_room(result, table, min_gap)
+  }
 
   nearby = table.rows.filter(row => separation(table, row, guide).abs() < min_gap)
   nearby.min_by(row => (row.key - guide.key).abs()) else guide
@@ -126,18 +155,62 @@ fn extra_guide(
   claim if result is some(guide) { is_read_from(guide, table.rows) }
   claim if result is some(guide) { fits_between(table, lower, guide, upper, min_gap) }
   claim if result is none { needs_no_more(table, lower, upper, tolerance, min_gap) }
+  claim if is_roomy(table, min_gap)
+      and leaves_room(lower, table, min_gap)
+      and leaves_room(upper, table, min_gap)
+      and result is some(guide) {
+    table.rows.has(guide)
+  }
 
   rows = table.rows.filter(row => lower.key < row.key < upper.key)
-  target = try worst(compare([lower, upper], rows))
+  points = compare([lower, upper], rows)
+
+  // This step and the next keep the proof's search short.
+  prove if points.all(point => not point.is_miss(tolerance)) {
+    needs_no_more(table, lower, upper, tolerance, min_gap)
+  } by {
+    readable_band_needs_no_more(table, lower, upper, rows, tolerance, min_gap)
+  }
+
+  target = try worst(points)
   if not target.is_miss(tolerance) { return none }
 
   fine_step = round_step(table.last_row().key - table.first_row().key, fine_step_count)
   keys = rows.map(row => row.key) + multiples(fine_step, lower.key, upper.key)
   with_room = keys.filter(key => has_room(table, lower, guide_at(table, key), upper, min_gap))
+
+  // A row with room for its curve is always among the choices.
+  prove every row in table.rows {
+    if fits_between(table, lower, row, upper, min_gap) { with_room.has(row.key) }
+  }
+
   guide_at(table, try with_room.min_by(key => (key - target.key).abs()))
 }
 
+proof fn readable_band_needs_no_more(
+  table: Table,
+  lower: Curve,
+  upper: Curve,
+  rows: [Curve],
+  tolerance: Amount,
+  gap: Amount,
+) {
+  require every row in table.rows {
+    if lower.key < row.key < upper.key { rows.has(row) }
+  }
+
+  claim if lower.key >= upper.key
+      or can_all_be_read([lower, upper], rows, 2 * tolerance.units + 1) {
+    needs_no_more(table, lower, upper, tolerance, gap)
+  }
+}
+
 fn guide_at(table: Table, key: Amount) -> Curve {
+  claim result.key == key and is_read_from(result, table.rows)
+  claim every row in table.rows {
+    if row.key == key { result == row }
+  }
+
   curve_at(table.rows, key) else panic("a guide's key is within the table's rows")
 }
 

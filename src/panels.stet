@@ -1,8 +1,8 @@
 // A table, with the guide curves that stand for it and how well they do.
-import ./accuracy { Comparison, compare, is_fair, matches_table, worst }
+import ./accuracy { Comparison, can_all_be_read, compare, is_fair, matches_table, worst }
 import ./amounts { Amount }
 import ./curves { Curve, is_read_from, keys_rise }
-import ./guides { are_enough, are_spread, choose_guides }
+import ./guides { are_enough, are_spread, choose_guides, is_roomy }
 import ./tables { Table }
 
 pub type Panel {
@@ -18,6 +18,10 @@ pub type Panel {
   claim every guide in @guides { is_read_from(guide, @table.rows) }
   claim keys_rise(@guides) and are_spread(@guides, @table, @min_gap)
   claim are_enough(@guides, @table, @tolerance, @min_gap)
+  // The curves that were chosen never stand in the way of a table that could have been matched.
+  claim if is_roomy(@table, @min_gap) and @tolerance >= 0 {
+    can_all_be_read(@guides, @table.rows, 2 * @tolerance.units + 1)
+  }
 
 pub fn Panel.new(table: Table, tolerance: Amount, min_gap: Amount) -> Panel {
   claim result.table == table and result.tolerance == tolerance and result.min_gap == min_gap
