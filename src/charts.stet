@@ -13,6 +13,14 @@ const gaps_in_scale = 50
 // The vertical scale, which all the panels share.
 pub data Scale { low: Amount, high: Amount, step: Amount } where low < high and step > 0
 
+pub spec fn Scale.holds(self, table: Table) -> Bool {
+  every row in table.rows {
+    every cell in row.cells {
+      if cell is some(distance) { @low <= distance <= @high }
+    }
+  }
+}
+
 pub type Chart {
   pub readonly sheet: Sheet,
   pub readonly scale: Scale,
@@ -24,6 +32,7 @@ pub type Chart {
   claim @panels.size == @sheet.tables.size and every i, panel in @panels {
     panel.table == @sheet.tables[i] and panel.tolerance == @sheet.tolerance
   }
+  claim every table in @sheet.tables { @scale.holds(table) }
   // The least gap is 1/50 of the scale, rounded up to a thousandth.
   claim every panel in @panels {
     0 <= 50 * panel.min_gap.units - (@scale.high.units - @scale.low.units) < 50
@@ -42,6 +51,8 @@ pub fn Chart.answer(self) -> Amount { @legs[@legs.size - 1].exit.distance }
 
 // Returns a scale that holds every tabulated distance, and begins and ends at round numbers.
 fn scale_for(all_tables: [Table]) -> Scale {
+  claim every table in all_tables { result.holds(table) }
+
   distances = all_tables.flat_map(table => table.distances())
   least = distances.min() else panic("a table has at least one point")
   most = distances.max() else panic("a table has at least one point")

@@ -50,6 +50,12 @@ pub fn Table.first_row(self) -> read Curve { @rows[0] }
 pub fn Table.last_row(self) -> read Curve { @rows[@rows.size - 1] }
 
 pub fn Table.distances(self) -> List<Amount> {
+  claim every row in @rows {
+    every cell in row.cells {
+      if cell is some(distance) { result.has(distance) }
+    }
+  }
+
   @rows.flat_map(row => row.cells.filter_map(cell => cell))
 }
 
