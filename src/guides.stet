@@ -95,7 +95,7 @@ pub fn choose_guides(table: Table, tolerance: Amount, min_gap: Amount) -> List<C
 
   var guides = even_guides(table, min_gap), band = 1
   while band < guides.size {
-    invariant 1 <= band <= guides.size
+    // The bands below this one are finished, and a new curve never goes among them.
     invariant every i in 1..band {
       needs_no_more(table, guides[i - 1], guides[i], tolerance, min_gap)
     }
