@@ -24,6 +24,7 @@
 ## Other rules
 - Tables are read in straight lines between their rows and columns, so curves bend only at columns.
 - A table's first and last rows are always drawn, however close together they are.
+- A curve is only ever drawn for a row or for a round number, even if another would just fit.
 - A curve at a round number gives way to a row that's too close to be drawn beside it.
 - A curve between two rows ends where the shorter row does.
 - A curve with data only at the reference is a dot, which is wider than the reference line.

@@ -57,17 +57,35 @@ reference is one of them. Rows rise, and can be blank only at their ends.
 ## How sure it is
 
 Proved, of the numbers that the picture is drawn from:
-- A panel is flagged exactly when some tabulated point can't be read from its guide curves within
-  the file's tolerance. Reading means keeping the same share of the way between two neighboring
-  curves, to the nearest thousandth.
-- In any column where a guide curve shows a distance, the table has data on that curve or on both
-  sides of it, and the distance lies within that data.
-- The example enters each panel at exactly the distance with which it left the one before.
+- **Flags.** A panel is flagged exactly when some tabulated point can't be read from its guide curves
+  within the file's tolerance. Reading means keeping the same share of the way between two
+  neighboring curves, to the nearest thousandth. This is also proved against exact arithmetic that
+  doesn't use the program's way of reading, to within the half thousandth that's rounded off.
+- **Enough curves.** Any row that has room for a curve of its own, 1/50 of the scale from the curves
+  on both sides, can be read within the tolerance. If a table's rows are all that far apart, all of
+  it can be. Both hold to within the same half thousandth.
+- **Spacing.** A panel's curves are in order of their numbers, from the table's first row to its
+  last. Unless it has only those two, they're at least 1/50 of the scale apart on the reference line.
+- **No invented data.** In any column where a guide curve shows a distance, the table has data on
+  that curve or on both sides of it, and the distance lies within that data. The scale holds every
+  tabulated distance.
+- **The example.** In each panel it starts on the reference line, at its altitude or at exactly the
+  distance with which it left the panel before. It keeps its place between the guide curves, bends
+  at each column, and stops at that panel's setting, with each distance to the nearest thousandth.
 
-Checked on every run: that each correction changes nothing at its reference, which the last proof
-needs, and that the example stays within the data.
+The proofs start from the tables as they were read, and stop before anything is drawn or worded.
+They're about the charts that get made, and don't say that a run finishes or that a file is accepted.
 
-Only tested: reading the file; the curves' order and spacing, and that enough are added; the
-example's path inside a panel; the labels, the summary and all of the drawing, including the shared
-scale. test/measure_picture.py, which needs Python 3, measures the finished SVG against 200 made-up
-sets of tables.
+Checked on every run: that each correction changes nothing at its reference, which the example's
+proof needs, and that the example stays within the data.
+
+Only tested:
+- Reading the file, and that an example is refused only if the data or the curves run out.
+- Which round numbers get curves, that a curve is added only for a miss, and which points are listed
+  and ringed as missed.
+- The summary, and all of the drawing, including that a height means the same in every panel.
+
+test/measure_picture.py, which needs Python 3, measures the finished SVG for 200 made-up sets of
+tables, with and without `--blank`. It checks the curves, the numbers on every axis and both scales,
+that each label is nearest to its own curve, the rings, and the example's line, captions and tag.
+It estimates the width of text and renders nothing, so a viewer's font could make words overlap.
