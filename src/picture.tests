@@ -30,6 +30,20 @@ test "a curve with data in only one column is a dot" {
   expect not svg_of(small).contains("class='dot'")
 }
 
+// Returns a chart file with one panel and no tolerance. Its example starts at 0.
+fn one_panel(columns: Str, rows: Str) -> Text {
+  heading = "title T\nscale S\ncurves Altitude\ntolerance 0\nexample 0 0"
+  "{heading}\npanel P\nreference 0\ncolumns {columns}\n{rows}"
+}
+
+test "a curve that the reference line would cover has a dot in each column" {
+  svg = svg_of(one_panel("0 1 1020", "0 0 0 1400\n0.001 700 714 -"))
+  expect lines_of(svg, "guide")[1] == "96,390 97,384.2"
+  expect svg.contains("<circle class='dot' cx='96' cy='390' r='3.4'/>")
+  expect svg.contains("<circle class='dot' cx='97' cy='384.2' r='3.4'/>")
+  expect svg.count("class='dot'") == 2
+}
+
 test "the builder's words can't become markup" {
   svg = svg_of(small_with(each("Small", "Roll", "Weight"), "<b> & co"))
   expect svg.contains("&lt;b&gt; &amp; co") and not svg.contains("<b>")
