@@ -100,6 +100,22 @@ def make_tables(rng, row_count, column_count):
     return tables
 
 
+def make_cramped_table(rng):
+    """Makes a table that's awkward to draw. It reaches both ends of the scale, its curves bend
+    sharply and often stop short, and one column is right beside the reference."""
+    setting = rng.randrange(-400, 400)
+    columns = sorted({setting, setting + rng.choice([-4, -1, 1, 4]), *rng.sample(range(-500, 500), 3)})
+    reference = columns.index(setting)
+    factors = [rng.uniform(max(1 - abs(at - setting) / 100, 0.6), 1) for at in columns]
+    rows = {}
+    for key in [400, *sorted(rng.sample(range(420, 1000, 20), rng.randint(0, 6))), 1000]:
+        first, last = 0, len(columns) - 1
+        if rng.random() < 0.3:
+            first, last = rng.randint(0, reference), rng.randint(reference, last)
+        rows[key] = [round(400 + (key - 400) * f) if first <= c <= last else None for c, f in enumerate(factors)]
+    return Table(columns, reference, rows)
+
+
 def run_program(tables, tolerance, example, *options):
     lines = [["title T"], ["scale Roll (ft)"], ["curves Altitude (ft)"]]
     lines += [["tolerance", tolerance], ["example", *example]]
@@ -231,13 +247,17 @@ def check_axis(picture, panel, table):
     assert all(abs(spot[0] - x) < RULER for spot in picture.lines("reference")[panel]), "wrong reference"
 
 
-def check_labels(picture, panel):
+def check_labels(picture, panel, is_cramped):
     """Checks that each label is beside its own curve, and nearer to it than to any other."""
     curves = picture.labeled_curves(panel)
     for own, (line, label) in enumerate(curves):
         assert label.anchor == "middle" and abs(label.degrees) <= 90, "a label is upside down or off center"
         gap = gap_between(midline(label), line)
         assert gap < 9.1, "a label is away from its curve"
+
+        # A short curve may be hemmed in by a steep one, with no place that's nearer to its own.
+        if is_cramped and sum(map(math.dist, line, line[1:])) < math.dist(*midline(label)):
+            continue
         others = [other for at, (other, _) in enumerate(curves) if at != own]
         assert all(gap_between(midline(label), other) > gap for other in others), "a label names another curve"
 
@@ -250,14 +270,21 @@ def check_breaks(picture):
 
 
 def check_ink(picture):
-    """Checks that the lines can be seen, even a curve that's only a point on the reference line."""
+    """Checks that the lines can be seen, even a curve that never leaves the reference line."""
     paper = picture.style("paper")["fill"]
     for name in ["grid", "reference", "guide", "example", "riser", "miss"]:
         style = picture.style(name)
         assert style["stroke"] not in ("none", paper) and float(style["stroke-width"]) > 0.5, f"no {name} shows"
-    points = [line[0] for line in picture.lines("guide") if len(set(line)) == 1]
-    assert picture.circles("dot") == points and picture.style("dot")["fill"] not in ("none", paper)
+    assert picture.style("dot")["fill"] not in ("none", paper)
     hidden = float(picture.style("reference")["stroke-width"]) / 2
+    dots, may_have_dots = set(picture.circles("dot")), set()
+    for panel, [(reference_x, _), _] in enumerate(picture.lines("reference")):
+        for line, _ in picture.labeled_curves(panel):
+            reach = max(abs(x - reference_x) for x, _ in line)
+            assert reach > hidden + 1 or set(line) <= dots, "the reference line hides a curve"
+            if reach < hidden + 2:
+                may_have_dots |= set(line)
+    assert dots <= may_have_dots, "a dot stands for no hidden curve"
     assert all(float(dot.get("r")) > hidden + 1 for dot in picture.all("dot")), "a dot is hidden"
 
 
@@ -381,7 +408,7 @@ def check_captions(picture, key, settings, readings):
     assert abs(answer.y - answer.size * DIGIT_HEIGHT / 2 - tag) < 2 and answer.x > picture.edges[-1][1]
 
 
-def check_panels(run, tables, tolerance):
+def check_panels(run, tables, tolerance, is_cramped=False):
     """Checks all that a student needs, which has to be right with or without the example."""
     assert run.stdout, run.stderr
     picture = Picture(run.stdout)
@@ -392,7 +419,7 @@ def check_panels(run, tables, tolerance):
     check_rings(picture, tables, tolerance)
     for panel, table in enumerate(tables):
         check_axis(picture, panel, table)
-        check_labels(picture, panel)
+        check_labels(picture, panel, is_cramped)
         check_guides(picture, panel, table, tolerance)
         check_spacing(picture, panel, table, tolerance)
     return picture
@@ -435,6 +462,17 @@ def check_chart(seed, row_count, column_count):
     return first_code
 
 
+def check_cramped_chart(seed):
+    print("cramped seed", seed)
+    rng = random.Random(seed)
+    tables = [make_cramped_table(rng) for _ in range(rng.randint(1, 4))]
+    example = [rng.randint(400, 1000), *(table.columns[table.reference] for table in tables)]
+    options = rng.choice([[], ["--blank"]])
+    check_panels(run_program(tables, 5, example, *options), tables, 5, is_cramped=True)
+
+
+for seed in range(100):
+    check_cramped_chart(seed)
 codes = Counter(check_chart(seed, 1 + seed % 17, 2 + seed % 7) for seed in range(200))
 assert codes[0] >= 50 and codes[1] >= 25 and codes[2] >= 25, f"too few charts of one kind: {codes}"
 check_chart(200, row_count=800, column_count=100)
