@@ -27,7 +27,7 @@
 - A curve is only ever drawn for a row or for a round number, even if another would just fit.
 - A curve at a round number gives way to a row that's too close to be drawn beside it.
 - A curve between two rows ends where the shorter row does.
-- A curve with data only at the reference is a dot, which is wider than the reference line.
+- A curve that never gets clear of the reference line has a dot, wider than that line, at each point.
 - A label is nearer to its own curve than to any other, unless curves run together and leave no such
   place. It goes above its curve or in a break in it, and failing that, below it or past one end.
 - A tabulated point that no guide curves reach is a miss, whatever the tolerance.

@@ -16,6 +16,8 @@ const axis_step_count = 7
 const fine_axis_step_count = 50
 const fine_scale_step_count = 100
 
+const dot_radius = 3.4
+
 pub fn draw(chart: Chart, shows_example: Bool = true) -> Text {
   page = Page(chart)
   var parts: List<Html> = [
@@ -30,7 +32,7 @@ pub fn draw(chart: Chart, shows_example: Bool = true) -> Text {
     frame = page.frame(index, panel.table)
     parts.push(outline("frame", frame))
     parts.push(reference_line(frame))
-    for guide in panel.guides { parts.push(guide_curve(frame.path(guide))) }
+    for guide in panel.guides { parts.push(guide_curve(frame.path(guide), frame)) }
   }
 
   for index, panel in chart.panels {
@@ -125,10 +127,11 @@ fn axis(frame: Frame) -> Html {
   Html.join(parts)
 }
 
-// A curve with data in just one column is on the reference line, which would hide a pen's dot.
-fn guide_curve(path: [Spot]) -> Html {
+// The reference line would hide a curve that never gets clear of it, so its points get wider dots.
+fn guide_curve(path: [Spot], frame: Frame) -> Html {
   line = polyline("guide", path)
-  if path.size > 1 { line } else { Html.join([line, circle("dot", path[0], 3.4)]) }
+  if path.any(spot => (spot.x - frame.reference_x()).abs() > dot_radius) { return line }
+  Html.join([line, Html.join(path.map(spot => circle("dot", spot, dot_radius)))])
 }
 
 // Says how well a panel matches its table. A flagged one is tinted, and its missed points are
