@@ -44,6 +44,30 @@ test "a curve that the reference line would cover has a dot in each column" {
   expect svg.count("class='dot'") == 2
 }
 
+// Returns the baseline of the level text that has this class and these words.
+fn baseline_of(svg: Str, class: Str, words: Str) -> F64 {
+  for line in svg.lines() {
+    place = line.strip_prefix("<text class='{class}' transform='translate(") else continue
+    if line.ends_with(">{words}</text>") {
+      return place.cut(')').0.cut(' ').1?.to_float() else panic("a place has an x and a y")
+    }
+  }
+
+  panic("the words are on the picture")
+}
+
+// Digits are 0.72 of their font's size high, and a label's white edge is 1.5 wide.
+test "a label above the top of the scale stays off the reference line's name" {
+  svg = svg_of(one_panel("0 1", "0 0 0\n0.001 1400 -"))
+  label_top = baseline_of(svg, "label", "0.001") - 0.72 * 10.5 - 1.5
+  expect baseline_of(svg, "strong", "REFERENCE LINE") < label_top
+}
+
+test "a label below the bottom of the scale stays off the axis's numbers" {
+  svg = svg_of(one_panel("0 1 40", "0 0 0 0\n0.001 30 5 5\n0.002 1400 1400 1400"))
+  expect baseline_of(svg, "label", "0") + 1.5 < baseline_of(svg, "number", "20") - 0.72 * 12.0
+}
+
 test "the builder's words can't become markup" {
   svg = svg_of(small_with(each("Small", "Roll", "Weight"), "<b> & co"))
   expect svg.contains("&lt;b&gt; &amp; co") and not svg.contains("<b>")
