@@ -57,6 +57,15 @@ def midline(label):
     return [(label.x + along * cos + up * sin, label.y + along * sin - up * cos) for along in (-reach, reach)]
 
 
+def outline(writing):
+    """The line around a piece of text's letters."""
+    sin, cos = math.sin(math.radians(writing.degrees)), math.cos(math.radians(writing.degrees))
+    width, height = len(writing.words) * writing.size * DIGIT_WIDTH, writing.size * DIGIT_HEIGHT
+    start = {"start": 0, "middle": -width / 2, "end": -width}[writing.anchor]
+    corners = [(start, 0), (start + width, 0), (start + width, height), (start, height), (start, 0)]
+    return [(writing.x + along * cos + up * sin, writing.y + along * sin - up * cos) for along, up in corners]
+
+
 def read_family(family, key, column):
     """Reads between the curves of a family. Gives None where there's nothing to read."""
     if key in family:
@@ -262,6 +271,20 @@ def check_labels(picture, panel, is_cramped):
         assert all(gap_between(midline(label), other) > gap for other in others), "a label names another curve"
 
 
+def check_words(picture):
+    """Checks that no piece of text is written over another."""
+    classes = {e.get("class") for e in picture.elements}
+    boxes = sorted((outline(writing) for name in classes for writing in picture.writings(name)), key=min)
+    extents = [(min(xs), max(xs), min(ys), max(ys)) for xs, ys in (zip(*box) for box in boxes)]
+    for at, (_, right, top, bottom) in enumerate(extents):
+        for other in range(at + 1, len(boxes)):
+            other_left, _, other_top, other_bottom = extents[other]
+            if other_left > right:
+                break
+            if other_top <= bottom and top <= other_bottom:
+                assert gap_between(boxes[at], boxes[other]) > 0, "words are written over each other"
+
+
 def check_breaks(picture):
     """Checks that a curve is only rubbed out where a label is written over it."""
     midlines = [midline(label) for label in picture.writings("label")]
@@ -414,6 +437,7 @@ def check_panels(run, tables, tolerance, is_cramped=False):
     picture = Picture(run.stdout)
     assert run.returncode == (1 if picture.all("flagged") else 0)
     check_scales(picture)
+    check_words(picture)
     check_breaks(picture)
     check_ink(picture)
     check_rings(picture, tables, tolerance)
