@@ -30,6 +30,7 @@
 - A curve that never gets clear of the reference line has a dot, wider than that line, at each point.
 - A label is nearer to its own curve than to any other, unless curves run together and leave no such
   place. It goes above its curve or in a break in it, and failing that, below it or past one end.
+- A label stays in its own panel and off other words, unless its curve leaves it no such place.
 - A tabulated point that no guide curves reach is a miss, whatever the tolerance.
 - An example that leaves the data, or that a flagged panel's curves don't reach, is refused, even
   with `--blank`, and nothing is written.

@@ -20,7 +20,8 @@ const cost_of_breaking_curve = 1.5
 const cost_of_pixel_astray = 0.004
 
 // A label goes above its curve if there's room, and otherwise in a break in it, as on a contour
-// map. If that would seem to name another curve, it may go below its own, or beyond an end of it.
+// map. If that would seem to name another curve, or be over other words, it may go below its own,
+// or beyond an end of it.
 data Label { words: Text, center: Spot, degrees: F64, breaks_curve: Bool }
 
 // Returns the spot that's `along` the writing from the label's center, and `up` from there.
@@ -35,6 +36,8 @@ fn Label.spine(self) -> Segment {
   Segment { from: @offset(-reach, 0.0), to: @offset(reach, 0.0) }
 }
 
+fn Label.ends(self) -> List<Spot> { [@spine().from, @spine().to] }
+
 // Whether a reader would take this for the label of `paths[own]`, and of no other.
 fn Label.names(self, paths: [List<Spot>], own: Size) -> Bool {
   spine = @spine()
@@ -43,12 +46,21 @@ fn Label.names(self, paths: [List<Spot>], own: Size) -> Bool {
     and every at, path in paths { at == own or spine.clearance(path) > gap + clear_lead }
 }
 
+// Whether this is off all other words. A panel's only words are its labels.
+fn Label.is_legible(self, placed: [Label], frame: Frame) -> Bool {
+  reach = text_width(@words, font_size) / 2.0
+  spine = @spine()
+  is_inside = [-reach, reach].all(along => {
+    [-half_height, half_height].all(up => frame.keeps_for_labels(@offset(along, up)))
+  })
+
+  is_inside and placed.all(other => spine.clearance(other.ends()) > 2.0 * half_height)
+}
+
 pub fn draw(chart: Chart, index: Size, frame: Frame, shows_example: Bool) -> Html {
   var parts = List<Html>()
   for label in place_labels(chart, index, frame, shows_example) {
-    if label.breaks_curve {
-      parts.push(polyline("break", [label.spine().from, label.spine().to]))
-    }
+    if label.breaks_curve { parts.push(polyline("break", label.ends())) }
 
     lettering = Lettering { size: font_size, degrees: label.degrees }
     parts.push(text("label", label.words, label.offset(0.0, -half_height), lettering))
@@ -77,8 +89,8 @@ fn place_labels(chart: Chart, index: Size, frame: Frame, shows_example: Bool) ->
   var placed = List<Label>()
   for at, words in label_words(chart, index, paths) {
     nearby = copy obstacles + paths[..at].last_items(1) + paths[at + 1..].first_items(1)
-    label = choose_label(words, paths, at, nearby, frame)
-    obstacles.push([label.spine().from, label.spine().to])
+    label = choose_label(words, paths, at, nearby, placed, frame)
+    obstacles.push(label.ends())
     placed.push(label)
   }
 
@@ -90,21 +102,25 @@ fn choose_label(
   paths: [List<Spot>],
   own: Size,
   obstacles: [List<Spot>],
+  placed: [Label],
   frame: Frame,
 ) -> Label {
   usual = candidates(words, paths[own], frame)
   best = usual.min_by(label => cost_of(label, paths[own], obstacles, frame))
     else panic("every curve has a place for a label")
-  if best.names(paths, own) { return best }
+  if best.names(paths, own) and best.is_legible(placed, frame) { return best }
 
   below = usual
     .filter(label => not label.breaks_curve)
     .map(label => Label { ..label, center: label.offset(0.0, -2.0 * lift) })
   places = usual + below + beyond_ends(words, paths[own], frame)
   ranked = places.sorted_by(label => cost_of(label, paths[own], obstacles, frame))
+  legible = ranked.filter(label => label.is_legible(placed, frame))
 
-  // Curves that run together leave no such place.
-  ranked.first_where(label => label.names(paths, own)) else best
+  // Curves that run together may leave no place that's good in both ways.
+  legible.first_where(label => label.names(paths, own))
+    else ranked.first_where(label => label.names(paths, own))
+    else best
 }
 
 // In the first panel, the highest curve that's long enough also says what its number means.

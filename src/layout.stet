@@ -10,6 +10,10 @@ import ./tables { Table }
 pub const side_margin = 96.0
 pub const title_baseline = 52.0
 pub const line_height = 19.0
+
+// No other words come this near to a panel's top or bottom, so a curve there can have its label.
+pub const label_margin = 12.0
+
 const plot_height = 580.0
 const min_plot_width = 1020.0
 const min_panel_width = 300.0
@@ -53,6 +57,10 @@ pub fn Frame.middle(self) -> F64 { (@left + @right) / 2.0 }
 
 pub fn Frame.holds(self, spot: Spot) -> Bool {
   @left <= spot.x <= @right and @page.top <= spot.y <= @page.bottom()
+}
+
+pub fn Frame.keeps_for_labels(self, spot: Spot) -> Bool {
+  @left <= spot.x <= @right and @page.top - label_margin <= spot.y <= @page.bottom() + label_margin
 }
 
 pub fn Frame.x(self, setting: Amount) -> F64 {

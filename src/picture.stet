@@ -4,7 +4,7 @@ import ./amounts { multiples, round_step, show }
 import ./charts { Chart }
 import ./geometry { Spot }
 import ./labels
-import ./layout { Frame, Page, line_height, side_margin, text_width, title_baseline }
+import ./layout { Frame, Page, label_margin, line_height, side_margin, text_width, title_baseline }
 import ./pencil
 import ./shapes { Lettering, circle, horizontal, pixels, polyline, rectangle, text, vertical }
 import ./wording
@@ -116,9 +116,8 @@ fn axis(frame: Frame) -> Html {
   for setting in ticks {
     parts.push(vertical("grid", frame.x(setting), page.top, page.bottom() + 5.0))
     x = frame.keep_inside(frame.x(setting), text_width(show(setting), size))
-    parts.push(
-      text("number", show(setting), Spot { x, y: page.bottom() + 19.0 }, Lettering { size })
-    )
+    y = page.bottom() + label_margin + 11.0
+    parts.push(text("number", show(setting), Spot { x, y }, Lettering { size }))
   }
 
   at = Spot { x: frame.middle(), y: page.bottom() + 42.0 }
@@ -163,6 +162,6 @@ fn reference_line(frame: Frame) -> Html {
   x = frame.keep_inside(frame.reference_x(), text_width(name, lettering.size) + 8.0)
   Html.join([
     vertical("reference", frame.reference_x(), frame.page.top - 6.0, frame.page.bottom()),
-    text("strong", name, Spot { x, y: frame.page.top - 11.0 }, lettering),
+    text("strong", name, Spot { x, y: frame.page.top - label_margin - 2.0 }, lettering),
   ])
 }
