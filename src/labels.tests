@@ -33,6 +33,26 @@ test "the Wren's labels lie along their own curves, and clear of everything else
   }
 }
 
+// Returns how far each label is from its own curve, in a chart of one panel.
+fn gaps(columns: Str, rows: Str) -> List<F64> {
+  heading = "title T\nscale S\ncurves Pressure altitude (ft)\ntolerance 0\nexample 0 0"
+  chart = Chart(read_sheet("{heading}\npanel P\nreference 0\ncolumns {columns}\n{rows}"))
+  panel = chart.panels[0]
+  frame = Page(chart).frame(0, panel.table)
+  labels = labels_of(chart, 0)
+  List.filled_by(labels.size, at => labels[at].spine().clearance(frame.path(panel.guides[at])))
+}
+
+test "a long label isn't written through a short curve that bends" {
+  gap = gaps("0 90 180 1020", "0 0 0 0 1400\n0.001 700 750 740 -")[1]
+  expect 3.8 <= gap < 9.0
+}
+
+test "a short, steep curve at the panel's edge has its label beside it" {
+  gap = gaps("0 2 40 1020", "0 0 0 0 0\n0.001 700 680 - -\n0.002 740 739 0 1400")[1]
+  expect 3.8 <= gap < 9.0
+}
+
 // Returns how far the middle of each label is above its own curve, in a panel of level curves.
 // Keys that are a thousandth apart have no round curves between them.
 fn lifts(rows: Str) -> List<F64> {
