@@ -263,9 +263,14 @@ def check_labels(picture, panel, is_cramped):
         assert label.anchor == "middle" and abs(label.degrees) <= 90, "a label is upside down or off center"
         gap = gap_between(midline(label), line)
         assert gap < 9.1, "a label is away from its curve"
+        length, width = sum(map(math.dist, line, line[1:])), math.dist(*midline(label))
+        if any(max(map(math.dist, midline(label), other)) < 0.1 for other in picture.lines("break")):
+            assert width < length / 2 + 0.1, "a break hides most of its curve"
+        else:
+            assert gap > label.size * DIGIT_HEIGHT / 2 - 0.1, "a label is written over its curve"
 
         # A short curve may be hemmed in by a steep one, with no place that's nearer to its own.
-        if is_cramped and sum(map(math.dist, line, line[1:])) < math.dist(*midline(label)):
+        if is_cramped and length < width:
             continue
         others = [other for at, (other, _) in enumerate(curves) if at != own]
         assert all(gap_between(midline(label), other) > gap for other in others), "a label names another curve"
@@ -495,7 +500,7 @@ def check_cramped_chart(seed):
     check_panels(run_program(tables, 5, example, *options), tables, 5, is_cramped=True)
 
 
-for seed in range(100):
+for seed in range(250):
     check_cramped_chart(seed)
 codes = Counter(check_chart(seed, 1 + seed % 17, 2 + seed % 7) for seed in range(200))
 assert codes[0] >= 50 and codes[1] >= 25 and codes[2] >= 25, f"too few charts of one kind: {codes}"
