@@ -28,8 +28,9 @@
 - A curve at a round number gives way to a row that's too close to be drawn beside it.
 - A curve between two rows ends where the shorter row does.
 - A curve that never gets clear of the reference line has a dot, wider than that line, at each point.
-- A label is nearer to its own curve than to any other, unless curves run together and leave no such
-  place. It goes above its curve or in a break in it, and failing that, below it or past one end.
+- A label goes above its curve or in a break in it, and failing that, below it or past one end. A
+  break takes less than half of the curve.
+- A label is nearer to its own curve than to any other in its panel, unless there's no such place.
 - A label stays in its own panel and off other words, unless its curve leaves it no such place.
 - A tabulated point that no guide curves reach is a miss, whatever the tolerance.
 - An example that leaves the data, or that a flagged panel's curves don't reach, is refused, even

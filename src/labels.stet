@@ -38,12 +38,17 @@ fn Label.spine(self) -> Segment {
 
 fn Label.ends(self) -> List<Spot> { [@spine().from, @spine().to] }
 
+// Whether this is near the path, and rubs out none of it but a break.
+fn Label.is_beside(self, path: [Spot]) -> Bool {
+  gap = @spine().clearance(path)
+  gap < wanted_clearance and (@breaks_curve or gap >= half_height)
+}
+
 // Whether a reader would take this for the label of `paths[own]`, and of no other.
 fn Label.names(self, paths: [List<Spot>], own: Size) -> Bool {
   spine = @spine()
   gap = spine.clearance(paths[own])
-  gap < wanted_clearance
-    and every at, path in paths { at == own or spine.clearance(path) > gap + clear_lead }
+  every at, path in paths { at == own or spine.clearance(path) > gap + clear_lead }
 }
 
 // Whether this is off all other words. A panel's only words are its labels.
@@ -108,18 +113,23 @@ fn choose_label(
   usual = candidates(words, paths[own], frame)
   best = usual.min_by(label => cost_of(label, paths[own], obstacles, frame))
     else panic("every curve has a place for a label")
-  if best.names(paths, own) and best.is_legible(placed, frame) { return best }
+  if best.is_beside(paths[own]) and best.names(paths, own) and best.is_legible(placed, frame) {
+    return best
+  }
 
   below = usual
     .filter(label => not label.breaks_curve)
     .map(label => Label { ..label, center: label.offset(0.0, -2.0 * lift) })
   places = usual + below + beyond_ends(words, paths[own], frame)
-  ranked = places.sorted_by(label => cost_of(label, paths[own], obstacles, frame))
+  ranked = places
+    .filter(label => label.is_beside(paths[own]))
+    .sorted_by(label => cost_of(label, paths[own], obstacles, frame))
   legible = ranked.filter(label => label.is_legible(placed, frame))
 
   // Curves that run together may leave no place that's good in both ways.
   legible.first_where(label => label.names(paths, own))
     else ranked.first_where(label => label.names(paths, own))
+    else legible.first()
     else best
 }
 
