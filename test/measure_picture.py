@@ -500,7 +500,8 @@ def check_cramped_chart(seed):
     check_panels(run_program(tables, 5, example, *options), tables, 5, is_cramped=True)
 
 
-for seed in range(250):
+# In the last two, one label's first choice is the only place for the next.
+for seed in [*range(250), 1241, 1792]:
     check_cramped_chart(seed)
 codes = Counter(check_chart(seed, 1 + seed % 17, 2 + seed % 7) for seed in range(200))
 assert codes[0] >= 50 and codes[1] >= 25 and codes[2] >= 25, f"too few charts of one kind: {codes}"
