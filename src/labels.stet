@@ -75,28 +75,34 @@ pub fn draw(chart: Chart, index: Size, frame: Frame, shows_example: Bool) -> Htm
 }
 
 fn place_labels(chart: Chart, index: Size, frame: Frame, shows_example: Bool) -> List<Label> {
-  var obstacles = List<List<Spot>>()
+  var lines = List<List<Spot>>()
   for x in [frame.left, frame.reference_x(), frame.right] {
-    obstacles.push([Spot { x, y: frame.page.top }, Spot { x, y: frame.page.bottom() }])
+    lines.push([Spot { x, y: frame.page.top }, Spot { x, y: frame.page.bottom() }])
   }
 
   for y in [frame.page.top, frame.page.bottom()] {
-    obstacles.push([Spot { x: frame.left, y }, Spot { x: frame.right, y }])
+    lines.push([Spot { x: frame.left, y }, Spot { x: frame.right, y }])
   }
 
   if shows_example {
     strokes = pencil.strokes(chart, index, frame)
-    obstacles.push(strokes.line)
-    obstacles.push(strokes.riser)
+    lines.push(strokes.line)
+    lines.push(strokes.riser)
   }
 
   paths = chart.panels[index].guides.map(guide => frame.path(guide))
   var placed = List<Label>()
   for at, words in label_words(chart, index, paths) {
-    nearby = copy obstacles + paths[..at].last_items(1) + paths[at + 1..].first_items(1)
-    label = choose_label(words, paths, at, nearby, placed, frame)
-    obstacles.push(label.ends())
+    label = choose_label(words, paths, at, lines, placed, frame)
     placed.push(label)
+  }
+
+  // An early label may have taken the only place for a later one, so it gets to choose again.
+  for at in 0..placed.size {
+    others = placed[..at] + placed[at + 1..]
+    if not placed[at].is_legible(others, frame) {
+      placed[at] = choose_label(placed[at].words, paths, at, lines, others, frame)
+    }
   }
 
   placed
@@ -106,10 +112,12 @@ fn choose_label(
   words: Str,
   paths: [List<Spot>],
   own: Size,
-  obstacles: [List<Spot>],
+  lines: [List<Spot>],
   placed: [Label],
   frame: Frame,
 ) -> Label {
+  neighbors = paths[..own].last_items(1) + paths[own + 1..].first_items(1)
+  obstacles = lines + placed.map(label => label.ends()) + neighbors
   usual = candidates(words, paths[own], frame)
   best = usual.min_by(label => cost_of(label, paths[own], obstacles, frame))
     else panic("every curve has a place for a label")
