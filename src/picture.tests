@@ -68,6 +68,11 @@ test "a label below the bottom of the scale stays off the axis's numbers" {
   expect baseline_of(svg, "label", "0") + 1.5 < baseline_of(svg, "number", "20") - 0.72 * 12.0
 }
 
+test "a blank chart says what the first panel's numbers are, however short its curves" {
+  chart = Chart(read_sheet(one_panel("0 1 40", "0 500 510 -\n1000 800 820 -")))
+  expect draw(chart, shows_example: false).contains("Altitude")
+}
+
 test "the builder's words can't become markup" {
   svg = svg_of(small_with(each("Small", "Roll", "Weight"), "<b> & co"))
   expect svg.contains("&lt;b&gt; &amp; co") and not svg.contains("<b>")
