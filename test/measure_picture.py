@@ -125,8 +125,8 @@ def make_cramped_table(rng):
     return Table(columns, reference, rows)
 
 
-def run_program(tables, tolerance, example, *options):
-    lines = [["title T"], ["scale Roll (ft)"], ["curves Altitude (ft)"]]
+def run_program(tables, tolerance, example, *options, curves="Altitude"):
+    lines = [["title T"], ["scale Roll (ft)"], ["curves", curves, "(ft)"]]
     lines += [["tolerance", tolerance], ["example", *example]]
     for table in tables:
         lines += [["panel P"], ["reference", table.columns[table.reference]], ["columns", *table.columns]]
@@ -497,7 +497,11 @@ def check_cramped_chart(seed):
     tables = [make_cramped_table(rng) for _ in range(rng.randint(1, 4))]
     example = [rng.randint(400, 1000), *(table.columns[table.reference] for table in tables)]
     options = rng.choice([[], ["--blank"]])
-    check_panels(run_program(tables, 5, example, *options), tables, 5, is_cramped=True)
+    curves = rng.choice(["Altitude", "Altitude of the runway", "Altitude " + "of the runway " * 4 + "in use"])
+    picture = check_panels(run_program(tables, 5, example, *options, curves=curves), tables, 5, is_cramped=True)
+    left, right = picture.edges[0]
+    writings = picture.writings("label") + picture.writings("quiet")
+    assert any(curves in w.words and left < w.x < right for w in writings), "the curves have no name"
 
 
 # In the last two, one label's first choice is the only place for the next.
