@@ -28,6 +28,7 @@
 - A curve at a round number gives way to a row that's too close to be drawn beside it.
 - A curve between two rows ends where the shorter row does.
 - A curve that never gets clear of the reference line has a dot, wider than that line, at each point.
+- What the first panel's curves stand for is written under it, and along one of them if there's room.
 - A label goes above its curve or in a break in it, and failing that, below it or past one end. A
   break takes less than half of the curve.
 - A label is nearer to its own curve than to any other in its panel, unless there's no such place.

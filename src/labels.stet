@@ -62,6 +62,10 @@ fn Label.is_legible(self, placed: [Label], frame: Frame) -> Bool {
   is_inside and placed.all(other => spine.clearance(other.ends()) > 2.0 * half_height)
 }
 
+fn Label.is_good(self, paths: [List<Spot>], own: Size, placed: [Label], frame: Frame) -> Bool {
+  @is_beside(paths[own]) and @is_legible(placed, frame) and @names(paths, own)
+}
+
 pub fn draw(chart: Chart, index: Size, frame: Frame, shows_example: Bool) -> Html {
   var parts = List<Html>()
   for label in place_labels(chart, index, frame, shows_example) {
@@ -92,7 +96,7 @@ fn place_labels(chart: Chart, index: Size, frame: Frame, shows_example: Bool) ->
 
   paths = chart.panels[index].guides.map(guide => frame.path(guide))
   var placed = List<Label>()
-  for at, words in label_words(chart, index, paths) {
+  for at, words in label_words(chart, index, paths, frame) {
     label = choose_label(words, paths, at, lines, placed, frame)
     placed.push(label)
   }
@@ -121,9 +125,7 @@ fn choose_label(
   usual = candidates(words, paths[own], frame)
   best = usual.min_by(label => cost_of(label, paths[own], obstacles, frame))
     else panic("every curve has a place for a label")
-  if best.is_beside(paths[own]) and best.names(paths, own) and best.is_legible(placed, frame) {
-    return best
-  }
+  if best.is_good(paths, own, placed, frame) { return best }
 
   below = usual
     .filter(label => not label.breaks_curve)
@@ -141,14 +143,15 @@ fn choose_label(
     else best
 }
 
-// In the first panel, the highest curve that's long enough also says what its number means.
-fn label_words(chart: Chart, index: Size, paths: [List<Spot>]) -> List<Text> {
+// In the first panel, the highest curve with a good place for it also says what its number means.
+fn label_words(chart: Chart, index: Size, paths: [List<Spot>], frame: Frame) -> List<Text> {
   quantity = key_quantity(chart.sheet, index)
   var words = chart.panels[index].guides.map(guide => quantity.show(guide.key))
   if index > 0 { return words }
   for at in reverse 0..words.size {
     named = "{quantity.name} {words[at]}"
-    if text_width(named, font_size) < path_length(paths[at]) {
+    if text_width(named, font_size) < path_length(paths[at])
+        and candidates(named, paths[at], frame).any(label => label.is_good(paths, at, [], frame)) {
       words[at] = named
       break
     }

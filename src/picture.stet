@@ -24,6 +24,7 @@ pub fn draw(chart: Chart, shows_example: Bool = true) -> Text {
     rectangle("paper", Spot { x: 0.0, y: 0.0 }, page.width(), page.height()),
     heading(chart, page),
     shared_scale(chart, page, shows_example),
+    curves_name(chart, page),
   ]
 
   // Panels share their edges, so every grid goes down before any ink does.
@@ -124,6 +125,13 @@ fn axis(frame: Frame) -> Html {
   lettering = Lettering { size: 14.0, max_width: page.panel_width - 16.0 }
   parts.push(text("strong", frame.table.axis.heading(), at, lettering))
   Html.join(parts)
+}
+
+// Says what the first panel's curves stand for, since none of them may have room to.
+fn curves_name(chart: Chart, page: Page) -> Html {
+  at = Spot { x: page.frame(0, chart.panels[0].table).middle(), y: page.bottom() + 77.0 }
+  lettering = Lettering { max_width: page.panel_width - 16.0 }
+  text("quiet", "Curves: {chart.sheet.altitude.heading()}", at, lettering)
 }
 
 // The reference line would hide a curve that never gets clear of it, so its points get wider dots.
