@@ -39,3 +39,14 @@ expect_text err 'no such file or folder'
 
 expect_exit 0 "$PROGRAM" --help
 expect_text out usage
+
+# Jagged curves are very long. These take a few seconds, so the limit allows for a slow machine.
+awk 'BEGIN {
+  printf "title T\nscale S\ncurves C\ntolerance 0\nexample 0 0\npanel P\nreference 0\ncolumns"
+  for (column = 0; column < 400; column++) printf " %d", column
+  for (row = 0; row < 8; row++) {
+    printf "\n%d", row
+    for (column = 0; column < 400; column++) printf " %d", 500 + 20 * row + column % 2 * 500
+  }
+}' > jagged
+expect_exit 0 timeout 40 "$PROGRAM" jagged --out jagged.svg
