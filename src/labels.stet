@@ -12,8 +12,9 @@ const half_height = 3.8       // From the middle of a digit to its baseline.
 const lift = 7.5              // From a curve to the middle of a label above it.
 const wanted_clearance = 9.0  // More than `lift`, so that a label is nearest to its own curve.
 const search_step = 4.0
-const end_gap = 4.0     // From the end of a curve to a label that's beyond it.
-const clear_lead = 0.5  // How much nearer to its own curve a label has to be than to another.
+const max_step_count = 300  // Enough for any straight curve. A longer one takes longer steps.
+const end_gap = 4.0         // From the end of a curve to a label that's beyond it.
+const clear_lead = 0.5      // How much nearer to its own curve a label has to be than to another.
 
 // These costs compare with that of a pixel of missing clearance, which is 1.
 const cost_of_breaking_curve = 1.5
@@ -162,6 +163,9 @@ fn label_words(chart: Chart, index: Size, paths: [List<Spot>], frame: Frame) -> 
 
 // Returns places all along the path. One that's shorter than the words has only its middle.
 fn candidates(words: Str, path: [Spot], frame: Frame) -> List<Label> {
+  // Each place is measured against every column, so their number mustn't grow with the table.
+  claim result.size <= 2 * (max_step_count + 1)
+
   width = text_width(words, font_size)
   last_start = max(path_length(path) - width, 0.0)
   var found = List<Label>(), start = 0.0
