@@ -168,8 +168,11 @@ fn candidates(words: Str, path: [Spot], frame: Frame) -> List<Label> {
 
   width = text_width(words, font_size)
   last_start = max(path_length(path) - width, 0.0)
-  var found = List<Label>(), start = 0.0
-  while start <= last_start {
+  step = max(search_step, last_start / F64(max_step_count))
+  var found = List<Label>()
+  for count in 0..=max_step_count {
+    start = step * F64(count)
+    if start > last_start { break }
     (from, to) = (spot_along(path, start), spot_along(path, start + width))
     var center = from.toward(to, 0.5)
     if last_start == 0.0 { center.x = frame.keep_inside(center.x, width) }
@@ -178,7 +181,6 @@ fn candidates(words: Str, path: [Spot], frame: Frame) -> List<Label> {
 
     // A break mustn't hide most of its curve.
     if last_start > width { found.push(on_curve) }
-    start += search_step
   }
 
   found

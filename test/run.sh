@@ -40,7 +40,7 @@ expect_text err 'no such file or folder'
 expect_exit 0 "$PROGRAM" --help
 expect_text out usage
 
-# Jagged curves are very long. These take a few seconds, so the limit allows for a slow machine.
+# Jagged curves are very long. These take under a second, so the limit allows for a slow machine.
 awk 'BEGIN {
   printf "title T\nscale S\ncurves C\ntolerance 0\nexample 0 0\npanel P\nreference 0\ncolumns"
   for (column = 0; column < 400; column++) printf " %d", column
