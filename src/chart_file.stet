@@ -86,7 +86,10 @@ fn read_columns(line: Line) -> List<Amount> {
 
 // Reads the row that comes after those that `table` has so far.
 fn read_row(line: Line, table: Table, is_correction: Bool) -> Curve {
-  claim if succeeds { result.at(table.reference) is not none }
+  claim if succeeds {
+    result.at(table.reference) is not none and result.is_joined_to(table.reference)
+  }
+
   claim if succeeds and table.rows.last() is some(previous) { previous.key < result.key }
 
   row = Curve { key: line.read_amount(line.word), cells: read_cells(line, table) }

@@ -63,6 +63,18 @@ test "a mistake in a table is reported with its line" {
     == "15: only the ends of a row can be blank"
 }
 
+test "a row is accepted just when its data is one run of columns that has the reference" {
+  reference = each(0..5)
+  cells = List.filled_by(5, _ => each("9", "-"))
+  heading = "title T\nscale S\ncurves C\ntolerance 0\nexample 0 0"
+  text = "{heading}\npanel P\nreference {reference}\ncolumns 0 1 2 3 4\n0 {cells.join(" ")}"
+  if cells[reference] == "9" and not cells.join("").trim_chars("-").contains("-") {
+    expect read_sheet(text).tables[0].rows.size == 1
+  } else {
+    expect read_sheet(text) fails Mistake { line_number: 9, .. }
+  }
+}
+
 test "curves can't cross on either side of a blank" {
   expect mistake_with("1000 -", "1000 -\n3000 900 1100 999")
     == "12: this curve would fall below the one before at 35 C"

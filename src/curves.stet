@@ -11,6 +11,15 @@ pub fn Curve.at(self, column: Int) -> Amount? {
   if 0 <= column < @cells.size { @cells[column] } else { none }
 }
 
+// Whether a pencil can get from the reference to each of the curve's cells without meeting a blank.
+pub spec fn Curve.is_joined_to(self, reference: Int) -> Bool {
+  every column, cell in @cells {
+    if cell is not none and column != reference {
+      @at(if column < reference { column + 1 } else { column - 1 }) is not none
+    }
+  }
+}
+
 pub spec fn keys_rise(family: [Curve]) -> Bool {
   every i in 0..family.size {
     every j in i + 1..family.size { family[i].key < family[j].key }

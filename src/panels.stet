@@ -60,3 +60,9 @@ pub proof fn guides_stay_within_data(panel: Panel, guide: Curve, column: Int) {
     }
   }
 }
+
+// A curve is drawn as one line through its cells, so a blank among them would be drawn over.
+pub proof fn guides_cross_no_blank(panel: Panel, guide: Curve) {
+  require panel.guides.has(guide)
+  claim guide.is_joined_to(panel.table.reference)
+}

@@ -21,7 +21,9 @@ pub type Table {
 }
   claim is_axis(@columns) and @reference < @columns.size
   claim keys_rise(@rows)
-  claim every row in @rows { row.at(@reference) is not none }
+  claim every row in @rows {
+    row.at(@reference) is not none and row.is_joined_to(@reference)
+  }
 
 // Whether there are at least two columns, which all rise or all fall.
 pub spec fn is_axis(columns: [Amount]) -> Bool {
@@ -37,7 +39,7 @@ pub fn Table.new(axis: Quantity, columns: List<Amount>, reference: Size) -> Tabl
 }
 
 pub fn Table.add_row(edit self, take row: Curve) {
-  proved require row.at(@reference) is not none
+  proved require row.at(@reference) is not none and row.is_joined_to(@reference)
   proved require if @rows.last() is some(previous) { previous.key < row.key }
 
   @rows.push(row)
