@@ -73,6 +73,21 @@ test "a blank chart says what the first panel's numbers are, however short its c
   expect draw(chart, shows_example: false).contains("Altitude")
 }
 
+test "the builder's words are all on the picture, each in its own place" {
+  svg = svg_of(small_with("title Small", "title Small\nnote Dry runway\nnote No flaps"))
+  expect svg.contains("<title>Small</title>") and baseline_of(svg, "strong", "Small") == 52.0
+  expect baseline_of(svg, "quiet", "Dry runway") == 75.0
+  expect baseline_of(svg, "quiet", "No flaps") == 94.0
+  expect svg.contains(">Curves: Altitude (ft)<")
+  (place, name) = each(
+    ("translate(28 428) rotate(-90)", "Roll (ft)"),
+    ("translate(351 760)", "Temperature (C)"),
+    ("translate(861 760)", "Weight (lb)"),
+  )
+
+  expect svg.contains("'{place}' font-size='14' text-anchor='middle'>{name}<")
+}
+
 test "the builder's words can't become markup" {
   svg = svg_of(small_with(each("Small", "Roll", "Weight"), "<b> & co"))
   expect svg.contains("&lt;b&gt; &amp; co") and not svg.contains("<b>")
