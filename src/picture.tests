@@ -88,6 +88,15 @@ test "the builder's words are all on the picture, each in its own place" {
   expect svg.contains("'{place}' font-size='14' text-anchor='middle'>{name}<")
 }
 
+test "a long title in capitals stays on the page" {
+  title = "WREN T-2 TAKEOFF GROUND ROLL, MAXIMUM POWER, FLAPS DOWN, DRY PAVED RUNWAY"
+  line = svg_of(small_with("Small", title)).lines().first_where(line => line.contains("(96 52)"))
+  size = line?.split('\'').get(5)?.to_float() else panic("the title has a font size")
+
+  // In bold Helvetica it's 45 times as wide as its size, and the page is 1,212 wide.
+  expect 96.0 + 45.0 * size < 1212.0
+}
+
 test "the builder's words can't become markup" {
   svg = svg_of(small_with(each("Small", "Roll", "Weight"), "<b> & co"))
   expect svg.contains("&lt;b&gt; &amp; co") and not svg.contains("<b>")
