@@ -18,6 +18,10 @@ Writing = namedtuple("Writing", "words x y degrees size anchor")  # x and y are 
 
 RULER = 0.03  # Pixels. Coordinates are written to 0.01, and a reading combines several.
 DIGIT_WIDTH, DIGIT_HEIGHT = 0.56, 0.72  # In Helvetica, as parts of the font's size.
+BOLD_WIDTHS = dict(zip(" ABCDEFGHIJKLMNOPQRSTUVWXYZ", [  # In thousandths of it.
+    278, 722, 722, 722, 722, 667, 611, 778, 722, 278, 556, 722, 611, 833,
+    722, 778, 667, 778, 722, 667, 611, 722, 667, 944, 667, 667, 611,
+]))
 
 
 def between(x, x0, y0, x1, y1):
@@ -125,8 +129,8 @@ def make_cramped_table(rng):
     return Table(columns, reference, rows)
 
 
-def run_program(tables, tolerance, example, *options, curves="Altitude"):
-    lines = [["title T"], ["scale Roll (ft)"], ["curves", curves, "(ft)"]]
+def run_program(tables, tolerance, example, *options, title="T", curves="Altitude"):
+    lines = [["title", title], ["scale Roll (ft)"], ["curves", curves, "(ft)"]]
     lines += [["tolerance", tolerance], ["example", *example]]
     for table in tables:
         lines += [["panel P"], ["reference", table.columns[table.reference]], ["columns", *table.columns]]
@@ -290,6 +294,16 @@ def check_words(picture):
                 assert gap_between(boxes[at], boxes[other]) > 0, "words are written over each other"
 
 
+def check_page(picture):
+    """Checks that no level text is cut off at the page's sides, even in bold capitals."""
+    page_width = float(picture.all("paper")[0].get("width"))
+    for name in {e.get("class") for e in picture.elements}:
+        for writing in picture.writings(name):
+            width = writing.size * sum(BOLD_WIDTHS.get(c, 1000 * DIGIT_WIDTH) for c in writing.words) / 1000
+            left = writing.x - {"start": 0, "middle": width / 2, "end": width}[writing.anchor]
+            assert writing.degrees != 0 or 0 < left < page_width - width, "words run off the page"
+
+
 def check_breaks(picture):
     """Checks that a curve is only rubbed out where a label is written over it."""
     midlines = [midline(label) for label in picture.writings("label")]
@@ -443,6 +457,7 @@ def check_panels(run, tables, tolerance, is_cramped=False):
     assert run.returncode == (1 if picture.all("flagged") else 0)
     check_scales(picture)
     check_words(picture)
+    check_page(picture)
     check_breaks(picture)
     check_ink(picture)
     check_rings(picture, tables, tolerance)
@@ -498,7 +513,9 @@ def check_cramped_chart(seed):
     example = [rng.randint(400, 1000), *(table.columns[table.reference] for table in tables)]
     options = rng.choice([[], ["--blank"]])
     curves = rng.choice(["Altitude", "Altitude of the runway", "Altitude " + "of the runway " * 4 + "in use"])
-    picture = check_panels(run_program(tables, 5, example, *options, curves=curves), tables, 5, is_cramped=True)
+    title = " ".join(rng.choices(["TAKEOFF", "GROUND", "MAXIMUM", "POWER", "roll"], k=rng.randint(1, 20)))
+    run = run_program(tables, 5, example, *options, title=title, curves=curves)
+    picture = check_panels(run, tables, 5, is_cramped=True)
     left, right = picture.edges[0]
     writings = picture.writings("label") + picture.writings("quiet")
     assert any(curves in w.words and left < w.x < right for w in writings), "the curves have no name"
