@@ -93,7 +93,8 @@ fn fraction(amount: Amount, from: Amount, to: Amount) -> F64 {
   F64((amount - from).units) / F64((to - from).units)
 }
 
-// An estimate, since the viewer chooses the font. It's the width of Helvetica's digits.
+// An estimate, since the viewer chooses the font. It goes by Helvetica's digits and its capitals.
 pub fn text_width(text: Str, font_size: F64) -> F64 {
-  0.56 * font_size * F64(unicode.display_width(text))
+  capital_count = text.char_list().count(char => unicode.is_upper(char))
+  font_size * (0.56 * F64(unicode.display_width(text)) + 0.18 * F64(capital_count))
 }

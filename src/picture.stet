@@ -167,7 +167,7 @@ fn outline(class: Str, frame: Frame) -> Html {
 fn reference_line(frame: Frame) -> Html {
   name = "REFERENCE LINE"
   lettering = Lettering { size: 10.0 }
-  x = frame.keep_inside(frame.reference_x(), text_width(name, lettering.size) + 8.0)
+  x = frame.keep_inside(frame.reference_x(), text_width(name, lettering.size))
   Html.join([
     vertical("reference", frame.reference_x(), frame.page.top - 6.0, frame.page.bottom()),
     text("strong", name, Spot { x, y: frame.page.top - label_margin - 2.0 }, lettering),

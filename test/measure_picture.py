@@ -17,7 +17,7 @@ Table = namedtuple("Table", "columns reference rows")  # rows maps a key to its 
 Writing = namedtuple("Writing", "words x y degrees size anchor")  # x and y are on the baseline.
 
 RULER = 0.03  # Pixels. Coordinates are written to 0.01, and a reading combines several.
-DIGIT_WIDTH, DIGIT_HEIGHT = 0.56, 0.72  # In Helvetica, as parts of the font's size.
+DIGIT_WIDTH, CAPITAL_WIDTH, DIGIT_HEIGHT = 0.56, 0.74, 0.72  # In Helvetica, as parts of the font's size.
 BOLD_WIDTHS = dict(zip(" ABCDEFGHIJKLMNOPQRSTUVWXYZ", [  # In thousandths of it.
     278, 722, 722, 722, 722, 667, 611, 778, 722, 278, 556, 722, 611, 833,
     722, 778, 667, 778, 722, 667, 611, 722, 667, 944, 667, 667, 611,
@@ -54,17 +54,21 @@ def gap_between(one, other):
     return min([gap_to_line(spot, other) for spot in one] + [gap_to_line(spot, one) for spot in other])
 
 
+def estimated_width(writing):
+    return writing.size * sum(CAPITAL_WIDTH if c.isupper() else DIGIT_WIDTH for c in writing.words)
+
+
 def midline(label):
     """The line through the middle of a label's letters."""
     sin, cos = math.sin(math.radians(label.degrees)), math.cos(math.radians(label.degrees))
-    reach, up = len(label.words) * label.size * DIGIT_WIDTH / 2, label.size * DIGIT_HEIGHT / 2
+    reach, up = estimated_width(label) / 2, label.size * DIGIT_HEIGHT / 2
     return [(label.x + along * cos + up * sin, label.y + along * sin - up * cos) for along in (-reach, reach)]
 
 
 def outline(writing):
     """The line around a piece of text's letters."""
     sin, cos = math.sin(math.radians(writing.degrees)), math.cos(math.radians(writing.degrees))
-    width, height = len(writing.words) * writing.size * DIGIT_WIDTH, writing.size * DIGIT_HEIGHT
+    width, height = estimated_width(writing), writing.size * DIGIT_HEIGHT
     start = {"start": 0, "middle": -width / 2, "end": -width}[writing.anchor]
     corners = [(start, 0), (start + width, 0), (start + width, height), (start, height), (start, 0)]
     return [(writing.x + along * cos + up * sin, writing.y + along * sin - up * cos) for along, up in corners]
