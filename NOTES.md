@@ -3,10 +3,22 @@
 ## Open questions
 - **What stops curves from being added?** The brief says that a panel may be flagged, but a curve
   for every row of a table always matches it. Here the limit is the pencil: no curve is added
-  within 1/50 of the vertical scale of its neighbor, measured on the reference line. A curve isn't
-  moved once it's placed, so with rows closer than that, another spacing might have avoided a flag.
+  within 1/50 of the vertical scale of its neighbor, measured on the reference line.
+- **Should curves be moved to avoid a flag?** The brief only speaks of adding them, so here one
+  stays where it's placed. With rows closer than 1/50 of the scale, that can cause a flag: a curve
+  for 3,000 ft leaves no room for one at 3,100 ft, where a column's data ends. Searching for another
+  spacing would clear some flags, and give less round numbers on those panels' curves.
 - **Is the tolerance for one panel, or for the whole trace?** Here it's for each panel by itself.
   Errors can add up across panels, so the summary gives the tables' answer beside the chart's.
+  The whole trace could be held to it by sharing it among the panels, at the cost of more flags.
+- **Should a tolerance that's finer than a pencil be refused?** Here any is accepted, and it's met
+  by exact reading. A curve's line is itself about 1/400 of the scale thick.
+- **Should a blank between two rows with data show on the chart?** Here the curves on both sides may
+  pass it by, so a student can read a distance there, though an example there is refused. The other
+  ways are to draw that row's short curve, or to flag the panel.
+- **What about a label with no good place?** A short curve that's hemmed in by a steep one still
+  gets its label, which may be nearer to the other curve or touch other words, and nothing warns of
+  it. It could have a pointer line, or flag the panel.
 - **What is the first panel's reference line for?** No distance is carried into that panel. Here
   the student starts on it, at their pressure altitude, and follows the curves to their temperature.
 - **What form does a correction take?** Here it's a table from the distance carried in to the
@@ -36,7 +48,8 @@
 - A tabulated point that no guide curves reach is a miss, whatever the tolerance.
 - An example that leaves the data, or that a flagged panel's curves don't reach, is refused, even
   with `--blank`, and nothing is written.
-- A negative distance is refused, and so are rows whose curves would cross.
+- A negative distance is refused. So is one that's less than an earlier row's in the same column,
+  even if every column falls and no curves would cross.
 - A number has at most three decimals and no commas, and is within a billion of zero.
 - The example's readings are rounded where they're written, but carried to the thousandth.
 - `--out` replaces an existing file, unless that's the chart file itself.

@@ -67,8 +67,8 @@ Proved, of the numbers that the picture is drawn from:
 - **Spacing.** A panel's curves are in order of their numbers, from the table's first row to its
   last. Unless it has only those two, they're at least 1/50 of the scale apart on the reference line.
 - **No invented data.** In any column where a guide curve shows a distance, the table has data on
-  that curve or on both sides of it, and the distance lies within that data. The scale holds every
-  tabulated distance.
+  that curve or on both sides of it, and the distance lies within that data. No curve crosses a
+  blank column, and the scale holds every tabulated distance.
 - **The example.** In each panel it starts on the reference line, at its altitude or at exactly the
   distance with which it left the panel before. It keeps its place between the guide curves, bends
   at each column, and stops at that panel's setting, with each distance to the nearest thousandth.
@@ -80,6 +80,8 @@ Checked on every run: that each correction changes nothing at its reference, whi
 proof needs, and that the example stays within the data.
 
 Only tested:
+- That curves don't cross each other away from the reference line, and that the scale is no longer
+  than it needs to be. A longer one would leave less room for curves.
 - Reading the file, and that an example is refused only if the data or the curves run out.
 - Which round numbers get curves, that a curve is added only for a miss, and which points are listed
   and ringed as missed.
@@ -87,5 +89,8 @@ Only tested:
 
 test/measure_picture.py, which needs Python 3, measures the finished SVG for 200 made-up sets of
 tables, with and without `--blank`. It checks the curves, the numbers on every axis and both scales,
-that each label is nearest to its own curve, the rings, and the example's line, captions and tag.
-It estimates the width of text and renders nothing, so a viewer's font could make words overlap.
+that each label is beside its own curve and nearer to it than to the panel's others, that no words
+overlap or leave the page, the rings, and the example's line, captions and tag. It also measures the
+panels of about 250 cramped charts, where a curve that's shorter than its label needn't be the
+nearest one to it. It estimates the width of text and renders nothing, so a viewer's font could make
+words overlap.
