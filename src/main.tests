@@ -49,6 +49,51 @@ test "input that can't be used is refused" with scenarios {
   })
 }
 
+// Returns a chart file whose first panel has these rows, from line 9 on.
+fn trainer(example: Str, rows: [Str]) -> Text {
+  names = "title Trainer\nscale Ground roll (ft)\ncurves Pressure altitude (ft)"
+  panel = "panel Temperature (C)\nreference 0\ncolumns 0 20 40"
+  "{names}\ntolerance 5\nexample {example}\n{panel}\n{rows.join("\n")}\n"
+}
+
+// The same, with a second panel that has these rows, from line 14 on.
+fn trainer_in_wind(example: Str, rows: [Str]) -> Text {
+  first = trainer(example, ["0 600 700 800", "8000 1400 1500 1600"])
+  "{first}panel Headwind (kt)\nreference 0\ncolumns -10 0 20\n{rows.join("\n")}\n"
+}
+
+test "a blank between two rows with data is refused" with scenarios {
+  rows: List<Str> = [
+    "0 600 700 800",
+    "2000 800 900 1000",
+    "2500 850 950 -",
+    "3000 900 1000 1100",
+    "8000 1400 1500 1600",
+  ]
+  with_chart(trainer("1000 20", rows), () => {
+    expect run_command(each("in", "in --out out.svg"))
+      == refusal("line 12: only a column's ends can be blank, but the data at 40 C starts again")
+    expect read_file("out.svg") is none
+  })
+}
+
+test "blanks in the middle of a correction are refused, even with --blank" with scenarios {
+  rows: List<Str> = ["500 600 500 400", "1000 - 1000 800", "1200 - 1200 960", "1600 1920 1600 1280"]
+  with_chart(trainer_in_wind("1000 20 10", rows), () => {
+    expect run_command("in --out out.svg --blank")
+      == refusal("line 17: only a column's ends can be blank, but the data at -10 kt starts again")
+    expect read_file("out.svg") is none
+  })
+}
+
+test "a column may be blank at both of its ends" with scenarios {
+  rows: List<Str> = ["0 600 700 -", "2000 800 900 1000", "4000 1000 1100 1200", "8000 1400 1500 -"]
+  with_chart(trainer("3000 30", rows), () => {
+    run = run_command("in")
+    expect run.exit_code == 0 and run.stderr.contains("Example: 1,050 ft")
+  })
+}
+
 test "the picture is printed, or saved with --out" with scenarios {
   with_chart(small, () => {
     printed = run_command("in").stdout
