@@ -75,6 +75,28 @@ test "a row is accepted just when its data is one run of columns that has the re
   }
 }
 
+// Returns the first row in which this column has data again after a blank.
+fn restart(cells: [Str]) -> Int? {
+  column = cells.join("")
+  ended = try column.find_bytes("9-")
+  ended + 1 + try column[ended + 1..].find('9')
+}
+
+test "a table is accepted just when each column's data is one run of rows" {
+  cold = List.filled_by(5, _ => each("9", "-"))
+  hot = List.filled_by(5, _ => each("9", "-"))
+  rows = List.filled_by(5, row => "{row} {cold[row]} 9 {hot[row]}")
+  heading = "title T\nscale S\ncurves C\ntolerance 0\nexample 0 0"
+  text = "{heading}\npanel P (C)\nreference 15\ncolumns -5 15 35\n{rows.join("\n")}"
+  if [restart(cold), restart(hot)].filter_map(row => row).min() is some(first) {
+    setting = if restart(cold) == first { "-5 C" } else { "35 C" }
+    message = "only a column's ends can be blank, but the data at {setting} starts again"
+    expect read_sheet(text) fails Mistake { line_number: 9 + first, message }
+  } else {
+    expect read_sheet(text).tables[0].rows.size == 5
+  }
+}
+
 test "curves can't cross on either side of a blank" {
   expect mistake_with("1000 -", "1000 -\n3000 900 1100 999")
     == "12: this curve would fall below the one before at 35 C"

@@ -61,6 +61,22 @@ pub proof fn guides_stay_within_data(panel: Panel, guide: Curve, column: Int) {
   }
 }
 
+// A student reads between the curves too. In a column that two guides reach, the table has a
+// distance for everything between them, whether that's one of its rows or between two rows.
+pub proof fn guides_enclose_no_blank(
+  panel: Panel,
+  lower: Curve,
+  upper: Curve,
+  line: Curve,
+  column: Int,
+) {
+  require panel.guides.has(lower), panel.guides.has(upper)
+  require is_read_from(line, panel.table.rows), lower.key <= line.key <= upper.key
+  claim if lower.at(column) is not none and upper.at(column) is not none {
+    line.at(column) is not none
+  }
+}
+
 // A curve is drawn as one line through its cells, so a blank among them would be drawn over.
 pub proof fn guides_cross_no_blank(panel: Panel, guide: Curve) {
   require panel.guides.has(guide)
