@@ -43,16 +43,24 @@ test "a table of one row is one curve" {
   expect Panel(correction([(500, 400)]), tolerance: 0, min_gap: 20).keys() == [500]
 }
 
+// Returns a generated cell. A column may be blank only at its ends, so a blank that was drawn for
+// this row is kept only if it runs on to the first or the last. The first row, which is fixed, goes
+// by the second's draw.
+fn unless_blank(distance: Amount, blanks: [Bool], row: Size) -> Amount? {
+  if blanks[..row + 1].has(false) and blanks[row..].has(false) { distance } else { none }
+}
+
 // How much higher a generated row is than the one before, and whether it ends early.
 data Rise { key: u8, distance: u8, is_blank: Bool }
 
 fn rising_table(rises: [Rise]) -> Table {
+  blanks = [rises.first()?.is_blank else false] + rises.map(rise => rise.is_blank)
   var key: Amount = 100, distance: Amount = 80
-  var rows: List<(Amount, Amount?)> = [(key, distance)]
+  var rows: List<(Amount, Amount?)> = [(key, unless_blank(distance, blanks, 0))]
   for rise in rises {
     key += Amount.units(1000) * (Int(rise.key) + 1)
     distance += Amount.units(1000) * rise.distance
-    rows.push((key, if rise.is_blank { none } else { distance }))
+    rows.push((key, unless_blank(distance, blanks, rows.size)))
   }
 
   correction(rows)
@@ -117,23 +125,20 @@ data Climb {
 }
 
 fn climbing_table(climbs: [Climb]) -> Table {
+  cold_blanks =
+    [climbs.first()?.is_cold_blank else false] + climbs.map(climb => climb.is_cold_blank)
+  hot_blanks = [climbs.first()?.is_hot_blank else false] + climbs.map(climb => climb.is_hot_blank)
   var key: Amount = -1000, cold: Amount = 500, standard: Amount = 600, hot: Amount = 700
-  var rows: List<(Amount, List<Amount?>)> = [(key, [cold, standard, hot])]
-  for climb in climbs {
+  var rows = List<(Amount, List<Amount?>)>()
+  for row in 0..=climbs.size {
+    rows.push(
+      (key, [unless_blank(cold, cold_blanks, row), standard, unless_blank(hot, hot_blanks, row)])
+    )
+    climb = climbs.get(row) else break
     key += Amount.units(1000) * (Int(climb.altitude) + 1)
     cold += Amount.units(1000) * climb.cold
     standard += Amount.units(1000) * climb.standard
     hot += Amount.units(1000) * climb.hot
-    rows.push(
-      (
-        key,
-        [
-          if climb.is_cold_blank { none } else { cold },
-          standard,
-          if climb.is_hot_blank { none } else { hot },
-        ],
-      )
-    )
   }
 
   takeoff(rows)

@@ -23,6 +23,8 @@ BOLD_WIDTHS = dict(zip(" ABCDEFGHIJKLMNOPQRSTUVWXYZ", [  # In thousandths of it.
     722, 778, 667, 778, 722, 667, 611, 722, 667, 944, 667, 667, 611,
 ]))
 
+kinds = Counter()  # How many of the measured panels have each kind of curve or flag.
+
 
 def between(x, x0, y0, x1, y1):
     return y0 + (y1 - y0) * (x - x0) / (x1 - x0)
@@ -91,29 +93,39 @@ def follow(family, table, key, setting):
     return read_family(line, setting, 0)
 
 
-def make_table(rng, keys, column_count, distance_at_reference):
+def make_spans(rng, row_count, column_count, reference, chance):
+    """Lists the columns in which each row has data. On each side of the reference, the rows that
+    stop short come first or last, so that a column is blank only at its ends."""
+    def reaches(most):
+        top, bottom = [], []
+        for reach in sorted(rng.randint(0, most) if rng.random() < chance else most for _ in range(row_count)):
+            rng.choice([top, bottom]).append(reach)
+        return top + bottom[::-1]
+
+    sides = zip(reaches(reference), reaches(column_count - 1 - reference))
+    return [range(reference - left, reference + right + 1) for left, right in sides]
+
+
+def make_table(rng, keys, column_count, blank_chance, distance_at_reference):
     columns = sorted(rng.sample(range(-500, 500, 5), column_count), reverse=rng.random() < 0.5)
     reference = rng.randrange(column_count)
     slope, noise = rng.uniform(-3e-4, 3e-4), rng.choice([0, 5, 40])
     rows, highest = {}, [0] * column_count
-    for key in sorted(keys):
+    for key, span in zip(sorted(keys), make_spans(rng, len(keys), column_count, reference, blank_chance)):
         base = distance_at_reference(key)
         cells = [base * (1 + slope * (c - columns[reference])) + rng.uniform(0, noise) for c in columns]
         highest = [max(round(cell), before) for cell, before in zip(cells, highest)]
         highest[reference] = base
-        first, last = 0, column_count - 1
-        if rng.random() < 0.1:
-            first, last = rng.randint(0, reference), rng.randint(reference, last)
-        rows[key] = [cell if first <= c <= last else None for c, cell in enumerate(highest)]
+        rows[key] = [cell if c in span else None for c, cell in enumerate(highest)]
     return Table(columns, reference, rows)
 
 
 def make_tables(rng, row_count, column_count):
-    altitudes = rng.sample(range(0, 9000, 10), row_count)
-    tables = [make_table(rng, altitudes, column_count, lambda key: round(800 * 1.0001**key))]
+    altitudes, blank_chance = rng.sample(range(0, 9000, 10), row_count), rng.choice([0, 0.1, 0.4])
+    tables = [make_table(rng, altitudes, column_count, blank_chance, lambda key: round(800 * 1.0001**key))]
     for _ in range(rng.randint(1, 3)):
         distances = [300, 2800] + rng.sample(range(301, 2800), row_count)
-        tables.append(make_table(rng, distances, column_count, lambda key: key))
+        tables.append(make_table(rng, distances, column_count, blank_chance, lambda key: key))
     return tables
 
 
@@ -124,12 +136,9 @@ def make_cramped_table(rng):
     columns = sorted({setting, setting + rng.choice([-4, -1, 1, 4]), *rng.sample(range(-500, 500), 3)})
     reference = columns.index(setting)
     factors = [rng.uniform(max(1 - abs(at - setting) / 100, 0.6), 1) for at in columns]
-    rows = {}
-    for key in [400, *sorted(rng.sample(range(420, 1000, 20), rng.randint(0, 6))), 1000]:
-        first, last = 0, len(columns) - 1
-        if rng.random() < 0.3:
-            first, last = rng.randint(0, reference), rng.randint(reference, last)
-        rows[key] = [round(400 + (key - 400) * f) if first <= c <= last else None for c, f in enumerate(factors)]
+    keys, rows = [400, *sorted(rng.sample(range(420, 1000, 20), rng.randint(0, 6))), 1000], {}
+    for key, span in zip(keys, make_spans(rng, len(keys), len(columns), reference, 0.3)):
+        rows[key] = [round(400 + (key - 400) * f) if c in span else None for c, f in enumerate(factors)]
     return Table(columns, reference, rows)
 
 
@@ -336,6 +345,9 @@ def check_ink(picture):
 
 def check_guides(picture, panel, table, tolerance):
     guides = picture.guides(panel, table)
+    kinds["a short first curve"] += None in guides[min(guides)]
+    kinds["a short last curve"] += None in guides[max(guides)]
+    kinds["a short curve between others"] += any(None in guides[key] for key in sorted(guides)[1:-1])
     for key, heights in guides.items():
         for column, height in enumerate(heights):
             if height is not None:
@@ -352,6 +364,8 @@ def check_guides(picture, panel, table, tolerance):
     allowed = picture.y(0) - picture.y(tolerance)
     if picture.is_flagged(panel):
         assert worst > allowed - RULER, "a good panel is flagged"
+        kinds["a flag for a point that's out of reach"] += worst == math.inf
+        kinds["a flag for a reading that's off"] += worst < math.inf
     else:
         assert worst < allowed + RULER, "a bad panel isn't flagged"
 
@@ -526,8 +540,9 @@ def check_cramped_chart(seed):
 
 
 # In the last two, one label's first choice is the only place for the next.
-for seed in [*range(250), 1241, 1792]:
+for seed in [*range(250), 1186, 7788]:
     check_cramped_chart(seed)
 codes = Counter(check_chart(seed, 1 + seed % 17, 2 + seed % 7) for seed in range(200))
 assert codes[0] >= 50 and codes[1] >= 25 and codes[2] >= 25, f"too few charts of one kind: {codes}"
+assert len(kinds) == 5 and min(kinds.values()) >= 10, f"too few panels of one kind: {kinds}"
 check_chart(200, row_count=800, column_count=100)
