@@ -13,9 +13,6 @@
   The whole trace could be held to it by sharing it among the panels, at the cost of more flags.
 - **Should a tolerance that's finer than a pencil be refused?** Here any is accepted, and it's met
   by exact reading. A curve's line is itself about 1/400 of the scale thick.
-- **Should a blank between two rows with data show on the chart?** Here the curves on both sides may
-  pass it by, so a student can read a distance there, though an example there is refused. The other
-  ways are to draw that row's short curve, or to flag the panel.
 - **What about a label with no good place?** A short curve that's hemmed in by a steep one still
   gets its label, which may be nearer to the other curve or touch other words, and nothing warns of
   it. It could have a pointer line, or flag the panel.
@@ -28,7 +25,8 @@
 1. If a panel isn't flagged, I can read every tabulated point from its guide curves, and get the
    table's answer within the tolerance.
 2. A panel is flagged only if some tabulated point really can't be read that well from its curves.
-3. No curve shows me a distance where the tables have no data.
+3. No curve shows me a distance where the tables have no data. Wherever I can read a distance
+   between two neighboring curves, the tables have data.
 4. The example's line leaves each panel exactly where it enters the next.
 5. The example is what I'd get with my own pencil, from the curves that are drawn.
 6. A height means the same distance in every panel.
@@ -48,6 +46,8 @@
 - A tabulated point that no guide curves reach is a miss, whatever the tolerance.
 - An example that leaves the data, or that a flagged panel's curves don't reach, is refused, even
   with `--blank`, and nothing is written.
+- A table with a blank between a column's data is refused, even with `--blank`. The message gives
+  the earliest line on which a column starts again, and the leftmost such column's setting.
 - A negative distance is refused. So is one that's less than an earlier row's in the same column,
   even if every column falls and no curves would cross.
 - A number has at most three decimals and no commas, and is within a billion of zero.

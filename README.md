@@ -52,7 +52,7 @@ columns     0    10    20
 ```
 
 Spaces or tabs separate the cells. Columns may rise or fall, and are drawn in the order given. The
-reference is one of them. Rows rise, and can be blank only at their ends.
+reference is one of them. Rows rise. A row or a column can be blank only at its ends.
 
 ## How sure it is
 
@@ -67,8 +67,9 @@ Proved, of the numbers that the picture is drawn from:
 - **Spacing.** A panel's curves are in order of their numbers, from the table's first row to its
   last. Unless it has only those two, they're at least 1/50 of the scale apart on the reference line.
 - **No invented data.** In any column where a guide curve shows a distance, the table has data on
-  that curve or on both sides of it, and the distance lies within that data. A curve has no
-  blank between its ends, and the scale holds every tabulated distance.
+  that curve or on both sides of it, and the distance lies within that data. In any column that two
+  curves reach, the table has data everywhere between them. A curve has no blank between its ends,
+  and the scale holds every tabulated distance.
 - **The example.** In each panel it starts on the reference line, at its altitude or at exactly the
   distance with which it left the panel before. It keeps its place between the guide curves, bends
   at each column, and stops at that panel's setting, with each distance to the nearest thousandth.

@@ -91,6 +91,9 @@ fn read_row(line: Line, table: Table, is_correction: Bool) -> Curve {
   }
 
   claim if succeeds and table.rows.last() is some(previous) { previous.key < result.key }
+  claim if succeeds {
+    every column, cell in result.cells { cell is none or not table.has_ended(column) }
+  }
 
   row = Curve { key: line.read_amount(line.word), cells: read_cells(line, table) }
   if row.cells.any(cell => cell is some(distance) and distance < 0) {
@@ -105,10 +108,17 @@ fn read_row(line: Line, table: Table, is_correction: Bool) -> Curve {
     fail line.mistake("the rows must rise by their first number")
   }
 
+  // Curves would pass on both sides of such a blank, and a student would read a distance there.
+  for column, cell in row.cells {
+    if cell is not none and table.has_ended(column) {
+      setting = table.axis.show(table.columns[column])
+      fail line.mistake("only a column's ends can be blank, but the data at {setting} starts again")
+    }
+  }
+
   for column, setting in table.columns {
     distance = row.at(column) else continue
-    before = table.rows.last_where(earlier => earlier.at(column) is not none)
-    if before?.at(column) is some(least) and distance < least {
+    if table.rows.last()?.at(column) is some(least) and distance < least {
       fail line.mistake("this curve would fall below the one before at {table.axis.show(setting)}")
     }
   }

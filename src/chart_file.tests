@@ -99,5 +99,5 @@ test "a table is accepted just when each column's data is one run of rows" {
 
 test "curves can't cross on either side of a blank" {
   expect mistake_with("1000 -", "1000 -\n3000 900 1100 999")
-    == "12: this curve would fall below the one before at 35 C"
+    == "12: only a column's ends can be blank, but the data at 35 C starts again"
 }

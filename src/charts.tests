@@ -1,5 +1,6 @@
 import ./chart_file { read_sheet }
 import ./example { OffChart, answer_from_tables }
+import ./lines { Mistake }
 import ./samples { small, small_with, wren }
 
 fn small_example(conditions: Str) -> Chart {
@@ -46,9 +47,9 @@ test "an example beyond the data is refused" {
   expect small_example("0 15 1799") fails OffChart { panel: 1, reason: :no_data, .. }
 }
 
-test "an example is refused at a blank, though guides pass on both sides of it" {
+test "there's no chart to trace if guides could pass on both sides of a blank" {
   text = small_with("1000 600 800 1000", "500 550 700 900\n700 570 740 -\n1000 600 800 1000")
-  expect Chart(read_sheet(text.replace("500 25", "700 25"))) fails OffChart { reason: :no_data, .. }
+  expect read_sheet(text.replace("500 25", "700 25")) fails Mistake { line_number: 12, .. }
 }
 
 test "an example is refused where a flagged panel has no guides to follow" {

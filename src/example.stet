@@ -82,7 +82,7 @@ pub fn trace_example(panels: [Panel], conditions: Conditions) -> List<Leg> {
     key = legs.last()?.exit.distance else conditions.altitude
     setting = conditions.settings[index]
 
-    // Two guides can pass on either side of a blank, so they alone don't show that there's data.
+    // The guides end where the data does too, so the rows are tried first, to give the real reason.
     if follow(panel.table, panel.table.rows, key, setting) is none {
       fail OffChart { panel: index, key, reason: :no_data }
     }

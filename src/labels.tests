@@ -49,7 +49,7 @@ test "a long label isn't written through a short curve that bends" {
 }
 
 test "a short, steep curve at the panel's edge has its label beside it" {
-  gap = gaps("0 2 40 1020", "0 0 0 0 0\n0.001 700 680 - -\n0.002 740 739 0 1400")[1]
+  gap = gaps("0 2 40 1020", "0 0 0 - -\n0.001 700 680 - -\n0.002 740 739 0 1400")[1]
   expect 3.8 <= gap < 9.0
 }
 
@@ -68,7 +68,7 @@ test "a label goes below its curve when the example is on it, and another curve 
 }
 
 test "a dot's label goes beside it when another curve is just above" {
-  expect lifts("0 0 0\n0.001 500 -\n0.002 520 520\n0.003 1000 1000") == [7.5, 0.0, 7.5, 7.5]
+  expect lifts("0 0 -\n0.001 500 -\n0.002 520 520\n0.003 1000 1000") == [7.5, 0.0, 7.5, 7.5]
 }
 
 test "curves that run together still have a label each" {

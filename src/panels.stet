@@ -75,6 +75,9 @@ pub proof fn guides_enclose_no_blank(
   claim if lower.at(column) is not none and upper.at(column) is not none {
     line.at(column) is not none
   }
+
+  guides_stay_within_data(panel, lower, column)
+  guides_stay_within_data(panel, upper, column)
 }
 
 // A curve is drawn as one line through its cells, so a blank among them would be drawn over.

@@ -24,12 +24,26 @@ pub type Table {
   claim every row in @rows {
     row.at(@reference) is not none and row.is_joined_to(@reference)
   }
+  claim are_blank_only_at_ends(@rows)
 
 // Whether there are at least two columns, which all rise or all fall.
 pub spec fn is_axis(columns: [Amount]) -> Bool {
   columns.size >= 2
     and ((every i in 1..columns.size { columns[i - 1] < columns[i] })
       or (every i in 1..columns.size { columns[i - 1] > columns[i] }))
+}
+
+// Whether each column has data in every row between two that do.
+pub spec fn are_blank_only_at_ends(rows: [Curve]) -> Bool {
+  every i in 0..rows.size {
+    every k in i..rows.size {
+      every j in i..k {
+        every column, cell in rows[k].cells {
+          if cell is not none and rows[i].at(column) is not none { rows[j].at(column) is not none }
+        }
+      }
+    }
+  }
 }
 
 pub fn Table.new(axis: Quantity, columns: List<Amount>, reference: Size) -> Table {
@@ -41,8 +55,14 @@ pub fn Table.new(axis: Quantity, columns: List<Amount>, reference: Size) -> Tabl
 pub fn Table.add_row(edit self, take row: Curve) {
   proved require row.at(@reference) is not none and row.is_joined_to(@reference)
   proved require if @rows.last() is some(previous) { previous.key < row.key }
+  proved require every column, cell in row.cells { cell is none or not @has_ended(column) }
 
   @rows.push(row)
+}
+
+// Whether this column has had data, and then a blank.
+pub fn Table.has_ended(self, column: Int) -> Bool {
+  @rows.last()?.at(column) is none and @rows.any(row => row.at(column) is not none)
 }
 
 pub fn Table.last_column(self) -> Amount { @columns[@columns.size - 1] }
