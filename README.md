@@ -13,6 +13,12 @@ Curves start at round, even spacing. More are added until reading between them m
 tabulated point within the tolerance. If they'd get too close for a pencil first, the panel is
 flagged: it's tinted red, and the missed points are ringed. A summary goes to standard error.
 
+The tolerance is for each panel by itself. Errors add up from panel to panel, so a whole trace can be
+off by more, and the summary gives the tables' answer beside the chart's.
+
+A label with no good place is still drawn, without a warning. On a short curve that's hemmed in by
+others, it may be nearer to another curve, or touch other words.
+
 The exit code is 0 for a good chart, 1 for one that was written with a flagged panel, 2 for input
 that's refused, and 3 if the picture couldn't be written.
 
