@@ -10,8 +10,10 @@ worked example runs through them all.
     tmp/main examples/heron.chart --out tmp/heron.svg         # has a flagged panel
 
 Curves start at round, even spacing. More are added until reading between them matches every
-tabulated point within the tolerance. If they'd get too close for a pencil first, the panel is
-flagged: it's tinted red, and the missed points are ringed. A summary goes to standard error.
+tabulated point within the tolerance. If they'd get too close for a pencil first, they're moved to
+other rows or round numbers that do match, with as few changes as possible. If there are none, the
+panel keeps its first choice and is flagged: it's tinted red, and the missed points are ringed. A
+table of more than 200 rows always keeps its first choice. A summary goes to standard error.
 
 The tolerance is for each panel by itself. Errors add up from panel to panel, so a whole trace can be
 off by more, and the summary gives the tables' answer beside the chart's.

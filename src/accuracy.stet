@@ -1,6 +1,6 @@
 // Compares what a student reads between the guide curves with what the table says.
 import ./amounts { Amount }
-import ./curves { Curve, curve_at, keys_rise }
+import ./curves { Curve, cell_between, curve_at, keys_rise }
 
 // One tabulated point. `reading` is none if the guide curves don't reach it.
 pub data Comparison { key: Amount, column: Size, tabulated: Amount, reading: Amount? }
@@ -140,6 +140,21 @@ pub fn compare(guides: [Curve], rows: [Curve]) -> List<Comparison> {
   var points = List<Comparison>()
   for row in rows { points.append(compare_row(guides, row)) }
   points
+}
+
+// Whether every row between two neighboring guides is matched. Unlike `compare`, this builds
+// nothing and stops at the first miss, since a search asks it of every pair of curves.
+pub fn matches_between(lower: Curve, upper: Curve, rows: [Curve], tolerance: Amount) -> Bool {
+  for row in rows {
+    if not (lower.key < row.key < upper.key) { continue }
+    for column, cell in row.cells {
+      tabulated = cell else continue
+      reading = cell_between(row.key, lower, upper, column)
+      if Comparison { key: row.key, column, tabulated, reading }.is_miss(tolerance) { return false }
+    }
+  }
+
+  true
 }
 
 // A point that can't be read at all is worse than any error.

@@ -53,7 +53,7 @@ pub spec fn is_read_from(curve: Curve, family: [Curve]) -> Bool {
   }
 }
 
-fn cell_between(key: Amount, lower: Curve, upper: Curve, column: Int) -> Amount? {
+pub fn cell_between(key: Amount, lower: Curve, upper: Curve, column: Int) -> Amount? {
   require lower.key < key < upper.key
   claim is_reading(result, key, lower, upper, column)
 

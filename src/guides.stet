@@ -175,8 +175,7 @@ fn extra_guide(
   target = try worst(points)
   if not target.is_miss(tolerance) { return none }
 
-  fine_step = round_step(table.last_row().key - table.first_row().key, fine_step_count)
-  keys = rows.map(row => row.key) + multiples(fine_step, lower.key, upper.key)
+  keys = rows.map(row => row.key) + round_keys(table, lower.key, upper.key)
   with_room = keys.filter(key => has_room(table, lower, guide_at(table, key), upper, min_gap))
 
   // A row with room for its curve is always among the choices.
@@ -205,7 +204,12 @@ proof fn readable_band_needs_no_more(
   }
 }
 
-fn guide_at(table: Table, key: Amount) -> Curve {
+// Returns the round numbers from `low` to `high` at which a curve may be added.
+pub fn round_keys(table: Table, low: Amount, high: Amount) -> List<Amount> {
+  multiples(round_step(table.last_row().key - table.first_row().key, fine_step_count), low, high)
+}
+
+pub fn guide_at(table: Table, key: Amount) -> Curve {
   claim result.key == key and is_read_from(result, table.rows)
   claim every row in table.rows {
     if row.key == key { result == row }
@@ -222,6 +226,6 @@ fn has_room(table: Table, lower: Curve, guide: Curve, upper: Curve, min_gap: Amo
     and separation(table, guide, upper) >= min_gap
 }
 
-fn separation(table: Table, lower: Curve, upper: Curve) -> Amount {
+pub fn separation(table: Table, lower: Curve, upper: Curve) -> Amount {
   table.reference_distance(upper) - table.reference_distance(lower)
 }

@@ -1,6 +1,6 @@
 // These tests run the real main on a simulated machine.
 import server/scenarios { CommandResult, read_file, run_command }
-import ./samples { kinked, small, small_with }
+import ./samples { kinked, small, small_with, trainer, trainer_in_wind }
 
 fn with_chart(text: Str, scene: fn()) {
   scenarios.run(main, autostart: false, files: [("in", text)], scene)
@@ -47,19 +47,6 @@ test "input that can't be used is refused" with scenarios {
     expect run_command("in") == refusal("line 4: the tolerance can't be negative")
     expect run_command("x") == refusal("\"x\": no such file or folder")
   })
-}
-
-// Returns a chart file whose first panel has these rows, from line 9 on.
-fn trainer(example: Str, rows: [Str]) -> Text {
-  names = "title Trainer\nscale Ground roll (ft)\ncurves Pressure altitude (ft)"
-  panel = "panel Temperature (C)\nreference 0\ncolumns 0 20 40"
-  "{names}\ntolerance 5\nexample {example}\n{panel}\n{rows.join("\n")}\n"
-}
-
-// The same, with a second panel that has these rows, from line 14 on.
-fn trainer_in_wind(example: Str, rows: [Str]) -> Text {
-  first = trainer(example, ["0 600 700 800", "8000 1400 1500 1600"])
-  "{first}panel Headwind (kt)\nreference 0\ncolumns -10 0 20\n{rows.join("\n")}\n"
 }
 
 test "a blank between two rows with data is refused" with scenarios {

@@ -3,6 +3,7 @@ import ./accuracy { Comparison, can_all_be_read, compare, is_fair, matches_table
 import ./amounts { Amount }
 import ./curves { Curve, is_read_from, keys_rise }
 import ./guides { are_enough, are_spread, choose_guides, is_roomy }
+import ./moves { move_guides }
 import ./tables { Table }
 
 pub type Panel {
@@ -26,8 +27,14 @@ pub type Panel {
 pub fn Panel.new(table: Table, tolerance: Amount, min_gap: Amount) -> Panel {
   claim result.table == table and result.tolerance == tolerance and result.min_gap == min_gap
 
-  chosen = choose_guides(table, tolerance, min_gap)
-  points = compare(chosen, table.rows)
+  var chosen = choose_guides(table, tolerance, min_gap)
+  var points = compare(chosen, table.rows)
+  if points.any(point => point.is_miss(tolerance))
+      and move_guides(table, chosen, tolerance, min_gap) is some(moved) {
+    chosen = moved
+    points = compare(chosen, table.rows)
+  }
+
   Panel {
     table,
     tolerance,

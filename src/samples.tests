@@ -31,3 +31,16 @@ pub fn small_with(before: Str, after: Str) -> Text {
 
 // The weight table jumps between two rows that are too close to have a curve each.
 pub fn kinked() -> Text { small_with("500 500 400", "500 500 400\n505 505 503") }
+
+// Returns a chart file whose first panel has these rows, from line 9 on.
+pub fn trainer(example: Str, rows: [Str]) -> Text {
+  names = "title Trainer\nscale Ground roll (ft)\ncurves Pressure altitude (ft)"
+  panel = "panel Temperature (C)\nreference 0\ncolumns 0 20 40"
+  "{names}\ntolerance 5\nexample {example}\n{panel}\n{rows.join("\n")}\n"
+}
+
+// The same, with a second panel that has these rows, from line 14 on.
+pub fn trainer_in_wind(example: Str, rows: [Str]) -> Text {
+  first = trainer(example, ["0 600 700 800", "8000 1400 1500 1600"])
+  "{first}panel Headwind (kt)\nreference 0\ncolumns -10 0 20\n{rows.join("\n")}\n"
+}
