@@ -1,3 +1,4 @@
+import random
 import ./chart_file { read_sheet }
 import ./charts { Chart }
 import ./panels { Panel }
@@ -99,4 +100,72 @@ fn panel_with_rows(count: Int) -> Panel {
 test "a table of 200 rows is searched, and a longer one keeps its first choice" {
   expect panel_with_rows(200).table.rows.size == 200 and not panel_with_rows(200).is_flagged()
   expect panel_with_rows(201).is_flagged() and panel_with_rows(201).keys().has(3000)
+}
+
+// Makes a first panel that's small enough to try every choice in. Its keys are so near together
+// that every thousandth is a round number.
+fn tiny_table(edit rng: random.Rng) -> Table {
+  row_count = 2 + rng.below(7)
+  (cold_end, hot_start) = (rng.below(3 * row_count), rng.below(3 * row_count) - 2 * row_count)
+  var table = Table(tables.Quantity { name: "Temperature", unit: "C" }, [0, 15, 35], reference: 1)
+  var key = Amount.units(rng.below(5) - 2), distances: List<Amount> = [500, 600, 700]
+  for row in 0..row_count {
+    var cells = distances.map(distance => some(distance))
+    if row > cold_end { cells[0] = none }
+    if row < hot_start { cells[2] = none }
+    table.add_row(Curve { key, cells })
+    rise = 1 + rng.below(2)
+    key += Amount.units(rise)
+    for edit distance in distances { distance += Amount.units(1000) * (4 * rise + rng.below(4)) }
+  }
+
+  table
+}
+
+// Lists every choice that the ticket allows for a tiny table, by trying each set of inner curves.
+fn allowed_choices(table: Table, gap: Amount) -> List<List<Curve>> {
+  (first, last) = (table.first_row(), table.last_row())
+  var starts: List<List<Curve>> = [[first]]
+  for units in first.key.units + 1..last.key.units {
+    curve = curves.curve_at(table.rows, Amount.units(units)) else panic("it's between the rows")
+    starts += starts.map(start => start + [curve])
+  }
+
+  starts.map(start => start + [last]).filter(choice => {
+    heights = choice.map(curve => table.reference_distance(curve))
+    choice.size == 2 or every i in 1..heights.size { heights[i] - heights[i - 1] >= gap }
+  })
+}
+
+// Returns how many curves were dropped or added, and how many aren't rows.
+fn rank(choice: [Curve], first_choice: [Curve], table: Table) -> (Int, Int) {
+  dropped = first_choice.count(curve => not choice.has(curve))
+  added = choice.count(curve => not first_choice.has(curve))
+  (dropped + added, choice.count(curve => not table.rows.has(curve)))
+}
+
+test "the curves are the best of all the allowed choices that match, or else the first choice" {
+  var rng = random.new(1), kinds = Map<Text, Int>()
+  for _ in 0..4000 {
+    table = tiny_table(edit rng)
+    (tolerance, gap) = (Amount.units(500 * rng.below(6)), Amount.units(1000 * (3 + rng.below(11))))
+    first_choice = guides.choose_guides(table, tolerance, gap)
+    matching = allowed_choices(table, gap).filter(choice => {
+      not accuracy.compare(choice, table.rows).any(point => point.is_miss(tolerance))
+    })
+
+    panel = Panel(table, tolerance, gap)
+    expect panel.is_flagged() == matching.is_empty()
+    if matching.map(choice => rank(choice, first_choice, table)).min() is some(best) {
+      expect matching.has(panel.guides) and rank(panel.guides, first_choice, table) == best
+      kinds.increment(
+        if best.0 == 0 { "kept" } else if best.0 <= 2 { "moved" } else { "moved far" }
+      )
+    } else {
+      expect panel.guides == first_choice
+      kinds.increment(if panel.worst.reading is none { "out of reach" } else { "read badly" })
+    }
+  }
+
+  expect kinds.size == 5 and kinds.all((_, count) => count >= 40)
 }
