@@ -50,3 +50,20 @@ awk 'BEGIN {
   }
 }' > jagged
 expect_exit 0 timeout 40 "$PROGRAM" jagged --out jagged.svg
+
+# The longest search: four panels of 200 rows and 20 columns, which all stay flagged. A pair of curves
+# matches every row up to a jump two thirds of the way along. It takes a second or two.
+awk 'BEGIN {
+  printf "title T\nscale S\ncurves C\ntolerance 5\nexample 1000 0 0 0 0"
+  for (panel = 0; panel < 4; panel++) {
+    printf "\npanel P\nreference 0\ncolumns"
+    for (column = 0; column < 20; column++) printf " %d", column
+    for (row = 0; row < 200; row++) {
+      printf "\n%.3f", key = 1000 + 50.123 * row
+      for (column = 0; column < 19; column++) printf " %.3f", key + 3 * column
+      printf " %.3f", key + 57 + (row == 133) * 40 - (row == 134) * 10
+    }
+  }
+}' > long
+expect_exit 1 timeout 20 "$PROGRAM" long --out long.svg
+[ "$(grep -c FLAGGED err)" = 4 ] || { echo "expected four flags, but got: $(cat err)"; exit 1; }
