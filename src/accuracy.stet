@@ -101,6 +101,7 @@ fn compare_row(guides: [Curve], row: Curve) -> List<Comparison> {
   }
 
   claim every point in result { point.key == row.key }
+  claim curve_at(guides, row.key) returns _
 
   pencil = curve_at(guides, row.key)
   prove every tolerance: Amount {
@@ -137,14 +138,61 @@ pub fn compare(guides: [Curve], rows: [Curve]) -> List<Comparison> {
     any row in rows { point.key == row.key }
   }
 
+  claim every row in rows { curve_at(guides, row.key) returns _ }
+
   var points = List<Comparison>()
   for row in rows { points.append(compare_row(guides, row)) }
   points
 }
 
+// The brief's test again, for the rows between two neighboring guides and then for each such band.
+pub spec fn is_matched_between(
+  lower: Curve,
+  upper: Curve,
+  rows: [Curve],
+  tolerance: Amount,
+) -> Bool {
+  every row in rows {
+    every column, cell in row.cells {
+      if lower.key < row.key < upper.key and cell is some(tabulated) {
+        cell_between(row.key, lower, upper, column) is some(reading)
+          and tabulated.units - tolerance.units
+            <= reading.units
+            <= tabulated.units + tolerance.units
+      }
+    }
+  }
+}
+
+pub spec fn matches_in_bands(guides: [Curve], rows: [Curve], tolerance: Amount) -> Bool {
+  every i in 1..guides.size {
+    is_matched_between(guides[i - 1], guides[i], rows, tolerance)
+  }
+}
+
+pub proof fn a_match_holds_in_each_band(guides: [Curve], rows: [Curve], tolerance: Amount) {
+  require keys_rise(guides)
+  claim if matches_table(guides, rows, tolerance) { matches_in_bands(guides, rows, tolerance) }
+}
+
+pub proof fn bands_make_a_match(guides: [Curve], rows: [Curve], tolerance: Amount) {
+  require keys_rise(guides), guides.size > 0, tolerance >= 0
+  require every row in rows { guides[0].key <= row.key <= guides[guides.size - 1].key }
+  require every row in rows {
+    every guide in guides {
+      if guide.key == row.key { guide == row }
+    }
+  }
+
+  require every row in rows { curve_at(guides, row.key) returns _ }
+  claim if matches_in_bands(guides, rows, tolerance) { matches_table(guides, rows, tolerance) }
+}
+
 // Whether every row between two neighboring guides is matched. Unlike `compare`, this builds
 // nothing and stops at the first miss, since a search asks it of every pair of curves.
 pub fn matches_between(lower: Curve, upper: Curve, rows: [Curve], tolerance: Amount) -> Bool {
+  claim result == is_matched_between(lower, upper, rows, tolerance)
+
   for row in rows {
     if not (lower.key < row.key < upper.key) { continue }
     for column, cell in row.cells {

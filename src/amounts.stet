@@ -60,10 +60,25 @@ pub fn round_step(span: Amount, step_count: Int) -> Amount {
 // Returns the multiples of `step` from `low` to `high`, inclusive.
 pub fn multiples(step: Amount, low: Amount, high: Amount) -> List<Amount> {
   require step > 0
+  claim every amount: Amount {
+    result.has(amount) == (low <= amount <= high and amount.units % step.units == 0)
+  }
 
   var found = List<Amount>()
+  spec first = low.units.ceil_div(step.units)
   for count in low.units.ceil_div(step.units)..=high.units.floor_div(step.units) {
+    invariant found.size == count - first
+    invariant every i, amount in found { amount.units == step.units * (first + i) }
+
     found.push(step * count)
+  }
+
+  prove every i, amount in found { amount.units == step.units * (first + i) }
+  prove every amount in found { low <= amount <= high and amount.units % step.units == 0 }
+  prove every amount: Amount {
+    if low <= amount <= high and amount.units % step.units == 0 {
+      found.get(amount.units / step.units - first) == amount
+    }
   }
 
   found

@@ -64,6 +64,7 @@ fn curve_between(key: Amount, lower: Curve, upper: Curve) -> Curve {
   require lower.key < key < upper.key
   claim result.key == key
   claim every column: Int { is_reading(result.at(column), key, lower, upper, column) }
+  claim every column: Int { result.at(column) == cell_between(key, lower, upper, column) }
 
   cells = List.filled_by(lower.cells.size, column => cell_between(key, lower, upper, column))
   Curve { key, cells }
@@ -74,6 +75,14 @@ pub fn curve_at(family: [Curve], key: Amount) -> Curve? {
   claim if result is some(curve) { curve.key == key and is_read_from(curve, family) }
   claim if family.size > 0 and family[0].key <= key <= family[family.size - 1].key {
     result is not none
+  }
+
+  claim every i in 1..family.size {
+    if keys_rise(family) and family[i - 1].key < key < family[i].key {
+      result is some(curve) and every column: Int {
+        curve.at(column) == cell_between(key, family[i - 1], family[i], column)
+      }
+    }
   }
 
   above = try family.find_where(curve => curve.key >= key)

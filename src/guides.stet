@@ -1,6 +1,6 @@
 // Chooses a panel's guide curves: evenly spaced ones first, and then more wherever reading between
 // them misses the table.
-import ./accuracy { can_all_be_read, can_be_read_between, compare, worst }
+import ./accuracy { can_all_be_read, can_be_read_between, compare, is_matched_between, worst }
 import ./amounts { Amount, multiples, round_step }
 import ./curves { Curve, curve_at, is_read_from, keys_rise }
 import ./tables { Table }
@@ -186,6 +186,17 @@ fn extra_guide(
   guide_at(table, try with_room.min_by(key => (key - target.key).abs()))
 }
 
+pub proof fn matched_band_needs_no_more(
+  table: Table,
+  lower: Curve,
+  upper: Curve,
+  tolerance: Amount,
+  gap: Amount,
+) {
+  require is_matched_between(lower, upper, table.rows, tolerance)
+  claim needs_no_more(table, lower, upper, tolerance, gap)
+}
+
 proof fn readable_band_needs_no_more(
   table: Table,
   lower: Curve,
@@ -204,13 +215,24 @@ proof fn readable_band_needs_no_more(
   }
 }
 
+pub fn fine_step(table: Table) -> Amount {
+  claim result > 0
+
+  round_step(table.last_row().key - table.first_row().key, fine_step_count)
+}
+
 // Returns the round numbers from `low` to `high` at which a curve may be added.
 pub fn round_keys(table: Table, low: Amount, high: Amount) -> List<Amount> {
-  multiples(round_step(table.last_row().key - table.first_row().key, fine_step_count), low, high)
+  claim every key: Amount {
+    result.has(key) == (low <= key <= high and key.units % fine_step(table).units == 0)
+  }
+
+  multiples(fine_step(table), low, high)
 }
 
 pub fn guide_at(table: Table, key: Amount) -> Curve {
   claim result.key == key and is_read_from(result, table.rows)
+  claim curve_at(table.rows, key) == result
   claim every row in table.rows {
     if row.key == key { result == row }
   }

@@ -1,9 +1,14 @@
 // A table, with the guide curves that stand for it and how well they do.
-import ./accuracy { Comparison, can_all_be_read, compare, is_fair, matches_table, worst }
+import ./accuracy {
+  Comparison, a_match_holds_in_each_band, bands_make_a_match, matches_in_bands, can_all_be_read,
+  compare, is_fair, matches_table, worst,
+}
 import ./amounts { Amount }
 import ./curves { Curve, is_read_from, keys_rise }
-import ./guides { are_enough, are_spread, choose_guides, is_roomy }
-import ./moves { move_guides }
+import ./guides {
+  are_enough, are_spread, choose_guides, is_roomy, matched_band_needs_no_more, needs_no_more,
+}
+import ./moves { is_allowed, move_guides }
 import ./tables { Table }
 
 pub type Panel {
@@ -23,6 +28,11 @@ pub type Panel {
   claim if is_roomy(@table, @min_gap) and @tolerance >= 0 {
     can_all_be_read(@guides, @table.rows, 2 * @tolerance.units + 1)
   }
+  claim if not @misses.is_empty() and @table.rows.size <= 200 and @tolerance >= 0 {
+    every choice: List<Curve> {
+      not (is_allowed(choice, @table, @min_gap) and matches_table(choice, @table.rows, @tolerance))
+    }
+  }
 
 pub fn Panel.new(table: Table, tolerance: Amount, min_gap: Amount) -> Panel {
   claim result.table == table and result.tolerance == tolerance and result.min_gap == min_gap
@@ -33,6 +43,30 @@ pub fn Panel.new(table: Table, tolerance: Amount, min_gap: Amount) -> Panel {
       and move_guides(table, chosen, tolerance, min_gap) is some(moved) {
     chosen = moved
     points = compare(chosen, table.rows)
+    prove every row in table.rows {
+      every guide in chosen {
+        if guide.key == row.key { guide == row }
+      }
+    }
+
+    prove if tolerance >= 0 { matches_table(chosen, table.rows, tolerance) } by {
+      bands_make_a_match(chosen, table.rows, tolerance)
+    }
+
+    prove every i in 1..chosen.size {
+      needs_no_more(table, chosen[i - 1], chosen[i], tolerance, min_gap)
+    } by {
+      matched_band_needs_no_more(table, chosen[i - 1], chosen[i], tolerance, min_gap)
+    }
+  }
+
+  prove points == compare(chosen, table.rows)
+  prove every choice: List<Curve> {
+    if keys_rise(choice) and matches_table(choice, table.rows, tolerance) {
+      matches_in_bands(choice, table.rows, tolerance)
+    }
+  } by {
+    a_match_holds_in_each_band(choice, table.rows, tolerance)
   }
 
   Panel {
