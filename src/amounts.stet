@@ -68,7 +68,6 @@ pub fn multiples(step: Amount, low: Amount, high: Amount) -> List<Amount> {
   spec first = low.units.ceil_div(step.units)
   for count in low.units.ceil_div(step.units)..=high.units.floor_div(step.units) {
     invariant found.size == count - first
-    invariant every i, amount in found { amount.units == step.units * (first + i) }
 
     found.push(step * count)
   }

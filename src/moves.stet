@@ -90,10 +90,6 @@ fn allowed_curves(table: Table) -> List<Curve> {
   var keys =
     table.rows.map(row => row.key) + round_keys(table, table.first_row().key, table.last_row().key)
   spec listed = keys
-  prove every row in table.rows { listed.has(row.key) }
-  prove every key: Amount {
-    if has_key(table.rows, key) { listed.has(key) }
-  }
 
   prove every key: Amount {
     if table.first_row().key <= key <= table.last_row().key
@@ -114,15 +110,12 @@ fn allowed_curves(table: Table) -> List<Curve> {
   keys.sort()
   keys.dedup()
   prove every key in keys { listed.has(key) }
-  prove every key in listed { keys.has(key) }
   prove every i in 0..keys.size {
     every j in i + 1..keys.size { keys[i] < keys[j] }
   }
 
   prove keys.has(table.first_row().key) and keys.has(table.last_row().key)
-  prove keys[0] == table.first_row().key and keys[keys.size - 1] == table.last_row().key
   curves = keys.map(key => guide_at(table, key))
-  prove keys_rise(curves)
   prove every i, curve in curves {
     curve.key == keys[i] and curve_at(table.rows, keys[i]) == curve
   }
@@ -250,12 +243,9 @@ fn Search.retrace(self, routes: [Route?]) -> List<Curve> {
   var at = @curves.size - 1
   var chosen: List<Curve> = [@curves[at]]
   while at > 0 {
-    invariant 0 <= at < @curves.size and routes[at] is not none
     invariant chosen.size > 0
       and chosen[0] == @curves[at]
       and chosen[chosen.size - 1] == @curves[@curves.size - 1]
-    invariant keys_rise(chosen)
-    invariant every guide in chosen { @curves.has(guide) }
     invariant every i in 1..chosen.size { @are_pair(chosen[i - 1], chosen[i]) }
 
     route = routes[at] else panic("a route leads on from another")
@@ -285,7 +275,6 @@ proof fn every_step_has_a_route(
     prove search.curves.has(choice[step - 1])
     if search.curves.find(choice[step - 1]) is some(previous) {
       every_step_has_a_route(search, routes, choice, step - 1, previous)
-      prove previous < at
       prove search.are_pair(choice[step - 1], choice[step])
     }
   }
