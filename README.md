@@ -69,6 +69,12 @@ Proved, of the numbers that the picture is drawn from:
   within the file's tolerance. Reading means keeping the same share of the way between two
   neighboring curves, to the nearest thousandth. This is also proved against exact arithmetic that
   doesn't use the program's way of reading, to within the half thousandth that's rounded off.
+- **No needless flags.** A panel of up to 200 rows is flagged only if no allowed choice of curves
+  matches its table. An allowed choice has the first and last rows, and any other rows and round
+  numbers that keep the spacing below.
+- **Moves.** The search for other curves gives an allowed choice that matches. No other that matches
+  drops and adds fewer curves, or as many with fewer curves that aren't rows. All that's said here of
+  a panel holds whether or not its curves were moved.
 - **Enough curves.** Any row that has room for a curve of its own, 1/50 of the scale from the curves
   on both sides, can be read within the tolerance. If a table's rows are all that far apart, all of
   it can be. Both hold to within the same half thousandth.
@@ -92,8 +98,11 @@ Only tested:
 - That curves don't cross each other away from the reference line, and that the scale is no longer
   than it needs to be. A longer one would leave less room for curves.
 - Reading the file, and that an example is refused only if the data or the curves run out.
-- Which round numbers get curves, that a curve is added only for a miss, and which points are listed
-  and ringed as missed.
+- Which numbers count as round, which of them the first choice has, and that it adds a curve only for
+  a miss.
+- That the first choice stays unless it misses and another matches, and that the search's curves are
+  then the ones drawn. In 4,000 tiny tables, the curves are compared with every allowed choice.
+- Which points are listed and ringed as missed.
 - The summary, and all of the drawing, including that a height means the same in every panel.
 
 test/measure_picture.py, which needs Python 3, measures the finished SVG for 200 made-up sets of

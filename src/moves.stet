@@ -2,6 +2,8 @@
 //
 // A row is read from the two curves beside it and no others, so a choice matches just when each
 // pair of neighbors does. That makes the best choice a cheapest path through the allowed curves.
+part proofs/moves
+
 import ./accuracy { is_matched_between, matches_between, matches_in_bands }
 import ./amounts { Amount }
 import ./curves { Curve, curve_at, is_read_from, keys_rise }
@@ -15,18 +17,36 @@ pub spec fn has_key(family: [Curve], key: Amount) -> Bool {
   any curve in family { curve.key == key }
 }
 
-// Whether this is the table's own curve for a row or for a round number.
-pub spec fn is_allowed_curve(curve: Curve, table: Table) -> Bool {
+// Whether this is a row's key, or a round number between the rows.
+pub spec fn is_allowed_key(key: Amount, table: Table) -> Bool {
   table.rows.size > 0
-    and table.first_row().key <= curve.key <= table.last_row().key
-    and curve_at(table.rows, curve.key) == curve
-    and (has_key(table.rows, curve.key) or curve.key.units % fine_step(table).units == 0)
+    and table.first_row().key <= key <= table.last_row().key
+    and (has_key(table.rows, key) or key.units % fine_step(table).units == 0)
+}
+
+pub spec fn is_allowed_curve(curve: Curve, table: Table) -> Bool {
+  is_allowed_key(curve.key, table) and curve_at(table.rows, curve.key) == curve
 }
 
 pub spec fn is_allowed(choice: [Curve], table: Table, gap: Amount) -> Bool {
   keys_rise(choice)
     and are_spread(choice, table, gap)
     and every curve in choice { is_allowed_curve(curve, table) }
+}
+
+// How many of these curves aren't in `family`.
+pub spec fn count_not_in(curves: [Curve], family: [Curve]) -> Int {
+  curves.count(curve => not has_key(family, curve.key))
+}
+
+pub spec fn change_count(choice: [Curve], first_choice: [Curve]) -> Int {
+  count_not_in(first_choice, choice) + count_not_in(choice, first_choice)
+}
+
+// Whether `one` has fewer changes than `other`, or as many and no more curves that aren't rows.
+pub spec fn is_as_good(one: [Curve], other: [Curve], first_choice: [Curve], table: Table) -> Bool {
+  (change_count(one, first_choice), count_not_in(one, table.rows))
+    <= (change_count(other, first_choice), count_not_in(other, table.rows))
 }
 
 // Returns the allowed choice that matches the table and is most like `first_choice`, if there's
@@ -37,6 +57,7 @@ pub fn move_guides(
   tolerance: Amount,
   min_gap: Amount,
 ) -> List<Curve>? {
+  proved require keys_rise(first_choice)
   claim if result is some(moved) {
     is_allowed(moved, table, min_gap) and matches_in_bands(moved, table.rows, tolerance)
   }
@@ -49,7 +70,7 @@ pub fn move_guides(
     if table.rows.size <= 200
         and is_allowed(choice, table, min_gap)
         and matches_in_bands(choice, table.rows, tolerance) {
-      result is not none
+      result is some(moved) and is_as_good(moved, choice, first_choice, table)
     }
   }
 
@@ -59,79 +80,47 @@ pub fn move_guides(
   routes = search.routes()
   prove every choice: List<Curve> {
     if is_allowed(choice, table, min_gap) and matches_in_bands(choice, table.rows, tolerance) {
-      routes[routes.size - 1] is not none
+      routes[routes.size - 1] is some(route) and search.is_at_most(route.cost, choice)
     }
   } by {
-    every_step_has_a_route(search, routes, choice, choice.size - 1, routes.size - 1)
+    no_choice_beats_its_route(search, routes, choice, choice.size - 1, routes.size - 1)
   }
 
   if routes[routes.size - 1] is none { return none }
-  search.retrace(routes)
-}
-
-spec fn lists_allowed_curves(curves: [Curve], table: Table) -> Bool {
-  keys_rise(curves)
-    and curves.size > 0
-    and table.rows.size > 0
-    and curves[0] == table.rows[0]
-    and curves[curves.size - 1] == table.rows[table.rows.size - 1]
-    and (every curve in curves {
-      is_allowed_curve(curve, table) and is_read_from(curve, table.rows)
-    })
-    and every curve: Curve {
-      if is_allowed_curve(curve, table) { curves.has(curve) }
+  moved = search.retrace(routes)
+  prove every choice: List<Curve> {
+    if keys_rise(choice) {
+      change_count(choice, first_choice) == first_choice.size + search.changes(choice)
     }
+  } by {
+    changes_add_up(search, choice)
+  }
+
+  moved
 }
 
-// Returns a curve for each row and each round number, in order.
-fn allowed_curves(table: Table) -> List<Curve> {
-  claim lists_allowed_curves(result, table)
+// Returns the key of each row and each round number, in order.
+fn allowed_keys(table: Table) -> List<Amount> {
+  claim lists_allowed_keys(result, table)
 
   var keys =
     table.rows.map(row => row.key) + round_keys(table, table.first_row().key, table.last_row().key)
-  spec listed = keys
-
-  prove every key: Amount {
-    if table.first_row().key <= key <= table.last_row().key
-        and key.units % fine_step(table).units == 0 {
-      listed.has(key)
-    }
-  }
-
-  prove every curve: Curve {
-    if is_allowed_curve(curve, table) { listed.has(curve.key) }
-  }
-
-  prove every key in listed { table.first_row().key <= key <= table.last_row().key }
-  prove every key in listed {
-    has_key(table.rows, key) or key.units % fine_step(table).units == 0
-  }
-
+  prove every key: Amount { keys.has(key) == is_allowed_key(key, table) }
   keys.sort()
   keys.dedup()
-  prove every key in keys { listed.has(key) }
-  prove every i in 0..keys.size {
-    every j in i + 1..keys.size { keys[i] < keys[j] }
-  }
+  keys
+}
 
-  prove keys.has(table.first_row().key) and keys.has(table.last_row().key)
+fn allowed_curves(table: Table) -> List<Curve> {
+  claim lists_allowed_curves(result, table)
+
+  keys = allowed_keys(table)
   curves = keys.map(key => guide_at(table, key))
-  prove every i, curve in curves {
-    curve.key == keys[i] and curve_at(table.rows, keys[i]) == curve
-  }
-
-  prove every curve in curves { is_allowed_curve(curve, table) }
-  prove every curve: Curve {
-    if is_allowed_curve(curve, table) { keys.has(curve.key) }
-  }
-
-  prove every curve: Curve {
-    if is_allowed_curve(curve, table) { curves.has(curve) }
-  }
-
+  proof keys_give_curves(keys, curves, table)
   curves
 }
 
+// `curves` has every curve that a choice may use.
 data Search {
   table: Table,
   first_choice: List<Curve>,
@@ -149,31 +138,6 @@ Cost is Ordered
 // The cheapest way to match the table from its first row up to some curve. `previous` is the index
 // of the curve before that one.
 data Route { previous: Size, cost: Cost }
-
-spec fn Search.are_pair(self, lower: Curve, upper: Curve) -> Bool {
-  opaque
-  (lower == @table.first_row() and upper == @table.last_row()
-      or are_apart(@table, lower, upper, @min_gap))
-    and is_matched_between(lower, upper, @table.rows, @tolerance)
-}
-
-// Whether `route` is right for the curve at `at`, given the routes to those before it.
-spec fn Search.is_route_to(self, at: Int, route: Route?, routes: [Route?]) -> Bool {
-  if at < 0 or at >= @curves.size or at > routes.size { return false }
-  if route is some(found) {
-    found.previous < at
-      and routes[found.previous] is not none
-      and @are_pair(@curves[found.previous], @curves[at])
-  } else {
-    every i in 0..at { routes[i] is none or not @are_pair(@curves[i], @curves[at]) }
-  }
-}
-
-spec fn Search.are_routes(self, routes: [Route?]) -> Bool {
-  routes.size > 0
-    and routes[0] is not none
-    and every at in 1..routes.size { @is_route_to(at, routes[at], routes) }
-}
 
 // Returns the route to each curve, or none where the table can't be matched that far.
 fn Search.routes(self) -> List<Route?> {
@@ -212,6 +176,8 @@ fn Search.next_route(self, routes: [Route?]) -> Route? {
 }
 
 fn Search.cost_of(self, curve: Curve) -> Cost {
+  claim result.changes == @change(curve) and result.non_rows == @non_row(curve)
+
   Cost {
     changes: if @first_choice.any(guide => guide.key == curve.key) { -1 } else { 1 },
     non_rows: if @table.rows.any(row => row.key == curve.key) { 0 } else { 1 },
@@ -238,6 +204,9 @@ fn Search.retrace(self, routes: [Route?]) -> List<Curve> {
     and result[0] == @curves[0]
     and result[result.size - 1] == @curves[@curves.size - 1]
   claim every guide in result { @curves.has(guide) }
+  claim routes[routes.size - 1] is some(whole)
+    and whole.cost.changes == @changes(result)
+    and whole.cost.non_rows == count_not_in(result, @table.rows)
   claim every i in 1..result.size { @are_pair(result[i - 1], result[i]) }
 
   var at = @curves.size - 1
@@ -246,6 +215,12 @@ fn Search.retrace(self, routes: [Route?]) -> List<Curve> {
     invariant chosen.size > 0
       and chosen[0] == @curves[at]
       and chosen[chosen.size - 1] == @curves[@curves.size - 1]
+    invariant 0 <= at < routes.size
+      and routes[at] is some(part)
+      and routes[routes.size - 1] is some(whole)
+      and whole.cost.changes == part.cost.changes - @change(@curves[at]) + @changes(chosen)
+      and whole.cost.non_rows
+        == part.cost.non_rows - @non_row(@curves[at]) + count_not_in(chosen, @table.rows)
     invariant every i in 1..chosen.size { @are_pair(chosen[i - 1], chosen[i]) }
 
     route = routes[at] else panic("a route leads on from another")
@@ -254,28 +229,4 @@ fn Search.retrace(self, routes: [Route?]) -> List<Curve> {
   }
 
   chosen
-}
-
-proof fn every_step_has_a_route(
-  search: Search,
-  routes: [Route?],
-  choice: [Curve],
-  step: Int,
-  at: Int,
-) {
-  require routes.size == search.curves.size and search.are_routes(routes)
-  require lists_allowed_curves(search.curves, search.table)
-  require is_allowed(choice, search.table, search.min_gap)
-  require matches_in_bands(choice, search.table.rows, search.tolerance)
-  require 0 <= step < choice.size, 0 <= at < routes.size, search.curves[at] == choice[step]
-  decreases step
-  claim routes[at] is not none
-
-  if step > 0 {
-    prove search.curves.has(choice[step - 1])
-    if search.curves.find(choice[step - 1]) is some(previous) {
-      every_step_has_a_route(search, routes, choice, step - 1, previous)
-      prove search.are_pair(choice[step - 1], choice[step])
-    }
-  }
 }

@@ -1,10 +1,10 @@
 // A table, with the guide curves that stand for it and how well they do.
 import ./accuracy {
-  Comparison, a_match_holds_in_each_band, bands_make_a_match, matches_in_bands, can_all_be_read,
-  compare, is_fair, matches_table, worst,
+  Comparison, a_match_holds_in_each_band, bands_make_a_match, can_all_be_read, compare, is_fair,
+  matches_in_bands, matches_table, worst,
 }
 import ./amounts { Amount }
-import ./curves { Curve, is_read_from, keys_rise }
+import ./curves { Curve, curve_at, is_read_from, keys_rise }
 import ./guides {
   are_enough, are_spread, choose_guides, is_roomy, matched_band_needs_no_more, needs_no_more,
 }
@@ -28,6 +28,7 @@ pub type Panel {
   claim if is_roomy(@table, @min_gap) and @tolerance >= 0 {
     can_all_be_read(@guides, @table.rows, 2 * @tolerance.units + 1)
   }
+  // No flag is needless.
   claim if not @misses.is_empty() and @table.rows.size <= 200 and @tolerance >= 0 {
     every choice: List<Curve> {
       not (is_allowed(choice, @table, @min_gap) and matches_table(choice, @table.rows, @tolerance))
@@ -43,21 +44,7 @@ pub fn Panel.new(table: Table, tolerance: Amount, min_gap: Amount) -> Panel {
       and move_guides(table, chosen, tolerance, min_gap) is some(moved) {
     chosen = moved
     points = compare(chosen, table.rows)
-    prove every row in table.rows {
-      every guide in chosen {
-        if guide.key == row.key { guide == row }
-      }
-    }
-
-    prove if tolerance >= 0 { matches_table(chosen, table.rows, tolerance) } by {
-      bands_make_a_match(chosen, table.rows, tolerance)
-    }
-
-    prove every i in 1..chosen.size {
-      needs_no_more(table, chosen[i - 1], chosen[i], tolerance, min_gap)
-    } by {
-      matched_band_needs_no_more(table, chosen[i - 1], chosen[i], tolerance, min_gap)
-    }
+    proof moved_guides_match(chosen, table, tolerance, min_gap)
   }
 
   prove points == compare(chosen, table.rows)
@@ -76,6 +63,29 @@ pub fn Panel.new(table: Table, tolerance: Amount, min_gap: Amount) -> Panel {
     guides: chosen,
     misses: points.filter(point => point.is_miss(tolerance)),
     worst: worst(points) else panic("a table has at least one point"),
+  }
+}
+
+proof fn moved_guides_match(moved: [Curve], table: Table, tolerance: Amount, gap: Amount) {
+  require keys_rise(moved),
+    are_spread(moved, table, gap),
+    matches_in_bands(moved, table.rows, tolerance)
+  require every guide in moved { is_read_from(guide, table.rows) }
+  require every row in table.rows { curve_at(moved, row.key) returns _ }
+  claim if tolerance >= 0 { matches_table(moved, table.rows, tolerance) } by {
+    prove every row in table.rows {
+      every guide in moved {
+        if guide.key == row.key { guide == row }
+      }
+    }
+
+    bands_make_a_match(moved, table.rows, tolerance)
+  }
+
+  claim every i in 1..moved.size {
+    needs_no_more(table, moved[i - 1], moved[i], tolerance, gap)
+  } by {
+    matched_band_needs_no_more(table, moved[i - 1], moved[i], tolerance, gap)
   }
 }
 
