@@ -175,19 +175,6 @@ pub proof fn a_match_holds_in_each_band(guides: [Curve], rows: [Curve], toleranc
   claim if matches_table(guides, rows, tolerance) { matches_in_bands(guides, rows, tolerance) }
 }
 
-pub proof fn bands_make_a_match(guides: [Curve], rows: [Curve], tolerance: Amount) {
-  require keys_rise(guides), guides.size > 0, tolerance >= 0
-  require every row in rows { guides[0].key <= row.key <= guides[guides.size - 1].key }
-  require every row in rows {
-    every guide in guides {
-      if guide.key == row.key { guide == row }
-    }
-  }
-
-  require every row in rows { curve_at(guides, row.key) returns _ }
-  claim if matches_in_bands(guides, rows, tolerance) { matches_table(guides, rows, tolerance) }
-}
-
 // Whether every row between two neighboring guides is matched. Unlike `compare`, this builds
 // nothing and stops at the first miss, since a search asks it of every pair of curves.
 pub fn matches_between(lower: Curve, upper: Curve, rows: [Curve], tolerance: Amount) -> Bool {

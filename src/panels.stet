@@ -1,7 +1,7 @@
 // A table, with the guide curves that stand for it and how well they do.
 import ./accuracy {
-  Comparison, a_match_holds_in_each_band, bands_make_a_match, can_all_be_read, compare, is_fair,
-  matches_in_bands, matches_table, worst,
+  Comparison, a_match_holds_in_each_band, can_all_be_read, compare, is_fair, matches_in_bands,
+  matches_table, worst,
 }
 import ./amounts { Amount }
 import ./curves { Curve, curve_at, is_read_from, keys_rise }
@@ -78,8 +78,6 @@ proof fn moved_guides_match(moved: [Curve], table: Table, tolerance: Amount, gap
         if guide.key == row.key { guide == row }
       }
     }
-
-    bands_make_a_match(moved, table.rows, tolerance)
   }
 
   claim every i in 1..moved.size {

@@ -34,12 +34,6 @@ proof fn keys_give_curves(keys: [Amount], curves: [Curve], table: Table) {
   claim lists_allowed_curves(curves, table)
 
   prove keys.has(table.first_row().key) and keys.has(table.last_row().key)
-  prove every key in keys { is_allowed_key(key, table) }
-  prove keys[0] == table.first_row().key and keys[keys.size - 1] == table.last_row().key
-  prove every curve in curves { is_allowed_curve(curve, table) }
-  prove every curve: Curve {
-    if is_allowed_curve(curve, table) { keys.has(curve.key) }
-  }
 
   prove every curve: Curve {
     if is_allowed_curve(curve, table) { curves.has(curve) }
@@ -117,16 +111,8 @@ proof fn no_choice_beats_its_route(
     prove search.curves.has(choice[step - 1])
     if search.curves.find(choice[step - 1]) is some(previous) {
       no_choice_beats_its_route(search, routes, choice, step - 1, previous)
-      prove previous < at
       prove search.are_pair(choice[step - 1], choice[step])
-      prove search.is_route_to(at, routes[at], routes)
-      prove search.changes(choice[..step + 1])
-        == search.changes(choice[..step]) + search.change(choice[step])
-      prove count_not_in(choice[..step + 1], search.table.rows)
-        == count_not_in(choice[..step], search.table.rows) + search.non_row(choice[step])
     }
-  } else {
-    prove at == 0
   }
 }
 
@@ -141,24 +127,8 @@ proof fn changes_add_up(search: Search, choice: [Curve]) {
     first = search.first_choice
     rest = choice[..choice.size - 1]
     changes_add_up(search, rest)
-    prove not has_key(rest, last.key)
     prove every curve in first {
       has_key(choice, curve.key) == (has_key(rest, curve.key) or curve.key == last.key)
-    }
-
-    if first.find_where(curve => curve.key == last.key) is some(at) {
-      count_differs_at(
-        first,
-        at,
-        curve => not has_key(choice, curve.key),
-        curve => not has_key(rest, curve.key),
-      )
-    } else {
-      count_same(
-        first,
-        curve => not has_key(choice, curve.key),
-        curve => not has_key(rest, curve.key),
-      )
     }
   }
 }
