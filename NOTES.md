@@ -15,6 +15,10 @@ None.
 7. A panel of up to 200 rows is flagged only if no allowed choice of curves matches its table.
 8. Moved curves keep every rule that the others do: the tolerance, the least gap, and no invented
    data.
+9. A student who keeps within the slip in every panel gets an answer that the key accepts.
+10. The key never calls a runway long enough if such a student could read a longer distance.
+11. The table of questions gives away nothing about their answers.
+12. Questions never change the chart above them, and a file without any has no table.
 
 ## Other rules
 - The student starts on the first panel's reference line, at their altitude.
@@ -45,11 +49,19 @@ None.
 - A label with no good place is still drawn, without a warning.
 - A tabulated point that no guide curves reach is a miss, whatever the tolerance.
 - An example that leaves the data, or that a flagged panel's curves don't reach, is refused, even
-  with `--blank`, and nothing is written.
+  with `--blank`, `--key` or `--solve`, and nothing is written.
 - A table with a blank between a column's data is refused, even with `--blank`. The message gives
   the earliest line on which a column starts again, and the leftmost such column's setting.
 - A negative distance is refused. So is one that's less than an earlier row's in the same column,
   even if every column falls and no curves would cross.
 - A number has at most three decimals and no commas, and is within a billion of zero.
 - The example's readings are rounded where they're written, but carried to the thousandth.
-- `--out` replaces an existing file, unless that's the chart file itself.
+- `--out` replaces an existing file, unless that's the chart file itself. That goes for the key too.
+- A careful student's readings are carried to the thousandth too, and only the range is rounded.
+- A student who comes to a panel above or below all of its curves runs off, even if the setting is
+  its reference. One who slips past the end of the scale in the last panel still finishes.
+- A slip or a runway may be zero. A runway is written as it was given, and isn't rounded.
+- The table has its two runway columns only if some question has a runway. A question without one
+  has a dash in both.
+- `--solve` gives the very page that the file would, with that question's numbers as its example. The
+  table stays unfilled.
