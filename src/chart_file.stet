@@ -2,9 +2,12 @@
 import ./amounts { Amount, show }
 import ./curves { Curve }
 import ./lines { Line, Mistake, Section, read_sections }
-import ./tables { Conditions, Sheet, Table, is_axis }
+import ./tables { Conditions, Question, Sheet, Table, is_axis }
 
-const heading_words: List<Text> = ["title", "note", "scale", "curves", "tolerance", "example"]
+const heading_words: List<Text> = [
+  "title", "note", "scale", "curves", "tolerance", "example", "question", "slip",
+]
+
 const panel_words: List<Text> = ["panel", "reference", "columns"]
 
 pub fn read_sheet(text: Str) -> Sheet {
@@ -23,28 +26,44 @@ pub fn read_sheet(text: Str) -> Sheet {
     tables.push(read_table(section, is_correction: not tables.is_empty()))
   }
 
+  title = heading.required("title").phrase()
+  notes = heading.all("note").map(line => line.phrase())
+  distance = heading.required("scale").quantity()
+  altitude = heading.required("curves").quantity()
+  tolerance = read_length(heading.required("tolerance"))
   Sheet {
-    title: heading.required("title").phrase(),
-    notes: heading.lines.filter(line => line.word == "note").map(line => line.phrase()),
-    distance: heading.required("scale").quantity(),
-    altitude: heading.required("curves").quantity(),
-    tolerance: read_tolerance(heading.required("tolerance")),
+    title,
+    notes,
+    distance,
+    altitude,
+    tolerance,
     example: read_conditions(heading.required("example"), tables.size),
+    questions: heading.all("question").map(line => read_question(line, tables.size)),
+    slip: if heading.optional("slip") is some(line) { read_length(line) } else { tolerance },
     tables,
   }
 }
 
-fn read_tolerance(line: Line) -> Amount {
-  tolerance = line.amount()
-  if tolerance < 0 { fail line.mistake("the tolerance can't be negative") }
-  tolerance
+// Reads a tolerance, a slip or a runway.
+fn read_length(line: Line) -> Amount {
+  length = line.amount()
+  if length < 0 { fail line.mistake("the {line.word} can't be negative") }
+  length
+}
+
+fn read_question(line: Line, panel_count: Size) -> Question {
+  (numbers, runway) = line.cut("runway")
+  Question {
+    conditions: read_conditions(numbers, panel_count),
+    runway: if runway is some(ending) { read_length(ending) } else { none },
+  }
 }
 
 fn read_conditions(line: Line, panel_count: Size) -> Conditions {
   amounts = line.amounts()
   if amounts.size != panel_count + 1 {
     fail line.mistake(
-      "`example` takes {panel_count + 1} numbers: the curve, then one for each panel"
+      "`{line.word}` takes {panel_count + 1} numbers: the curve, then one for each panel"
     )
   }
 

@@ -39,6 +39,48 @@ test "a mistake in the heading is reported with its line" {
   expect mistake_with(" 1900", "").starts_with("5: `example` takes 3 numbers")
 }
 
+test "questions are read in order, each with any runway" {
+  lines =
+    "question 1 2 3 runway 1500.5\nexample 500 25 1900\nquestion -4 5 6\nquestion 7 8 9 runway 0"
+  expect read_sheet(small_with("example 500 25 1900", lines)).questions == [
+    Question { conditions: Conditions { altitude: 1, settings: [2, 3] }, runway: 1500.5 },
+    Question { conditions: Conditions { altitude: -4, settings: [5, 6] }, runway: none },
+    Question { conditions: Conditions { altitude: 7, settings: [8, 9] }, runway: 0 },
+  ]
+  expect read_sheet(small).questions.is_empty()
+}
+
+test "the slip is the tolerance, unless it's given" {
+  expect read_sheet(small).slip == 5
+  expect read_sheet("slip 15\n{small}").slip == 15 and read_sheet("slip 0\n{small}").slip == 0
+}
+
+// These lines go below the example, from line 6 on.
+fn mistake_in(lines: Str) -> Text { mistake_with("25 1900", "25 1900\n{lines}") }
+
+test "a malformed question is reported with its line" {
+  numbers = each("", "1 2", "1 2 3 4", "1 2 runway 900", "runway 900 1 2 3")
+  expect mistake_in("question 1 2 3\nquestion {numbers}")
+    == "7: `question` takes 3 numbers: the curve, then one for each panel"
+}
+
+test "a mistake in a runway or a slip is reported with its line" {
+  expect mistake_in("question 1 2 3 runway") == "6: `runway` takes one number"
+  expect mistake_in("question 1 2 3 runway 9 runway 9") == "6: `runway` takes one number"
+  expect mistake_in("question 1 2 3 runway long").starts_with("6: `long` isn't a number")
+  expect mistake_in("question 1 2 3 runways 9").starts_with("6: `runways` isn't a number")
+  expect mistake_in("question 1 2 3 runway -0.001") == "6: the runway can't be negative"
+  expect mistake_in("slip -0.001") == "6: the slip can't be negative"
+  expect mistake_in("slip") == "6: `slip` takes one number"
+  expect mistake_in("slip 1\nslip 1") == "7: `slip` is given twice"
+}
+
+test "questions go above the first panel, and don't stand in for the example" {
+  expect mistake_with("ence 15", "ence 15\nquestion 1 2 3")
+    .starts_with("8: `question` isn't one of")
+  expect mistake_with("example", "question") == "1: `example` is missing"
+}
+
 test "a number that can't be held exactly is refused" {
   word = each("1,900", "0.0001", "1000000001", "-1000000001", "NaN")
   expect mistake_with("1900", word).starts_with("5: `{word}` isn't a number")

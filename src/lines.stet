@@ -43,11 +43,20 @@ pub fn Line.amount(self) -> Amount {
   @read_amount(word)
 }
 
+// Returns the part before `word`, and the rest as if that word began a line of its own.
+pub fn Line.cut(self, word: Str) -> (Line, Line?) {
+  at = @values.find_where(value => value == word) else return (self, none)
+  rest = Line { number: @number, word, values: copy @values[at + 1..] }
+  (Line { ..self, values: copy @values[..at] }, rest)
+}
+
 pub data Section { first_line_number: Int, lines: List<Line> = [] }
+
+pub fn Section.all(self, word: Str) -> List<Line> { @lines.filter(line => line.word == word) }
 
 // Returns the line that begins with `word`, and fails if there's more than one.
 pub fn Section.optional(self, word: Str) -> Line? {
-  found = @lines.filter(line => line.word == word)
+  found = @all(word)
   if found.get(1) is some(second) { fail second.mistake("`{word}` is given twice") }
   found.first()
 }

@@ -1,6 +1,6 @@
 // These tests run the real main on a simulated machine.
 import server/scenarios { CommandResult, read_file, run_command }
-import ./samples { kinked, small, small_with, trainer, trainer_in_wind }
+import ./samples { kinked, small, small_with, sparrow, trainer, trainer_in_wind }
 
 fn with_chart(text: Str, scene: fn()) {
   scenarios.run(main, autostart: false, files: [("in", text)], scene)
@@ -106,6 +106,14 @@ test "--blank keeps the answer off the picture, and in the summary" with scenari
     run = run_command("in --blank")
     expect not run.stdout.contains("class='example'") and not run.stdout.contains("720 ft")
     expect run.stdout.contains("class='guide'") and run.stderr.contains("720 ft")
+  })
+}
+
+test "a question that lacks a number is refused" with scenarios {
+  with_chart(sparrow(["question 1000 15 2000 10", "question 1000 15 2000 runway 900"]), () => {
+    expect run_command("in --out out.svg")
+      == refusal("line 7: `question` takes 4 numbers: the curve, then one for each panel")
+    expect read_file("out.svg") is none
   })
 }
 

@@ -44,3 +44,31 @@ pub fn trainer_in_wind(example: Str, rows: [Str]) -> Text {
   first = trainer(example, ["0 600 700 800", "8000 1400 1500 1600"])
   "{first}panel Headwind (kt)\nreference 0\ncolumns -10 0 20\n{rows.join("\n")}\n"
 }
+
+// Returns a chart file of three panels that has these questions, or other lines, from line 6 on.
+pub fn sparrow(lines: [Str]) -> Text {
+  """
+    title Sparrow Takeoff
+    scale Ground roll (ft)
+    curves Pressure altitude (ft)
+    tolerance 10
+    example 1500 25 1900 10
+    {lines.join("\n")}
+    panel Temperature (C)
+    reference 15
+    columns 0 15 35
+    0 600 680 800
+    2000 720 820 970
+    4000 870 1000 -
+    panel Weight (lb)
+    reference 2000
+    columns 2000 1800 1600
+    600 600 480 380
+    1000 1000 790 610
+    panel Headwind (kt)
+    reference 0
+    columns 0 10 20
+    300 300 270 240
+    1000 1000 900 800
+    """
+}

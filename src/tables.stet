@@ -10,6 +10,8 @@ pub data Sheet {
   tolerance: Amount,
   tables: List<Table>,  // The takeoff distances, and then each correction.
   example: Conditions,
+  questions: List<Question>,
+  slip: Amount,  // How far off a careful pencil can be in one panel.
 }
 
 // One panel's data.
@@ -89,8 +91,10 @@ pub fn Table.reference_distance(self, curve: Curve) -> Amount {
 // A correction changes nothing at its reference line.
 pub fn Table.is_correction(self) -> Bool { @rows.all(row => row.at(@reference) == row.key) }
 
-// The question that the worked example answers. It has a setting for each panel's axis.
+// What the example or a question is worked for. It has a setting for each panel's axis.
 pub data Conditions { altitude: Amount, settings: List<Amount> }
+
+pub data Question { conditions: Conditions, runway: Amount? }
 
 pub data Quantity { name: Text, unit: Text }
 
