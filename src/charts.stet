@@ -2,7 +2,7 @@
 import ./amounts { Amount, round_step }
 import ./example { Leg, is_unbroken, is_worked, trace_example }
 import ./panels { Panel }
-import ./tables { Sheet, Table }
+import ./tables { Conditions, Sheet, Table }
 
 // The vertical scale has about this many numbered steps, at most.
 const scale_step_count = 14
@@ -45,6 +45,15 @@ pub fn Chart.new(sheet: Sheet) -> Chart {
   min_gap = (scale.high - scale.low).div(gaps_in_scale, :ceiling)
   fitted = sheet.tables.map(table => Panel(table, sheet.tolerance, min_gap))
   Chart { sheet, scale, legs: trace_example(fitted, sheet.example), panels: fitted }
+}
+
+// Returns the same chart, with these conditions traced in place of its example.
+pub fn Chart.with_example(take self, example: Conditions) -> Chart {
+  claim if succeeds {
+    result.sheet == Sheet { ..@sheet, example } and result.panels == @panels
+  }
+
+  Chart { ..self, sheet: Sheet { ..@sheet, example }, legs: trace_example(@panels, example) }
 }
 
 pub fn Chart.answer(self) -> Amount { @legs[@legs.size - 1].exit.distance }

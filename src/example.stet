@@ -13,8 +13,8 @@ pub data Leg { entry: Point, bends: List<Point>, exit: Point }
 
 pub fn Leg.points(self) -> List<Point> { [@entry] + @bends + [@exit] }
 
-// The example can't be traced through this panel, which it came to with `key`.
-pub data OffChart { panel: Size, key: Amount, reason: Reason }
+// The line can't be traced to `setting` in this panel, which it came to with `key`.
+pub data OffChart { panel: Size, key: Amount, setting: Amount, reason: Reason }
 pub type Reason = no_data | no_guides
 
 pub spec fn is_unbroken(legs: [Leg]) -> Bool {
@@ -84,11 +84,11 @@ pub fn trace_example(panels: [Panel], conditions: Conditions) -> List<Leg> {
 
     // The guides end where the data does too, so the rows are tried first, to give the real reason.
     if follow(panel.table, panel.table.rows, key, setting) is none {
-      fail OffChart { panel: index, key, reason: :no_data }
+      fail OffChart { panel: index, key, setting, reason: :no_data }
     }
 
     leg = follow(panel.table, panel.guides, key, setting)
-      else fail OffChart { panel: index, key, reason: :no_guides }
+      else fail OffChart { panel: index, key, setting, reason: :no_guides }
 
     // A correction's rows start at their own keys, so its guides do, and so does a line between
     // them.

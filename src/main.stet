@@ -16,9 +16,10 @@ data Options {
   file: cli.File,  // the tables
   out: cli.File?,  // save the SVG here, and don't print it
   blank: Bool,     // leave the example off the picture, for a student to trace
-}
+  solve: Int?,     // trace this question in place of the example
+} where not (blank and solve is not none), "--solve and --blank can't be used together"
 
-Options is cli.Cli { file as "FILE", out as "-o --out" }
+Options is cli.Cli { file as "FILE", out as "-o --out", solve as "--solve NUMBER" }
 
 fn report(exit_code: u8, message: Str) -> u8 {
   io.report(exit_code, "follow-the-line: {system.unquoted_line(message)}")
@@ -45,9 +46,19 @@ fn main() -> u8 {
     return report(exit_bad_input, "line {e.line_number}: {e.message}")
   }
 
-  chart = Chart(sheet) catch e { return report(exit_bad_input, wording.explain(sheet, e)) }
+  var chart = Chart(sheet) catch e { return report(exit_bad_input, wording.explain(sheet, e)) }
+  if options.solve is some(number) {
+    if not (1 <= number <= sheet.questions.size) {
+      return report(exit_bad_input, "there's no question {number}")
+    }
+
+    chart = chart.with_example(sheet.questions[number - 1].conditions) catch e {
+      return report(exit_bad_input, wording.explain(sheet, e, solved: number))
+    }
+  }
+
   svg = picture.draw(chart, shows_example: not options.blank)
   write(options, svg) catch e { return report(exit_not_written, "{e}") }
-  io.print_error(wording.summary(chart))
+  io.print_error(wording.summary(chart, solved: options.solve))
   if chart.panels.any(panel => panel.is_flagged()) { exit_flagged } else { 0 }
 }

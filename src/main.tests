@@ -117,6 +117,67 @@ test "a question that lacks a number is refused" with scenarios {
   })
 }
 
+fn two_questions() -> Text {
+  sparrow(["question 500 5 1500 10", "question 1000 15 2000 10 runway 700"])
+}
+
+test "--solve ends the summary with its question" with scenarios {
+  with_chart(two_questions(), () => {
+    run = run_command("in --solve 2 --out out.svg")
+    expect run.exit_code == 0 and run.stdout == "" and read_file("out.svg") is not none
+    expect run.stderr.lines()[..3] == run_command("in").stderr.lines()[..3]
+    expect run.stderr.lines()[3..]
+      == ["Question 2: 750 ft -> 750 ft -> 675 ft (the tables give 675 ft)"]
+  })
+}
+
+test "--solve draws its question as it would an example" with scenarios {
+  as_example = two_questions().replace("example 1500 25 1900 10", "example 1000 15 2000 10")
+  scenarios.run(
+    main,
+    autostart: false,
+    files: [("in", two_questions()), ("other", as_example)],
+    () => {
+      solved = run_command("in --solve 2").stdout
+      expect solved == run_command("other").stdout and solved.contains(">Ground roll: 675 ft<")
+    },
+  )
+}
+
+test "--solve refuses a question that runs off the chart" with scenarios {
+  with_chart(two_questions(), () => {
+    place = "from 658.333 ft to 1,500 lb in the panel for Weight"
+    expect run_command(each("in --solve 1", "in --solve 1 --out out.svg"))
+      == refusal("question 1 can't be traced {place}: the table has no data there")
+    expect read_file("out.svg") is none
+  })
+}
+
+test "--solve refuses a question that isn't there" with scenarios {
+  number = each(0, 3, -1, Int.min_value())
+  with_chart(two_questions(), () => {
+    expect run_command("in --solve {number} --out out.svg")
+      == refusal("there's no question {number}")
+    expect read_file("out.svg") is none
+  })
+}
+
+test "options that clash are refused" with scenarios {
+  with_chart(two_questions(), () => {
+    run = run_command("in --solve 2 --blank --out out.svg")
+    expect run.exit_code == 2 and run.stdout == "" and read_file("out.svg") is none
+    expect run.stderr.contains("can't be used together")
+  })
+}
+
+test "the example has to be traceable, even where it isn't shown" with scenarios {
+  with_chart(two_questions().replace("example 1500", "example 4001"), () => {
+    place = "from 4,001 ft to 25 C in the panel for Temperature"
+    expect run_command("in --solve 2")
+      == refusal("the example can't be traced {place}: the table has no data there")
+  })
+}
+
 // Words that take a table to its limits, or break it.
 const odd_words: List<Text> = [
   "", "-", "0", "0.001", "1000", "1000000000", "-1000000000", "()", "panel",

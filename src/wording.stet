@@ -61,7 +61,8 @@ fn describe(chart: Chart, index: Size, point: Comparison) -> Text {
   "at {row} and {column}, the table has {distance.show(point.tabulated)} and the curves {found}"
 }
 
-pub fn summary(chart: Chart) -> Text {
+// `solved` is the number of the question that's traced in place of the example, if one is.
+pub fn summary(chart: Chart, solved: Int? = none) -> Text {
   var lines = List<Text>()
   for index, panel in chart.panels {
     lines.push("{panel.table.axis.name}: {verdict(chart, index)}")
@@ -73,18 +74,20 @@ pub fn summary(chart: Chart) -> Text {
 
   carried = chart.legs.map(leg => reading(chart, leg.exit.distance)).join(" -> ")
   by_tables = answer_from_tables(chart.sheet).map(answer => reading(chart, answer))
-  lines.push("Example: {carried} (the tables give {by_tables else "no answer"})")
+  subject = if solved is some(number) { "Question {number}" } else { "Example" }
+  lines.push("{subject}: {carried} (the tables give {by_tables else "no answer"})")
   lines.join("\n")
 }
 
-pub fn explain(sheet: Sheet, failure: OffChart) -> Text {
+pub fn explain(sheet: Sheet, failure: OffChart, solved: Int? = none) -> Text {
+  subject = if solved is some(number) { "question {number}" } else { "the example" }
   axis = sheet.tables[failure.panel].axis
   key = key_quantity(sheet, failure.panel).show(failure.key)
-  setting = axis.show(sheet.example.settings[failure.panel])
+  setting = axis.show(failure.setting)
   reason = match failure.reason {
     :no_data => "the table has no data there"
     :no_guides => "there's no room for a guide curve that reaches it"
   }
 
-  "the example can't be traced from {key} to {setting} in the panel for {axis.name}: {reason}"
+  "{subject} can't be traced from {key} to {setting} in the panel for {axis.name}: {reason}"
 }
