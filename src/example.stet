@@ -117,7 +117,7 @@ pub fn answer_from_tables(sheet: Sheet) -> Amount? {
 
 // Starts at `key` on the reference line, and follows the family's curves as far as `setting`.
 // Returns none if they don't go there.
-fn follow(table: Table, family: [Curve], key: Amount, setting: Amount) -> Leg? {
+pub fn follow(table: Table, family: [Curve], key: Amount, setting: Amount) -> Leg? {
   claim if result is some(leg) and start_at_keys(family, table.reference) {
     leg.entry.distance == key
   }
