@@ -13,6 +13,11 @@ const gaps_in_scale = 50
 // The vertical scale, which all the panels share.
 pub data Scale { low: Amount, high: Amount, step: Amount } where low < high and step > 0
 
+// A reading has the fewest decimals that still show a twentieth of the scale's step.
+pub fn Scale.places(self) -> Int {
+  if @step >= 20 { 0 } else if @step >= 2 { 1 } else if @step >= 0.2 { 2 } else { 3 }
+}
+
 pub spec fn Scale.holds(self, table: Table) -> Bool {
   every row in table.rows {
     every cell in row.cells {

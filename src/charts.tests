@@ -16,8 +16,9 @@ test "the scale holds every table, from one round number to another" {
 }
 
 test "the example carries one distance across, as worked by hand" {
-  expect Chart(read_sheet(small)).path() == [(15, 700), (25, 800), (2000, 800), (1900, 720)]
-  expect answer_from_tables(read_sheet(small)) == 720
+  sheet = read_sheet(small)
+  expect Chart(sheet).path() == [(15, 700), (25, 800), (2000, 800), (1900, 720)]
+  expect answer_from_tables(sheet.tables, sheet.example) == 720
 }
 
 test "the line goes back for a setting before the reference, and stays for one on it" {
@@ -33,7 +34,7 @@ test "the example shows the chart's reading, even where the table differs" {
   // The row for 900 is 4 above the straight line from the guide for 800 to the one for 1,000.
   text = small_with("500 500 400\n1000 1000 800", "0 0 0\n800 800 640\n900 900 724\n1000 1000 800")
   sheet = read_sheet(text.replace("500 25 1900", "500 35 1800"))
-  expect Chart(sheet).answer() == 720 and answer_from_tables(sheet) == 724
+  expect Chart(sheet).answer() == 720 and answer_from_tables(sheet.tables, sheet.example) == 724
 }
 
 test "an example may touch the edge of the data" {
@@ -64,7 +65,8 @@ test "the Wren's chart answers a grid of examples within its tolerance of the ta
   var sheet = read_sheet(wren)
   sheet.example.altitude = each(0, 2750, 5900)
   sheet.example.settings = [each(-20, 3, 15, 22), each(2290, 2000, 1800), each(-4, 0, 20)]
-  by_tables = answer_from_tables(sheet) else panic("these are all within the data")
+  by_tables =
+    answer_from_tables(sheet.tables, sheet.example) else panic("these are all within the data")
   expect (Chart(sheet).answer() - by_tables).abs() <= sheet.tolerance
 }
 

@@ -2,7 +2,7 @@
 import ./amounts { Amount, interpolate, is_on_line }
 import ./curves { Curve, curve_at, is_read_from }
 import ./panels { Panel }
-import ./tables { Conditions, Sheet, Table }
+import ./tables { Conditions, Table }
 
 // A place in a panel: `setting` is on the panel's own axis, and `distance` is on the shared scale.
 pub data Point { setting: Amount, distance: Amount }
@@ -13,8 +13,9 @@ pub data Leg { entry: Point, bends: List<Point>, exit: Point }
 
 pub fn Leg.points(self) -> List<Point> { [@entry] + @bends + [@exit] }
 
-// The line can't be traced to `setting` in this panel, which it came to with `key`.
-pub data OffChart { panel: Size, key: Amount, setting: Amount, reason: Reason }
+// The line can't be traced to `setting` in this panel, which it came to with `key`, by way of
+// `legs`.
+pub data OffChart { panel: Size, key: Amount, setting: Amount, reason: Reason, legs: List<Leg> }
 pub type Reason = no_data | no_guides
 
 pub spec fn is_unbroken(legs: [Leg]) -> Bool {
@@ -84,11 +85,11 @@ pub fn trace_example(panels: [Panel], conditions: Conditions) -> List<Leg> {
 
     // The guides end where the data does too, so the rows are tried first, to give the real reason.
     if follow(panel.table, panel.table.rows, key, setting) is none {
-      fail OffChart { panel: index, key, setting, reason: :no_data }
+      fail OffChart { panel: index, key, setting, reason: :no_data, legs }
     }
 
     leg = follow(panel.table, panel.guides, key, setting)
-      else fail OffChart { panel: index, key, setting, reason: :no_guides }
+      else fail OffChart { panel: index, key, setting, reason: :no_guides, legs }
 
     // A correction's rows start at their own keys, so its guides do, and so does a line between
     // them.
@@ -103,12 +104,12 @@ spec fn start_at_keys(family: [Curve], reference: Int) -> Bool {
   every curve in family { curve.at(reference) == curve.key }
 }
 
-// Works the example from the tables alone. It can leave the data where the chart's reading stays
-// just inside, and then there's no answer.
-pub fn answer_from_tables(sheet: Sheet) -> Amount? {
-  var carried = sheet.example.altitude
-  for index, table in sheet.tables {
-    leg = try follow(table, table.rows, carried, sheet.example.settings[index])
+// Works the example or a question from the tables alone. It can leave the data where the chart's
+// reading stays just inside, and then there's no answer.
+pub fn answer_from_tables(tables: [Table], conditions: Conditions) -> Amount? {
+  var carried = conditions.altitude
+  for index, table in tables {
+    leg = try follow(table, table.rows, carried, conditions.settings[index])
     carried = leg.exit.distance
   }
 

@@ -2,6 +2,7 @@
 import cli
 import io
 import system
+import ./answer_key
 import ./chart_file { read_sheet }
 import ./charts { Chart }
 import ./picture
@@ -14,10 +15,13 @@ const exit_not_written: u8 = 3
 // Draws linked performance panels from a file of tables.
 data Options {
   file: cli.File,  // the tables
-  out: cli.File?,  // save the SVG here, and don't print it
+  out: cli.File?,  // save the SVG or the key here, and don't print it
   blank: Bool,     // leave the example off the picture, for a student to trace
+  key: Bool,       // give the answers to the questions, in place of the picture
   solve: Int?,     // trace this question in place of the example
-} where not (blank and solve is not none), "--solve and --blank can't be used together"
+}
+  where [blank, key, solve is not none].count(is_given => is_given) <= 1,
+    "only one of --blank, --key and --solve can be given"
 
 Options is cli.Cli { file as "FILE", out as "-o --out", solve as "--solve NUMBER" }
 
@@ -25,18 +29,24 @@ fn report(exit_code: u8, message: Str) -> u8 {
   io.report(exit_code, "follow-the-line: {system.unquoted_line(message)}")
 }
 
-type OutputIsInput {}
+type OutputIsInput { is_key: Bool }
 
 OutputIsInput is Shown {
-  fn text(self) -> LogLine { "the picture would replace the tables" }
+  fn text(self) -> LogLine {
+    if @is_key {
+      "the key would replace the tables"
+    } else {
+      "the picture would replace the tables"
+    }
+  }
 }
 
-fn write(options: Options, svg: Str) {
+fn write(options: Options, output: Str) {
   if options.out is some(out) and io.is_same_file(options.file.path(), out.path()) {
-    fail OutputIsInput {}
+    fail OutputIsInput { is_key: options.key }
   }
 
-  io.save_or_print(options.out?.path(), add => add(svg))
+  io.save_or_print(options.out?.path(), add => add(output))
 }
 
 fn main() -> u8 {
@@ -57,8 +67,17 @@ fn main() -> u8 {
     }
   }
 
-  svg = picture.draw(chart, shows_example: not options.blank)
-  write(options, svg) catch e { return report(exit_not_written, "{e}") }
+  if options.key and sheet.questions.is_empty() {
+    return report(exit_bad_input, "there's no `question` to give a key for")
+  }
+
+  output = if options.key {
+    answer_key.write(chart)
+  } else {
+    picture.draw(chart, shows_example: not options.blank)
+  }
+
+  write(options, output) catch e { return report(exit_not_written, "{e}") }
   io.print_error(wording.summary(chart, solved: options.solve))
   if chart.panels.any(panel => panel.is_flagged()) { exit_flagged } else { 0 }
 }

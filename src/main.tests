@@ -162,18 +162,54 @@ test "--solve refuses a question that isn't there" with scenarios {
   })
 }
 
+test "the key is printed or saved, with the picture's summary and exit code" with scenarios {
+  (file, exit_code) = each((copy small, u8(0)), (kinked(), u8(1)))
+  with_chart("question 0 15 1700\nquestion 2000 0 2000\n{file}", () => {
+    stdout = """
+      1. 600 ft -> off the chart at Weight; accept off the chart; the tables give no answer
+      2. 800 ft -> 800 ft; accept 790 ft to 810 ft; the tables give 800 ft
+
+      """
+    stderr = run_command("in").stderr
+    expect run_command("in --key") == CommandResult { exit_code, stdout, stderr }
+    expect run_command("in --key --out key.txt") == CommandResult { exit_code, stderr }
+    expect read_file("key.txt") == stdout
+  })
+}
+
+test "--key is refused without questions" with scenarios {
+  with_chart(small, () => {
+    expect run_command(each("in --key", "in --key --out key.txt"))
+      == refusal("there's no `question` to give a key for")
+    expect read_file("key.txt") is none
+  })
+}
+
+test "the key never replaces the tables" with scenarios {
+  with_chart(two_questions(), () => {
+    expect run_command("in --key --out ./in") == CommandResult {
+      exit_code: 3,
+      stderr: "follow-the-line: the key would replace the tables\n",
+    }
+
+    expect read_file("in") == two_questions()
+  })
+}
+
 test "options that clash are refused" with scenarios {
   with_chart(two_questions(), () => {
-    run = run_command("in --solve 2 --blank --out out.svg")
+    options =
+      each("--solve 2 --blank", "--key --blank", "--key --solve 2", "--key --solve 2 --blank")
+    run = run_command("in {options} --out out.svg")
     expect run.exit_code == 2 and run.stdout == "" and read_file("out.svg") is none
-    expect run.stderr.contains("can't be used together")
+    expect run.stderr.contains("only one of --blank, --key and --solve can be given")
   })
 }
 
 test "the example has to be traceable, even where it isn't shown" with scenarios {
   with_chart(two_questions().replace("example 1500", "example 4001"), () => {
     place = "from 4,001 ft to 25 C in the panel for Temperature"
-    expect run_command("in --solve 2")
+    expect run_command(each("in --solve 2", "in --key"))
       == refusal("the example can't be traced {place}: the table has no data there")
   })
 }
@@ -185,11 +221,12 @@ const odd_words: List<Text> = [
 
 fn draw_or_refuse(text: Str) -> Text? {
   chart = Chart(read_sheet(text)) catch _ { return none }
-  picture.draw(chart) + wording.summary(chart)
+  picture.draw(chart) + wording.summary(chart) + answer_key.write(chart)
 }
 
 test "a file with any one word changed is drawn or refused, and never crashes" {
-  var lines: List<List<Text>> = small.lines().map(line => line.words().map(word => copy word))
+  file = "slip 20\nquestion 500 25 1900 runway 900\n{small}"
+  var lines: List<List<Text>> = file.lines().map(line => line.words().map(word => copy word))
   row = each(0..lines.size)
   column = each(0..lines[row].size)
   lines[row][column] = odd_words[each(0..odd_words.size)]

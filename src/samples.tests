@@ -72,3 +72,39 @@ pub fn sparrow(lines: [Str]) -> Text {
     1000 1000 900 800
     """
 }
+
+// Four panels, of which the first has moved curves.
+pub const lark = """
+  title Lark 150 takeoff
+  scale Distance (ft)
+  curves Pressure altitude (ft)
+  tolerance 10
+  example 2500 22 2200 9 50
+  panel Temperature (°C)
+  reference 0
+  columns 0 10 20 30 40
+  0 720 775 835 895 960
+  1000 790 850 915 980 1050
+  2000 865 930 1000 1075 1155
+  3000 950 1025 1100 1185 1270
+  4000 1045 1125 1210 1300 1400
+  5000 1150 1240 1335 1435 1540
+  6000 1265 1365 1475 1585 1705
+  7000 1400 1510 1630 1755 1890
+  8000 1550 1675 1805 1945 2095
+  panel Weight (lb)
+  reference 2300
+  columns 2300 2100 1900
+  700 700 570 455
+  2100 2100 1680 1320
+  panel Headwind (kt)
+  reference 0
+  columns -10 0 9 18
+  400 600 400 360 320
+  2100 3150 2100 1890 1680
+  panel Obstacle (ft)
+  reference 0
+  columns 0 50
+  300 300 560
+  3200 3200 5900
+  """

@@ -2,19 +2,26 @@
 import ./accuracy { Comparison }
 import ./amounts { Amount }
 import ./charts { Chart }
-import ./example { OffChart, answer_from_tables }
-import ./tables { Quantity, Sheet }
+import ./example { Leg, OffChart, answer_from_tables }
+import ./tables { Conditions, Quantity, Sheet }
 
 // What picks out a curve in this panel.
 pub fn key_quantity(sheet: Sheet, panel: Size) -> Quantity {
   if panel == 0 { sheet.altitude } else { sheet.distance }
 }
 
-// Rounds a reading to the fewest decimals that still show a twentieth of the scale's step.
 pub fn reading(chart: Chart, distance: Amount) -> Text {
-  step = chart.scale.step
-  places = if step >= 20 { 0 } else if step >= 2 { 1 } else if step >= 0.2 { 2 } else { 3 }
-  chart.sheet.distance.show(distance.round(places, :half_up) else panic("a distance is small"))
+  rounded = distance.round(chart.scale.places(), :half_up) else panic("a distance is small")
+  chart.sheet.distance.show(rounded)
+}
+
+pub fn readings(chart: Chart, legs: [Leg]) -> List<Text> {
+  legs.map(leg => reading(chart, leg.exit.distance))
+}
+
+pub fn by_tables(chart: Chart, conditions: Conditions) -> Text {
+  answer = answer_from_tables(chart.sheet.tables, conditions)
+  "the tables give {answer.map(distance => reading(chart, distance)) else "no answer"}"
 }
 
 // What the example does in this panel. The last step is what it finds.
@@ -72,10 +79,9 @@ pub fn summary(chart: Chart, solved: Int? = none) -> Text {
     }
   }
 
-  carried = chart.legs.map(leg => reading(chart, leg.exit.distance)).join(" -> ")
-  by_tables = answer_from_tables(chart.sheet).map(answer => reading(chart, answer))
+  carried = readings(chart, chart.legs).join(" -> ")
   subject = if solved is some(number) { "Question {number}" } else { "Example" }
-  lines.push("{subject}: {carried} (the tables give {by_tables else "no answer"})")
+  lines.push("{subject}: {carried} ({by_tables(chart, chart.sheet.example)})")
   lines.join("\n")
 }
 

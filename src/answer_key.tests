@@ -1,0 +1,134 @@
+import ./chart_file { read_sheet }
+import ./samples { lark, small, small_with, sparrow }
+
+fn key_of(file: Str) -> List<Text> {
+  write(Chart(read_sheet(file))).lines().map(line => copy line)
+}
+
+test "each question has a line, which names the panel where it runs off" {
+  file = sparrow([
+    "question 1500 25 1900 10",
+    "question 1000 15 2000 0",
+    "question 3000 25 1900 10",
+    "question 500 5 1500 10",
+  ])
+  expect key_of(file) == [
+    "1. 856 ft -> 767 ft -> 691 ft; accept 663 ft to 718 ft; the tables give 691 ft",
+    "2. 750 ft -> 750 ft -> 750 ft; accept 720 ft to 780 ft; the tables give 750 ft",
+    "3. off the chart at Temperature; accept off the chart; the tables give no answer",
+    "4. 658 ft -> off the chart at Weight; accept off the chart; the tables give no answer",
+  ]
+}
+
+test "a runway is judged by the range as it's written" {
+  file = sparrow([
+    "slip 5",
+    "question 1000 15 2000 10 runway 689",
+    "question 1000 15 2000 10 runway 688",
+    "question 1000 15 2000 10 runway 661",
+    "question 1000 15 2000 10 runway 660",
+    "question 5000 15 2000 10 runway 9000",
+  ])
+  expect key_of(file) == [
+    "1. 750 ft -> 750 ft -> 675 ft; accept 661 ft to 689 ft; the tables give 675 ft; runway 689 ft: long enough",
+    "2. 750 ft -> 750 ft -> 675 ft; accept 661 ft to 689 ft; the tables give 675 ft; runway 688 ft: can't tell",
+    "3. 750 ft -> 750 ft -> 675 ft; accept 661 ft to 689 ft; the tables give 675 ft; runway 661 ft: can't tell",
+    "4. 750 ft -> 750 ft -> 675 ft; accept 661 ft to 689 ft; the tables give 675 ft; runway 660 ft: too short",
+    "5. off the chart at Temperature; accept off the chart; the tables give no answer; runway 9,000 ft: can't tell",
+  ]
+}
+
+test "near the end of the curves, some students finish and others run off" {
+  file = """
+    title Edge
+    scale Ground roll (ft)
+    curves Pressure altitude (ft)
+    tolerance 10
+    slip 20
+    example 0 0 0
+    question 1800 0 -10
+    question 1900 0 -10 runway 5000
+    question 2100 0 -10
+    question 2200 0 -10
+    question 2210 0 -10
+    question 2210 0 10
+    question 0 0 10 runway 100
+    panel Temperature (C)
+    reference 0
+    columns 0 40
+    0 800 1000
+    4000 1200 1500
+    panel Headwind (kt)
+    reference 0
+    columns -10 0 10
+    800 1200 800 720
+    1000 1500 1000 900
+    1500 - 1500 1350
+    """
+  expect key_of(file) == [
+    "1. 980 ft -> 1,470 ft; accept 1,420 ft to 1,520 ft; the tables give 1,470 ft",
+    "2. 990 ft -> 1,485 ft; accept 1,435 ft to 1,520 ft or off the chart; the tables give 1,485 ft; runway 5,000 ft: can't tell",
+    "3. 1,010 ft -> off the chart at Headwind; accept 1,465 ft to 1,520 ft or off the chart; the tables give no answer",
+    "4. 1,020 ft -> off the chart at Headwind; accept 1,480 ft to 1,520 ft or off the chart; the tables give no answer",
+    "5. 1,021 ft -> off the chart at Headwind; accept off the chart; the tables give no answer",
+    "6. 1,021 ft -> 919 ft; accept 880 ft to 957 ft; the tables give 919 ft",
+    "7. 800 ft -> 720 ft; accept 700 ft to 758 ft or off the chart; the tables give 720 ft; runway 100 ft: too short",
+  ]
+}
+
+test "the key goes by the drawn curves, through four panels" {
+  questions: List<Str> = [
+    "question 6000 0 2300 0 0",
+    "question 5500 35 2250 -4 50 runway 3400",
+    "question 800 10 1950 15 50 runway 1000",
+  ]
+  expect key_of("{questions.join("\n")}\n{lark}") == [
+    "1. 1,274 ft -> 1,274 ft -> 1,274 ft -> 1,274 ft; accept 1,233 ft to 1,314 ft; the tables give 1,265 ft",
+    "2. 1,570 ft -> 1,492 ft -> 1,790 ft -> 3,305 ft; accept 3,233 ft to 3,376 ft; the tables give 3,298 ft; runway 3,400 ft: long enough",
+    "3. 837 ft -> 574 ft -> 479 ft -> 889 ft; accept 835 ft to 943 ft; the tables give 887 ft; runway 1,000 ft: long enough",
+  ]
+}
+
+test "a range is rounded outward to a reading's decimals, even with no slip" {
+  file = """
+    title Model glider
+    scale Run (m)
+    curves Height (m)
+    tolerance 0.5
+    slip 0
+    example 0 10
+    question 333 25
+    question 500 10 runway 25
+    question 996 30
+    panel Temperature (C)
+    reference 10
+    columns 10 30
+    0 20 24
+    990 29.9 33.9
+    1000 30 46
+    """
+  expect key_of(file) == [
+    "1. 26.3 m; accept 26.3 m to 26.4 m; the tables give 26.3 m",
+    "2. 25 m; accept 25 m to 25 m; the tables give 25 m; runway 25 m: long enough",
+    "3. 45.2 m; accept 45.1 m to 45.2 m; the tables give 41.2 m",
+  ]
+}
+
+test "a runway isn't rounded, and isn't long enough until it covers the written range" {
+  // The greatest distance is 729.5.
+  (runway, verdict) = each(
+    ("729.999", "can't tell"),
+    ("730", "long enough"),
+    ("709.999", "too short"),
+    ("710.2", "can't tell"),
+  )
+  expect key_of("question 500 25 1900 runway {runway}\n{small}") == [
+    "1. 800 ft -> 720 ft; accept 710 ft to 730 ft; the tables give 720 ft; runway {runway} ft: {verdict}",
+  ]
+}
+
+test "the tables can have an answer where a flagged panel's curves have none" {
+  file = small_with("2000 800 1000 -", "1990 798 998 1000\n2000 800 1000 -")
+  expect key_of("question 1990 25 2000\n{file}")
+    == ["1. off the chart at Temperature; accept off the chart; the tables give 999 ft"]
+}
