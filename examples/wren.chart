@@ -7,6 +7,14 @@ curves     Pressure altitude (ft)
 tolerance  10
 example    5400 28 2150 12
 
+# Practice questions, and how far off a careful pencil can be in one panel.
+slip       15
+question   2000 15 2400 0
+question   3500 25 2200 8     runway 1500
+question   6200 -5 2350 -4    runway 1350
+question   7500 35 2000 10    runway 2000
+question   800 32 1900 -8     runway 700
+
 # Takeoff distances. Each row begins with its pressure altitude, and - means "no data".
 panel      Outside air temperature (°C)
 reference  15

@@ -39,6 +39,7 @@ pub fn Page.bottom(self) -> F64 { @top + plot_height }
 
 pub fn Page.width(self) -> F64 { @right() + side_margin }
 
+// Any table of questions goes below this.
 pub fn Page.height(self) -> F64 { @bottom() + footer_height }
 
 // This is the only way from a distance to a height, and it doesn't know which panel is asking.

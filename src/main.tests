@@ -121,6 +121,15 @@ fn two_questions() -> Text {
   sparrow(["question 500 5 1500 10", "question 1000 15 2000 10 runway 700"])
 }
 
+test "--blank leaves the questions on the page, and the example in the summary" with scenarios {
+  with_chart(two_questions(), () => {
+    run = run_command("in --blank --out out.svg")
+    expect run.exit_code == 0 and run.stdout == ""
+    expect run.stderr.contains("Example: 856 ft -> 767 ft -> 691 ft")
+    expect read_file("out.svg") is some(svg) and svg.contains(">Practice questions<")
+  })
+}
+
 test "--solve ends the summary with its question" with scenarios {
   with_chart(two_questions(), () => {
     run = run_command("in --solve 2 --out out.svg")

@@ -8,6 +8,7 @@ import ./layout { Frame, Page, label_margin, line_height, side_margin, text_widt
 import ./pencil
 import ./shapes { Lettering, circle, horizontal, pixels, polyline, rectangle, text, vertical }
 import ./wording
+import ./worksheet { worksheet_for }
 
 const style: Html = embed "style.svg"
 
@@ -20,8 +21,10 @@ const dot_radius = 3.4
 
 pub fn draw(chart: Chart, shows_example: Bool = true) -> Text {
   page = Page(chart)
+  questions = worksheet_for(chart.sheet)
+  full_height = page.height() + (questions?.height() else 0.0)
   var parts: List<Html> = [
-    rectangle("paper", Spot { x: 0.0, y: 0.0 }, page.width(), page.height()),
+    rectangle("paper", Spot { x: 0.0, y: 0.0 }, page.width(), full_height),
     heading(chart, page),
     shared_scale(chart, page, shows_example),
     curves_name(chart, page),
@@ -48,7 +51,9 @@ pub fn draw(chart: Chart, shows_example: Bool = true) -> Text {
     }
   }
 
-  (width, height) = (pixels(page.width()), pixels(page.height()))
+  if questions is some(table) { parts.push(table.draw(page)) }
+
+  (width, height) = (pixels(page.width()), pixels(full_height))
   svg: Html = """
     <svg xmlns='http://www.w3.org/2000/svg' width='{width}' height='{height}' viewBox='0 0 {width} {height}'>
     <title>{chart.sheet.title}</title>
