@@ -4,12 +4,14 @@
 It makes up tables, runs the built program, and measures the lines against the scale that's printed
 beside them. It shares no code with the program.
 """
+import copy
 import math
 import os
 import random
 import re
 import subprocess
 import xml.etree.ElementTree as xml
+from bisect import bisect
 from collections import Counter, namedtuple
 from functools import cache
 
@@ -142,9 +144,9 @@ def make_cramped_table(rng):
     return Table(columns, reference, rows)
 
 
-def run_program(tables, tolerance, example, *options, title="T", curves="Altitude"):
+def run_program(tables, tolerance, example, *options, title="T", curves="Altitude", more=()):
     lines = [["title", title], ["scale Roll (ft)"], ["curves", curves, "(ft)"]]
-    lines += [["tolerance", tolerance], ["example", *example]]
+    lines += [["tolerance", tolerance], ["example", *example], *more]
     for table in tables:
         lines += [["panel P"], ["reference", table.columns[table.reference]], ["columns", *table.columns]]
         lines += [[key, *cells] for key, cells in table.rows.items()]
@@ -539,6 +541,90 @@ def check_cramped_chart(seed):
     assert any(curves in w.words and left < w.x < right for w in writings), "the curves have no name"
 
 
+def check_worksheet(page, plain, headings, rows):
+    """Checks that the table is below an unchanged chart, and that each value is alone in its own cell."""
+    chart = [(e.attrib, e.text) for e in page.elements[:-1] if e.get("class") != "paper"]
+    assert chart == [(e.attrib, e.text) for e in plain.elements if e.get("class") != "paper"], "the chart changed"
+    sheet = copy.copy(page)
+    sheet.elements = [page.all("paper")[0], *page.elements[-1]]
+    check_words(sheet)
+    check_page(sheet)
+    xs = sorted(x for (x, _), (other, _) in sheet.lines("rule") if x == other)
+    ys = sorted(y for (_, y), (_, other) in sheet.lines("rule") if y == other)
+    chart_end, page_end = (float(picture.all("paper")[0].get("height")) for picture in (plain, page))
+    assert (xs[0], xs[-1]) == (page.edges[0][0], page.edges[-1][1]) and ys[-1] < page_end, "the table is off the page"
+    assert xs[-2] - xs[-3] > 90 and xs[-1] - xs[-2] > 90 and ys[2] - ys[1] > 30, "there's no room to write"
+
+    cells = [[""] * (len(xs) - 1) for _ in ys[1:]]
+    for writing in sheet.writings("strong") + sheet.writings("quiet") + sheet.writings("cell"):
+        assert all(y > chart_end for _, y in outline(writing)), "words are over the chart"
+        [(column, row)] = {(bisect(xs, x) - 1, bisect(ys, y) - 1) for x, y in outline(writing) if y > ys[0]} or [(0, -1)]
+        if row >= 0:
+            cells[row][column] += writing.words
+    assert cells == [headings, *rows], "the table has the wrong words"
+
+
+def work_range(guides, tables, key, settings, slip):
+    """Gives the least and the greatest answer of a careful student, or None, and whether one can run off."""
+    low, high, can_run_off = key, key, False
+    for family, table, setting in zip(guides, tables, settings):
+        reaching = [at for at in family if follow(family, table, at, setting) is not None]
+        if not reaching or high < min(reaching) or low > max(reaching):
+            return None, True
+        can_run_off |= low < min(reaching) or high > max(reaching)
+        low = max(follow(family, table, max(low, min(reaching)), setting) - slip, 0)
+        high = follow(family, table, min(high, max(reaching)), setting) + slip
+    return (low, high), can_run_off
+
+
+def check_answer(line, ends, can_run_off, runway):
+    """Checks what a line of the key accepts, and its verdict, and returns which kind of line it is."""
+    _, accept, _, *verdict = line.split("; ")
+    written = [Picture.number(number) for number in re.findall(r"([\d,]+) ft", accept)]
+    assert accept.endswith("off the chart") == can_run_off and bool(written) == bool(ends), "the wrong kind of answer"
+    words = "can't tell"
+    if ends:
+        # The program carries thousandths, and this doesn't round.
+        assert -0.01 < ends[0] - written[0] < 1.01 and -0.01 < written[1] - ends[1] < 1.01, "the wrong range"
+        if runway is not None and written[0] > runway:
+            words = "too short"
+        elif runway is not None and written[1] <= runway and not can_run_off:
+            words = "long enough"
+    assert verdict == ([] if runway is None else [f"runway {runway:,} ft: {words}"]), "the wrong verdict"
+    return bool(ends), can_run_off, words
+
+
+def check_questions(seed):
+    """Checks the table of questions, and the key against the curves that are drawn."""
+    print("questions seed", seed)
+    rng = random.Random(seed)
+    tables, slip = make_tables(rng, 2 + seed % 11, 2 + seed % 5), rng.choice([0, 10, 80, 400])
+    example = [min(tables[0].rows), *(table.columns[table.reference] for table in tables)]
+    more, questions, rows = [["slip", slip]], [], []
+    for number in range(1, 21):
+        key, runway = rng.randint(0, 9000), None if number % 5 == 0 else rng.randint(0, 3000)
+        settings = [rng.randint(min(table.columns), max(table.columns)) for table in tables]
+        more.append(["question", key, *settings, *([] if runway is None else ["runway", runway])])
+        questions.append((key, settings, runway))
+        ending = ["–", "", "–"] if runway is None else [f"{runway:,}", "", ""]
+        rows.append([f"{value:,}" for value in [number, key, *settings]] + ending)
+
+    curves, options = "Altitude" + " of the runway" * rng.choice([0, 6]), rng.choice([[], ["--blank"]])
+    plain = run_program(tables, 25, example, *options, curves=curves)
+    page = run_program(tables, 25, example, *options, curves=curves, more=more)
+    answers = run_program(tables, 25, example, "--key", curves=curves, more=more)
+    assert len({(run.returncode, run.stderr) for run in (plain, page, answers)}) == 1, "the summary changed"
+    picture = Picture(page.stdout)
+    headings = ["No.", f"{curves} (ft)", *["P"] * len(tables), "Runway (ft)", "Roll (ft)", "Runway long enough?"]
+    check_worksheet(picture, Picture(plain.stdout), headings, rows)
+
+    guides = [exact_guides(picture, panel, table) for panel, table in enumerate(tables)]
+    return [
+        check_answer(line, *work_range(guides, tables, key, settings, slip), runway)
+        for line, (key, settings, runway) in zip(answers.stdout.splitlines(), questions, strict=True)
+    ]
+
+
 # In the last two, one label's first choice is the only place for the next.
 for seed in [*range(250), 1186, 7788]:
     check_cramped_chart(seed)
@@ -546,3 +632,5 @@ codes = Counter(check_chart(seed, 1 + seed % 17, 2 + seed % 7) for seed in range
 assert codes[0] >= 50 and codes[1] >= 25 and codes[2] >= 25, f"too few charts of one kind: {codes}"
 assert len(kinds) == 5 and min(kinds.values()) >= 10, f"too few panels of one kind: {kinds}"
 check_chart(200, row_count=800, column_count=100)
+answers = Counter(kind for seed in range(100) for kind in check_questions(seed))
+assert len(answers) == 6 and min(answers.values()) >= 10, f"too few answers of one kind: {answers}"

@@ -67,3 +67,21 @@ awk 'BEGIN {
 }' > long
 expect_exit 1 timeout 20 "$PROGRAM" long --out long.svg
 [ "$(grep -c FLAGGED err)" = 4 ] || { echo "expected four flags, but got: $(cat err)"; exit 1; }
+
+# Many questions, whose slip takes in most of the 40 curves in each panel. It takes about a second.
+awk 'BEGIN {
+  printf "title T\nscale S\ncurves C\ntolerance 5\nslip 1000\nexample 1000 0 0 0 0"
+  for (question = 0; question < 10000; question++) printf "\nquestion %.1f 19 19 19 19 runway 9000", 1000 + question / 10
+  for (panel = 0; panel < 4; panel++) {
+    printf "\npanel P\nreference 0\ncolumns"
+    for (column = 0; column < 20; column++) printf " %d", column
+    for (row = 0; row < 40; row++) {
+      printf "\n%d", key = 1000 + 50 * row
+      for (column = 0; column < 20; column++) printf " %d", key + row % 2 * column
+    }
+  }
+}' > quiz
+expect_exit 0 timeout 40 "$PROGRAM" quiz --key
+expect_text out '10000. 2,000 ->'
+expect_exit 0 timeout 40 "$PROGRAM" quiz --solve 10000
+expect_text out '>10000<'
