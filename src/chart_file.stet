@@ -1,6 +1,6 @@
 // Reads a chart file, and refuses tables that no chart could be drawn from.
 import ./amounts { Amount, show }
-import ./curves { Curve }
+import ./curves { Curve, is_never_above }
 import ./lines { Line, Mistake, Section, read_sections }
 import ./tables { Conditions, Question, Sheet, Table, is_axis }
 
@@ -110,6 +110,7 @@ fn read_row(line: Line, table: Table, is_correction: Bool) -> Curve {
   }
 
   claim if succeeds and table.rows.last() is some(previous) { previous.key < result.key }
+  claim if succeeds and table.rows.last() is some(previous) { is_never_above(previous, result) }
   claim if succeeds {
     every column, cell in result.cells { cell is none or not table.has_ended(column) }
   }

@@ -26,6 +26,19 @@ pub spec fn keys_rise(family: [Curve]) -> Bool {
   }
 }
 
+// Whether `lower` is at or below `upper` in each column that they both reach.
+pub spec fn is_never_above(lower: Curve, upper: Curve) -> Bool {
+  every column, cell in upper.cells {
+    if lower.at(column) is some(low) and cell is some(high) { low <= high }
+  }
+}
+
+pub spec fn never_cross(family: [Curve]) -> Bool {
+  every i in 0..family.size {
+    every j in i + 1..family.size { is_never_above(family[i], family[j]) }
+  }
+}
+
 // Whether `cell` is what a student reads in this column by keeping the place that `key` has between
 // two curves. There's nothing to read once either curve has ended.
 pub spec fn is_reading(

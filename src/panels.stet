@@ -4,7 +4,7 @@ import ./accuracy {
   matches_table, worst,
 }
 import ./amounts { Amount }
-import ./curves { Curve, curve_at, is_read_from, keys_rise }
+import ./curves { Curve, curve_at, is_never_above, is_read_from, keys_rise, never_cross }
 import ./guides {
   are_enough, are_spread, choose_guides, is_roomy, matched_band_needs_no_more, needs_no_more,
 }
@@ -133,4 +133,21 @@ pub proof fn guides_enclose_no_blank(
 pub proof fn guides_cross_no_blank(panel: Panel, guide: Curve) {
   require panel.guides.has(guide)
   claim guide.is_joined_to(panel.table.reference)
+}
+
+// Curves that crossed would lead a student who comes in higher to a shorter distance.
+pub proof fn guides_never_cross(panel: Panel) {
+  claim never_cross(panel.guides)
+
+  prove every i in 0..panel.guides.size {
+    every j in i + 1..panel.guides.size { is_never_above(panel.guides[i], panel.guides[j]) }
+  } by {
+    readings_keep_their_order(panel.table.rows, panel.guides[i], panel.guides[j])
+  }
+}
+
+proof fn readings_keep_their_order(rows: [Curve], lower: Curve, upper: Curve) {
+  require keys_rise(rows), never_cross(rows)
+  require is_read_from(lower, rows), is_read_from(upper, rows), lower.key < upper.key
+  claim is_never_above(lower, upper)
 }

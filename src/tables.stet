@@ -1,6 +1,6 @@
 // What a simulator builder supplies.
 import ./amounts { Amount, show }
-import ./curves { Curve, keys_rise }
+import ./curves { Curve, is_never_above, keys_rise, never_cross }
 
 pub data Sheet {
   title: Text,
@@ -27,6 +27,7 @@ pub type Table {
     row.at(@reference) is not none and row.is_joined_to(@reference)
   }
   claim are_blank_only_at_ends(@rows)
+  claim never_cross(@rows)
 
 // Whether there are at least two columns, which all rise or all fall.
 pub spec fn is_axis(columns: [Amount]) -> Bool {
@@ -58,6 +59,7 @@ pub fn Table.add_row(edit self, take row: Curve) {
   proved require row.at(@reference) is not none and row.is_joined_to(@reference)
   proved require if @rows.last() is some(previous) { previous.key < row.key }
   proved require every column, cell in row.cells { cell is none or not @has_ended(column) }
+  proved require if @rows.last() is some(previous) { is_never_above(previous, row) }
 
   @rows.push(row)
 }
