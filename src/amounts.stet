@@ -21,15 +21,44 @@ pub spec fn is_on_line(
   -run <= 2 * excess <= run
 }
 
+// Whether `quotient` is the whole number that's nearest to a fraction. A tie goes to the even one.
+spec fn is_nearest(quotient: Int, numerator: Int, denominator: Int) -> Bool {
+  excess = 2 * (quotient * denominator - numerator)
+  -denominator < excess < denominator or excess.abs() == denominator and quotient % 2 == 0
+}
+
+spec fn nearest(numerator: Int, denominator: Int) -> Int {
+  claim if denominator > 0 { is_nearest(result, numerator, denominator) }
+
+  if denominator <= 0 { return 0 }
+  below = numerator.floor_div(denominator)
+  if is_nearest(below, numerator, denominator) { below } else { below + 1 }
+}
+
+proof fn only_one_is_nearest(quotient: Int, numerator: Int, denominator: Int) {
+  require denominator > 0, is_nearest(quotient, numerator, denominator)
+  claim quotient == nearest(numerator, denominator)
+
+  prove -denominator <= (quotient - nearest(numerator, denominator)) * denominator <= denominator
+  prove -1 <= quotient - nearest(numerator, denominator) <= 1
+}
+
+// What `interpolate` gives, with heights in thousandths that can't overflow.
+pub spec fn height(x: Amount, x0: Amount, y0: Int, x1: Amount, y1: Int) -> Int {
+  y0 + nearest((y1 - y0) * (x.units - x0.units), x1.units - x0.units)
+}
+
 // Returns the height at x of the straight line from (x0, y0) to (x1, y1).
 pub fn interpolate(x: Amount, x0: Amount, y0: Amount, x1: Amount, y1: Amount) -> Amount {
   require x0 <= x <= x1, x0 < x1
   claim is_on_line(x, result, x0, y0, x1, y1)
   claim is_between(result, y0, y1)
   claim if y0 == x0 and y1 == x1 { result == x }
+  claim result.units == height(x, x0, y0.units, x1, y1.units)
 
   rise = (y1 - y0).units.mul_div((x - x0).units, (x1 - x0).units, :half_even)
     else panic("a part of the rise is no larger than the whole")
+  proof only_one_is_nearest(rise, (y1.units - y0.units) * (x.units - x0.units), x1.units - x0.units)
   y0 + Amount.units(rise)
 }
 

@@ -1,6 +1,7 @@
 // Traces the worked example through the panels, as a student's pencil would.
 import ./amounts { Amount, interpolate, is_on_line }
 import ./curves { Curve, curve_at, is_read_from }
+import ./leads { crossing, crossings_are_exact, lead, walk }
 import ./panels { Panel }
 import ./tables { Conditions, Table }
 
@@ -127,7 +128,13 @@ pub fn follow(table: Table, family: [Curve], key: Amount, setting: Amount) -> Le
     leg.exit.setting == setting and is_traced(leg, table, family, key)
   }
 
+  claim result?.exit.distance.units == lead(table, family, key, setting)
+
   pencil = try curve_at(family, key)
+  prove every column: Int { pencil.at(column)?.units == crossing(family, key, column) } by {
+    crossings_are_exact(family, key, column)
+  }
+
   entry = try point_at(table, pencil, table.reference)
   if setting == entry.setting { return Leg { entry, bends: [], exit: entry } }
 
@@ -141,6 +148,8 @@ pub fn follow(table: Table, family: [Curve], key: Amount, setting: Amount) -> Le
     }
 
     invariant is_corner(bends.last() else entry, table, pencil, column)
+    invariant lead(table, family, key, setting)
+      == walk(table.columns, family, key, setting, column, direction)
 
     column += direction
     next = try point_at(table, pencil, column)
