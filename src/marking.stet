@@ -1,7 +1,7 @@
 // What the key accepts for a question, and what it says of the runway.
 import ./amounts { Amount }
 import ./charts { Chart }
-import ./slips { Outcomes, Range, outcomes }
+import ./slips { Outcomes, Range, has_run_off, is_careful, outcomes }
 import ./tables { Conditions }
 
 pub table Verdict | words: Str {
@@ -12,11 +12,27 @@ pub table Verdict | words: Str {
 
 // Returns what careful students can answer, with the range as the key writes it.
 pub fn accepted(chart: Chart, conditions: Conditions) -> Outcomes {
+  // No careful student is marked wrong, whether they finish or run off.
+  claim every carried: List<Amount> {
+    if is_careful(carried, chart.panels, conditions, chart.sheet.slip) {
+      (carried.size <= chart.panels.size or result.holds(carried[chart.panels.size]))
+        and (result.can_run_off or not has_run_off(carried, chart.panels, conditions))
+    }
+  }
+
   found = outcomes(chart.panels, conditions, chart.sheet.slip)
   Outcomes { ..found, range: found.range.map(range => rounded_out(range, chart.scale.places())) }
 }
 
+// A one in the last of this many decimals, in thousandths.
+spec fn last_place(places: Int) -> Int {
+  if places == 0 { 1000 } else if places == 1 { 100 } else if places == 2 { 10 } else { 1 }
+}
+
 fn rounded_out(range: Range, places: Int) -> Range {
+  claim 0 <= range.least.units - result.least.units < last_place(places)
+  claim 0 <= result.greatest.units - range.greatest.units < last_place(places)
+
   Range {
     least: range.least.round(places, :floor) else panic("a distance is small"),
     greatest: range.greatest.round(places, :ceiling) else panic("a distance is small"),
@@ -24,7 +40,30 @@ fn rounded_out(range: Range, places: Int) -> Range {
 }
 
 pub fn judge(answers: Outcomes, runway: Amount) -> Verdict {
+  claim (result == :too_short) == (answers.range is some(range) and range.least > runway)
+  claim if answers.range is some(range) and range.least <= range.greatest {
+    (result == :long_enough) == (range.greatest <= runway and not answers.can_run_off)
+  }
+
   range = answers.range else return :cannot_tell
   if range.least > runway { return :too_short }
   if range.greatest <= runway and not answers.can_run_off { :long_enough } else { :cannot_tell }
+}
+
+// The harm to rule out is teaching that a runway will do, when a careful student could find
+// otherwise.
+pub proof fn verdicts_are_safe(chart: Chart, conditions: Conditions, runway: Amount) {
+  claim if accepted(chart, conditions) returns answers {
+    every carried: List<Amount> {
+      if is_careful(carried, chart.panels, conditions, chart.sheet.slip) {
+        has_finished = carried.size > chart.panels.size
+        match judge(answers, runway) {
+          :long_enough => not has_run_off(carried, chart.panels, conditions)
+            and (not has_finished or carried[chart.panels.size] <= runway)
+          :too_short => not has_finished or carried[chart.panels.size] > runway
+          :cannot_tell => true
+        }
+      }
+    }
+  }
 }

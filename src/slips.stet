@@ -97,6 +97,26 @@ fn cross(panel: Panel, entering: Range, setting: Amount, slip: Amount) -> Outcom
     if entering.holds(key) and leads_to(panel, key, setting) is none { result.can_run_off }
   }
 
+  // Nothing is allowed for but what some student does.
+  claim if entering.least <= entering.greatest and result.range is some(range) {
+    (any key: Amount {
+      entering.holds(key)
+        and leads_to(panel, key, setting) is some(units)
+        and range.least.units == max(units - slip.units, 0)
+    })
+      and any key: Amount {
+        entering.holds(key)
+          and leads_to(panel, key, setting) is some(units)
+          and range.greatest.units == units + slip.units
+      }
+  }
+
+  claim if entering.least <= entering.greatest and result.can_run_off {
+    any key: Amount {
+      entering.holds(key) and leads_to(panel, key, setting) is none
+    }
+  }
+
   Range { least, greatest } = entering
   guide_keys = panel.guides.map(guide => guide.key)
   keys = [least, greatest] + guide_keys.filter(key => least < key < greatest)
@@ -109,6 +129,15 @@ fn cross(panel: Panel, entering: Range, setting: Amount, slip: Amount) -> Outcom
     }
   }
 
+  prove every distance in led_to {
+    any key in keys { leads_to(panel, key, setting) == distance.units }
+  }
+
+  prove if led_to.size < keys.size {
+    any key in keys { leads_to(panel, key, setting) is none }
+  }
+
+  prove every key in keys { least > greatest or entering.holds(key) }
   prove are_trials(keys, panel, entering)
   prove every key: Amount {
     if entering.holds(key) { is_enclosed_by(keys, panel, key, setting) }
