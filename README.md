@@ -2,11 +2,13 @@
 
 Turns an invented airplane's takeoff tables into an SVG chart that a student traces with a pencil.
 Adjoining panels share a vertical scale, each has a reference line and labeled guide curves, and a
-worked example runs through them all.
+worked example runs through them all. The page can have practice questions, with a key to mark them by.
 
     stet build
     tmp/main examples/wren.chart --out tmp/wren.svg
     tmp/main examples/wren.chart --blank > tmp/practice.svg   # without the example
+    tmp/main examples/wren.chart --key                        # the answers to its questions
+    tmp/main examples/wren.chart --solve 3 > tmp/solved.svg   # question 3 in place of the example
     tmp/main examples/heron.chart --out tmp/heron.svg         # has a flagged panel
 
 Curves start at round, even spacing. More are added until reading between them matches every
@@ -22,7 +24,7 @@ A label with no good place is still drawn, without a warning. On a short curve t
 others, it may be nearer to another curve, or touch other words.
 
 The exit code is 0 for a good chart, 1 for one that was written with a flagged panel, 2 for input
-that's refused, and 3 if the picture couldn't be written.
+that's refused, and 3 if the picture or the key couldn't be written.
 
 ## A chart file
 
@@ -34,6 +36,12 @@ curves     Pressure altitude (ft)
 tolerance  10
 # The example's altitude, and then its setting in each panel.
 example    1500 25 1900 10
+
+# Any number of questions, each with numbers as the example has, and perhaps a runway's length.
+question   1000 15 2000 10  runway 700
+question   500 5 1500 10
+# How far off a careful pencil can be in one panel. Without this line, it's the tolerance.
+slip       5
 
 # The first panel has the takeoff distances. A row begins with its altitude, and - means no data.
 panel      Temperature (°C)
@@ -62,6 +70,26 @@ columns     0    10    20
 Spaces or tabs separate the cells. Columns may rise or fall, and are drawn in the order given. The
 reference is one of them. Rows rise. A row or a column can be blank only at its ends.
 
+## Questions and the key
+
+Questions go in a table below the chart, with room for the answers. `--key` gives a line for each, in
+place of the picture:
+
+```text
+1. 750 ft -> 750 ft -> 675 ft; accept 661 ft to 689 ft; the tables give 675 ft; runway 700 ft: long enough
+2. 658 ft -> off the chart at Weight; accept off the chart; the tables give no answer
+```
+
+A careful student follows the drawn curves, and leaves each panel up to the slip above or below where
+they lead, but never below zero. The key accepts from the least to the greatest distance that such a
+student can finish with, rounded outward, and `off the chart` if one can run off the curves.
+
+A runway is `too short` if that range begins above its length, and `long enough` if the range ends at
+or below it and no careful student runs off. Otherwise the key says `can't tell`.
+
+`--solve` refuses a question that the curves can't answer, and `--key` needs at least one question.
+Only one of `--blank`, `--key` and `--solve` can be given.
+
 ## How sure it is
 
 Proved, of the numbers that the picture is drawn from:
@@ -84,9 +112,16 @@ Proved, of the numbers that the picture is drawn from:
   that curve or on both sides of it, and the distance lies within that data. In any column that two
   curves reach, the table has data everywhere between them. A curve has no blank between its ends,
   and the scale holds every tabulated distance.
+- **No crossing.** In any column that two of a panel's curves reach, the one with the lower number is
+  never above the other.
 - **The example.** In each panel it starts on the reference line, at its altitude or at exactly the
   distance with which it left the panel before. It keeps its place between the guide curves, bends
   at each column, and stops at that panel's setting, with each distance to the nearest thousandth.
+  So does a question that's solved in its place.
+- **The key.** A careful student who finishes has a distance in the key's range, and if one can run
+  off, the key accepts that. A runway is never long enough if such a student could read a longer
+  distance or run off, and never too short if one could read a distance that fits. These students
+  read and slip in whole thousandths.
 
 The proofs start from the tables as they were read, and stop before anything is drawn or worded.
 They're about the charts that get made, and don't say that a run finishes or that a file is accepted.
@@ -95,14 +130,17 @@ Checked on every run: that each correction changes nothing at its reference, whi
 proof needs, and that the example stays within the data.
 
 Only tested:
-- That curves don't cross each other away from the reference line, and that the scale is no longer
-  than it needs to be. A longer one would leave less room for curves.
+- That the scale is no longer than it needs to be. A longer one would leave less room for curves.
 - Reading the file, and that an example is refused only if the data or the curves run out.
 - Which numbers count as round, which of them the first choice has, and that it adds a curve only for
   a miss.
 - That the first choice stays unless it misses and another matches, and that the search's curves are
   then the ones drawn. In 4,000 tiny tables, the curves are compared with every allowed choice.
 - Which points are listed and ringed as missed.
+- That the key accepts no more than it has to, which is proved only of each panel by itself. In 5,000
+  tiny charts, the range is compared with every careful student's answer.
+- The key's wording, the tables' answers in it, and which question `--solve` picks.
+- That the table of questions gives nothing away, and leaves the chart above it unchanged.
 - The summary, and all of the drawing, including that a height means the same in every panel.
 
 test/measure_picture.py, which needs Python 3, measures the finished SVG for 200 made-up sets of
@@ -111,4 +149,5 @@ that each label is beside its own curve and nearer to it than to the panel's oth
 overlap or leave the page, the rings, and the example's line, captions and tag. It also measures the
 panels of about 250 cramped charts, where a curve that's shorter than its label needn't be the
 nearest one to it. It estimates the width of text and renders nothing, so a viewer's font could make
-words overlap.
+words overlap. For 100 more charts with 20 questions each, it measures the table, and works the key's
+ranges and verdicts from the curves that are drawn.
