@@ -35,14 +35,6 @@ spec fn nearest(numerator: Int, denominator: Int) -> Int {
   if is_nearest(below, numerator, denominator) { below } else { below + 1 }
 }
 
-proof fn only_one_is_nearest(quotient: Int, numerator: Int, denominator: Int) {
-  require denominator > 0, is_nearest(quotient, numerator, denominator)
-  claim quotient == nearest(numerator, denominator)
-
-  prove -denominator <= (quotient - nearest(numerator, denominator)) * denominator <= denominator
-  prove -1 <= quotient - nearest(numerator, denominator) <= 1
-}
-
 // What `interpolate` gives, with heights in thousandths that can't overflow.
 pub spec fn height(x: Amount, x0: Amount, y0: Int, x1: Amount, y1: Int) -> Int {
   y0 + nearest((y1 - y0) * (x.units - x0.units), x1.units - x0.units)
@@ -58,7 +50,6 @@ pub fn interpolate(x: Amount, x0: Amount, y0: Amount, x1: Amount, y1: Amount) ->
 
   rise = (y1 - y0).units.mul_div((x - x0).units, (x1 - x0).units, :half_even)
     else panic("a part of the rise is no larger than the whole")
-  proof only_one_is_nearest(rise, (y1.units - y0.units) * (x.units - x0.units), x1.units - x0.units)
   y0 + Amount.units(rise)
 }
 

@@ -1,7 +1,7 @@
 // Traces the worked example through the panels, as a student's pencil would.
 import ./amounts { Amount, interpolate, is_on_line }
 import ./curves { Curve, curve_at, is_read_from }
-import ./leads { crossing, crossings_are_exact, lead, walk }
+import ./leads { crossing, lead, walk }
 import ./panels { Panel }
 import ./tables { Conditions, Table }
 
@@ -94,6 +94,7 @@ pub fn trace_example(panels: [Panel], conditions: Conditions) -> List<Leg> {
 
     // A correction's rows start at their own keys, so its guides do, and so does a line between
     // them.
+    prove if index > 0 { start_at_keys(panel.guides, panel.table.reference) }
     prove if index > 0 { leg.entry.distance == key }
     legs.push(leg)
   }
@@ -131,9 +132,7 @@ pub fn follow(table: Table, family: [Curve], key: Amount, setting: Amount) -> Le
   claim result?.exit.distance.units == lead(table, family, key, setting)
 
   pencil = try curve_at(family, key)
-  prove every column: Int { pencil.at(column)?.units == crossing(family, key, column) } by {
-    crossings_are_exact(family, key, column)
-  }
+  prove every column: Int { pencil.at(column)?.units == crossing(family, key, column) }
 
   entry = try point_at(table, pencil, table.reference)
   if setting == entry.setting { return Leg { entry, bends: [], exit: entry } }

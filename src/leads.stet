@@ -1,7 +1,7 @@
 // Where a family of curves leads a pencil, for claims. Distances here are whole thousandths, in
 // arithmetic that can't overflow, and none means that the curves have run out.
 import ./amounts { Amount, height, is_between }
-import ./curves { Curve, curve_at, keys_rise, never_cross }
+import ./curves { Curve, keys_rise, never_cross }
 import ./tables { Table }
 
 // Where a pencil that keeps the place of `key` among the curves crosses this column.
@@ -12,12 +12,6 @@ pub spec fn crossing(family: [Curve], key: Amount, column: Int) -> Int? {
   if above == 0 { return none }
   low = try family[above - 1].at(column)
   height(key, family[above - 1].key, low.units, family[above].key, high.units)
-}
-
-pub proof fn crossings_are_exact(family: [Curve], key: Amount, column: Int) {
-  claim if curve_at(family, key) returns line {
-    line?.at(column)?.units == crossing(family, key, column)
-  }
 }
 
 // Where that pencil is when it gets to `setting`, going a column at a time from `column`.
@@ -75,6 +69,8 @@ proof fn higher_ends_raise_a_line(
 
   (done, left) = (x.units - x0.units, x1.units - x.units)
   if done == 0 or left == 0 or y0 == z0 and y1 == z1 { return }
+
+  // The exact height is now strictly greater, and rounding moves each by at most a half.
   (low, high) = (height(x, x0, y0, x1, y1), height(x, x0, z0, x1, z1))
   run = done + left
   prove y0 * left + y1 * done < z0 * left + z1 * done
