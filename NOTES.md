@@ -15,10 +15,15 @@ None.
 7. A panel of up to 200 rows is flagged only if no allowed choice of curves matches its table.
 8. Moved curves keep every rule that the others do: the tolerance, the least gap, and no invented
    data.
-9. A student who keeps within the slip in every panel gets an answer that the key accepts.
-10. The key never calls a runway long enough if such a student could read a longer distance.
+9. A student who keeps within the slip in every panel gets an answer that the key accepts, whether
+   or not they round it to the step.
+10. The key never calls a runway long enough if such a student could read or write a longer distance.
 11. The table of questions gives away nothing about their answers.
 12. Questions never change the chart above them, and a file without any has no table.
+13. With a `round` line, every distance that's worked out in the captions, the tag, the summary's
+    last line and the key is a multiple of the step.
+14. Rounding never changes which curves are drawn, or which panels are flagged.
+15. A file without a `round` line gives the picture, summary and key that it did before there was one.
 
 ## Other rules
 - The student starts on the first panel's reference line, at their altitude.
@@ -55,9 +60,13 @@ None.
 - A negative distance is refused. So is one that's less than an earlier row's in the same column,
   even if every column falls and no curves would cross.
 - A number has at most three decimals and no commas, and is within a billion of zero.
-- The example's readings are rounded where they're written, but carried to the thousandth.
+- The example's readings are rounded where they're written, but carried to the thousandth. With a
+  `round` line too, its line and its tag stay at the height that the curves lead to.
+- A step may be of any size above zero, even one so large that a reading is written as 0.
 - `--out` replaces an existing file, unless that's the chart file itself. That goes for the key too.
-- A careful student's readings are carried to the thousandth too, and only the range is rounded.
+- A careful student's readings are carried to the thousandth too. They round only their last one.
+- The key's range is rounded outward to the step, and not to the nearest, for rules 9 and 10. A runway
+  is judged by that range, so a coarse step can turn a verdict into `can't tell`.
 - A student who comes to a panel above or below all of its curves runs off, even if the setting is
   its reference. One who slips past the end of the scale in the last panel still finishes.
 - A slip or a runway may be zero. A runway is written as it was given, and isn't rounded.
