@@ -2,6 +2,7 @@
 import ./amounts { Amount, round_step }
 import ./example { Leg, is_unbroken, is_worked, trace_example }
 import ./panels { Panel }
+import ./rounding { Step }
 import ./tables { Conditions, Sheet, Table }
 
 // The vertical scale has about this many numbered steps, at most.
@@ -14,8 +15,8 @@ const gaps_in_scale = 50
 pub data Scale { low: Amount, high: Amount, step: Amount } where low < high and step > 0
 
 // A reading has the fewest decimals that still show a twentieth of the scale's step.
-pub fn Scale.places(self) -> Int {
-  if @step >= 20 { 0 } else if @step >= 2 { 1 } else if @step >= 0.2 { 2 } else { 3 }
+fn Scale.reading_step(self) -> Step {
+  if @step >= 20 { 1 } else if @step >= 2 { 0.1 } else if @step >= 0.2 { 0.01 } else { 0.001 }
 }
 
 pub spec fn Scale.holds(self, table: Table) -> Bool {
@@ -62,6 +63,9 @@ pub fn Chart.with_example(take self, example: Conditions) -> Chart {
 }
 
 pub fn Chart.answer(self) -> Amount { @legs[@legs.size - 1].exit.distance }
+
+// A distance that's worked out is written as a multiple of this.
+pub fn Chart.rounding_step(self) -> Step { @scale.reading_step() }
 
 // Returns a scale that holds every tabulated distance, and begins and ends at round numbers.
 fn scale_for(all_tables: [Table]) -> Scale {

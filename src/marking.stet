@@ -1,6 +1,7 @@
 // What the key accepts for a question, and what it says of the runway.
 import ./amounts { Amount }
 import ./charts { Chart }
+import ./rounding { Step, round_down, round_up }
 import ./slips { Outcomes, Range, has_run_off, is_careful, outcomes }
 import ./tables { Conditions }
 
@@ -21,22 +22,14 @@ pub fn accepted(chart: Chart, conditions: Conditions) -> Outcomes {
   }
 
   found = outcomes(chart.panels, conditions, chart.sheet.slip)
-  Outcomes { ..found, range: found.range.map(range => rounded_out(range, chart.scale.places())) }
+  Outcomes { ..found, range: found.range.map(range => rounded_out(range, chart.rounding_step())) }
 }
 
-// A one in the last of this many decimals, in thousandths.
-spec fn last_place(places: Int) -> Int {
-  if places == 0 { 1000 } else if places == 1 { 100 } else if places == 2 { 10 } else { 1 }
-}
+fn rounded_out(range: Range, step: Step) -> Range {
+  claim 0 <= range.least.units - result.least.units < step.units
+  claim 0 <= result.greatest.units - range.greatest.units < step.units
 
-fn rounded_out(range: Range, places: Int) -> Range {
-  claim 0 <= range.least.units - result.least.units < last_place(places)
-  claim 0 <= result.greatest.units - range.greatest.units < last_place(places)
-
-  Range {
-    least: range.least.round(places, :floor) else panic("a distance is small"),
-    greatest: range.greatest.round(places, :ceiling) else panic("a distance is small"),
-  }
+  Range { least: round_down(range.least, step), greatest: round_up(range.greatest, step) }
 }
 
 pub fn judge(answers: Outcomes, runway: Amount) -> Verdict {

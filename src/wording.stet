@@ -3,6 +3,7 @@ import ./accuracy { Comparison }
 import ./amounts { Amount }
 import ./charts { Chart }
 import ./example { Leg, OffChart, answer_from_tables }
+import ./rounding { round_nearest }
 import ./tables { Conditions, Quantity, Sheet }
 
 // What picks out a curve in this panel.
@@ -11,8 +12,7 @@ pub fn key_quantity(sheet: Sheet, panel: Size) -> Quantity {
 }
 
 pub fn reading(chart: Chart, distance: Amount) -> Text {
-  rounded = distance.round(chart.scale.places(), :half_up) else panic("a distance is small")
-  chart.sheet.distance.show(rounded)
+  chart.sheet.distance.show(round_nearest(distance, chart.rounding_step()))
 }
 
 pub fn readings(chart: Chart, legs: [Leg]) -> List<Text> {

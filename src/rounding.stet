@@ -1,0 +1,26 @@
+// Rounds a distance to a multiple of a step, for writing. Nothing is ever traced from the result.
+import ./amounts { Amount }
+
+pub type Step = Amount where it > 0
+
+pub fn round_down(distance: Amount, step: Step) -> Amount {
+  step * distance.units.floor_div(step.units)
+}
+
+pub fn round_up(distance: Amount, step: Step) -> Amount {
+  step * distance.units.ceil_div(step.units)
+}
+
+// Halfway goes up.
+pub fn round_nearest(distance: Amount, step: Step) -> Amount {
+  below = round_down(distance, step)
+  if (distance - below) * 2 < step { below } else { below + step }
+}
+
+expect round_down(689.999, 10) == 680 and round_down(690, 10) == 690 and round_down(9, 10) == 0
+expect round_up(680.001, 10) == 690 and round_up(690, 10) == 690 and round_up(0, 10) == 0
+expect round_nearest(675, 10) == 680 and round_nearest(674.6, 10) == 670
+expect round_nearest(665, 10) == 670 and round_nearest(753.25, 0.5) == 753.5
+
+// Half of this step isn't a whole number of thousandths.
+expect round_nearest(0.001, 0.003) == 0 and round_nearest(0.002, 0.003) == 0.003
