@@ -132,3 +132,59 @@ test "the tables can have an answer where a flagged panel's curves have none" {
   expect key_of("question 1990 25 2000\n{file}")
     == ["1. off the chart at Temperature; accept off the chart; the tables give 999 ft"]
 }
+
+test "with a step, each reading is rounded once, and a runway isn't" {
+  // The second question's answer is 674.622.
+  file = sparrow([
+    "slip 5",
+    "round 10",
+    "question 1000 15 2000 10 runway 703",
+    "question 994 15 2000 10 runway 641",
+    "question 1000 15 2000 10 runway 675",
+    "question 500 5 1500 10",
+  ])
+  expect key_of(file) == [
+    "1. 750 ft -> 750 ft -> 680 ft; accept 660 ft to 690 ft; the tables give 680 ft; runway 703 ft: long enough",
+    "2. 750 ft -> 750 ft -> 670 ft; accept 660 ft to 690 ft; the tables give 670 ft; runway 641 ft: too short",
+    "3. 750 ft -> 750 ft -> 680 ft; accept 660 ft to 690 ft; the tables give 680 ft; runway 675 ft: can't tell",
+    "4. 660 ft -> off the chart at Weight; accept off the chart; the tables give no answer",
+  ]
+}
+
+test "a rounded reading isn't what's carried to the next panel" {
+  lines: List<Str> = [
+    "round 25",
+    "slip 11",
+    "question 6000 0 2300 0 0",
+    "question 5600 35 2250 -4 50 runway 3600",
+  ]
+  expect key_of("{lines.join("\n")}\n{lark}") == [
+    "1. 1,275 ft -> 1,275 ft -> 1,275 ft -> 1,275 ft; accept 1,225 ft to 1,325 ft; the tables give 1,275 ft",
+    "2. 1,575 ft -> 1,500 ft -> 1,800 ft -> 3,350 ft; accept 3,250 ft to 3,425 ft; the tables give 3,325 ft; runway 3,600 ft: long enough",
+  ]
+}
+
+test "a step may be finer than a reading would be without it" {
+  file = sparrow(["slip 5", "round 0.5", "question 1050 15 2000 0", "question 1000 15 2000 10"])
+  expect key_of(file) == [
+    "1. 753.5 ft -> 753.5 ft -> 753.5 ft; accept 738.5 ft to 768.5 ft; the tables give 753.5 ft",
+    "2. 750 ft -> 750 ft -> 675 ft; accept 661 ft to 689 ft; the tables give 675 ft",
+  ]
+}
+
+test "a range is rounded outward to the step, and a runway is judged by that" {
+  // Careful students read from 661 to 689, so they write 650, 675 or 700 to the nearest 25. To the
+  // nearest 40 they all write 680, but some have read more than that, and some less.
+  (step, runway, ending) = each(
+    (25, 699, "650 ft to 700 ft; the tables give 675 ft; runway 699 ft: can't tell"),
+    (25, 700, "650 ft to 700 ft; the tables give 675 ft; runway 700 ft: long enough"),
+    (25, 650, "650 ft to 700 ft; the tables give 675 ft; runway 650 ft: can't tell"),
+    (25, 649, "650 ft to 700 ft; the tables give 675 ft; runway 649 ft: too short"),
+    (40, 685, "640 ft to 720 ft; the tables give 680 ft; runway 685 ft: can't tell"),
+    (40, 670, "640 ft to 720 ft; the tables give 680 ft; runway 670 ft: can't tell"),
+    (2000, 100, "0 ft to 2,000 ft; the tables give 0 ft; runway 100 ft: can't tell"),
+  )
+
+  file = sparrow(["slip 5", "round {step}", "question 1000 15 2000 10 runway {runway}"])
+  expect key_of(file)[0].cut_text("; accept ").1 == ending
+}

@@ -2,10 +2,11 @@
 import ./amounts { Amount, show }
 import ./curves { Curve, is_never_above }
 import ./lines { Line, Mistake, Section, read_sections }
+import ./rounding { Step }
 import ./tables { Conditions, Question, Sheet, Table, is_axis }
 
 const heading_words: List<Text> = [
-  "title", "note", "scale", "curves", "tolerance", "example", "question", "slip",
+  "title", "note", "scale", "curves", "tolerance", "example", "question", "slip", "round",
 ]
 
 const panel_words: List<Text> = ["panel", "reference", "columns"]
@@ -40,6 +41,7 @@ pub fn read_sheet(text: Str) -> Sheet {
     example: read_conditions(heading.required("example"), tables.size),
     questions: heading.all("question").map(line => read_question(line, tables.size)),
     slip: if heading.optional("slip") is some(line) { read_length(line) } else { tolerance },
+    rounding: if heading.optional("round") is some(line) { read_step(line) } else { none },
     tables,
   }
 }
@@ -49,6 +51,10 @@ fn read_length(line: Line) -> Amount {
   length = line.amount()
   if length < 0 { fail line.mistake("the {line.word} can't be negative") }
   length
+}
+
+fn read_step(line: Line) -> Step {
+  Step.of(line.amount()) else fail line.mistake("the step to round to has to be more than zero")
 }
 
 fn read_question(line: Line, panel_count: Size) -> Question {

@@ -75,6 +75,22 @@ test "a mistake in a runway or a slip is reported with its line" {
   expect mistake_in("slip 1\nslip 1") == "7: `slip` is given twice"
 }
 
+test "there's a step to round to only if it's given" {
+  expect read_sheet(small).rounding is none
+  expect read_sheet("round 10\n{small}").rounding == 10
+  expect read_sheet("round 0.001\n{small}").rounding == 0.001
+}
+
+test "a mistake in a `round` is reported with its line" {
+  expect mistake_in("round {each("0", "-0", "-0.001", "-10")}")
+    == "6: the step to round to has to be more than zero"
+  expect mistake_in(each("round", "round 10 ft", "round 10 20")) == "6: `round` takes one number"
+  expect mistake_in("round ten").starts_with("6: `ten` isn't a number")
+  expect mistake_in("round 0.0005").starts_with("6: `0.0005` isn't a number")
+  expect mistake_in("round 10\nround 10") == "7: `round` is given twice"
+  expect mistake_with("ence 15", "ence 15\nround 10").starts_with("8: `round` isn't one of")
+}
+
 test "questions go above the first panel, and don't stand in for the example" {
   expect mistake_with("ence 15", "ence 15\nquestion 1 2 3")
     .starts_with("8: `question` isn't one of")

@@ -14,7 +14,8 @@ const gaps_in_scale = 50
 // The vertical scale, which all the panels share.
 pub data Scale { low: Amount, high: Amount, step: Amount } where low < high and step > 0
 
-// A reading has the fewest decimals that still show a twentieth of the scale's step.
+// Without a `round` line, a reading has the fewest decimals that still show a twentieth of the
+// scale's step.
 fn Scale.reading_step(self) -> Step {
   if @step >= 20 { 1 } else if @step >= 2 { 0.1 } else if @step >= 0.2 { 0.01 } else { 0.001 }
 }
@@ -65,7 +66,7 @@ pub fn Chart.with_example(take self, example: Conditions) -> Chart {
 pub fn Chart.answer(self) -> Amount { @legs[@legs.size - 1].exit.distance }
 
 // A distance that's worked out is written as a multiple of this.
-pub fn Chart.rounding_step(self) -> Step { @scale.reading_step() }
+pub fn Chart.rounding_step(self) -> Step { @sheet.rounding else @scale.reading_step() }
 
 // Returns a scale that holds every tabulated distance, and begins and ends at round numbers.
 fn scale_for(all_tables: [Table]) -> Scale {

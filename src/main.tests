@@ -1,6 +1,6 @@
 // These tests run the real main on a simulated machine.
 import server/scenarios { CommandResult, read_file, run_command }
-import ./samples { kinked, small, small_with, sparrow, trainer, trainer_in_wind }
+import ./samples { kinked, lark, small, small_with, sparrow, trainer, trainer_in_wind }
 
 fn with_chart(text: Str, scene: fn()) {
   scenarios.run(main, autostart: false, files: [("in", text)], scene)
@@ -223,6 +223,46 @@ test "the example has to be traceable, even where it isn't shown" with scenarios
   })
 }
 
+test "a step rounds the summary's last line, with or without --solve" with scenarios {
+  (step, options, last_line) = each(
+    (10, "", "Example: 860 ft -> 770 ft -> 690 ft (the tables give 690 ft)"),
+    (50, " --solve 1", "Question 1: 750 ft -> 750 ft -> 700 ft (the tables give 700 ft)"),
+  )
+
+  with_chart(sparrow(["round {step}", "question 1000 15 2000 10"]), () => {
+    run = run_command("in --out out.svg{options}")
+    expect run.exit_code == 0 and run.stdout == "" and run.stderr.lines().last() == last_line
+  })
+}
+
+test "a step doesn't round the summary's lines about each panel" with scenarios {
+  with_chart("round 100\n{lark}", () => {
+    run = run_command("in --out out.svg")
+    expect run.exit_code == 0 and run.stdout == "" and run.stderr.contains("within 10 ft")
+    expect run.stderr.contains("the table has 1,265 ft and the curves give 1,273.889 ft")
+  })
+}
+
+test "a step doesn't round the message that refuses a question" with scenarios {
+  with_chart("round 100\n{two_questions()}", () => {
+    place = "from 658.333 ft to 1,500 lb in the panel for Weight"
+    expect run_command("in --solve 1")
+      == refusal("question 1 can't be traced {place}: the table has no data there")
+  })
+}
+
+test "a step of zero, or a second step, is refused" with scenarios {
+  (lines, message) = each(
+    ("round 0", "line 6: the step to round to has to be more than zero"),
+    ("round 10\nround 10", "line 7: `round` is given twice"),
+  )
+
+  with_chart(sparrow([lines]), () => {
+    expect run_command("in --out out.svg") == refusal(message)
+    expect read_file("out.svg") is none
+  })
+}
+
 // Words that take a table to its limits, or break it.
 const odd_words: List<Text> = [
   "", "-", "0", "0.001", "1000", "1000000000", "-1000000000", "()", "panel",
@@ -234,7 +274,7 @@ fn draw_or_refuse(text: Str) -> Text? {
 }
 
 test "a file with any one word changed is drawn or refused, and never crashes" {
-  file = "slip 20\nquestion 500 25 1900 runway 900\n{small}"
+  file = "{each("", "round 10\n")}slip 20\nquestion 500 25 1900 runway 900\n{small}"
   var lines: List<List<Text>> = file.lines().map(line => line.words().map(word => copy word))
   row = each(0..lines.size)
   column = each(0..lines[row].size)

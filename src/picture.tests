@@ -129,3 +129,12 @@ test "a blank chart is the same whatever the example, so it gives nothing away" 
   expect draw(Chart(read_sheet(other)), shows_example: false)
     == draw(Chart(read_sheet(wren)), shows_example: false)
 }
+
+test "a step rounds the captions and the tag, and changes nothing else on the picture" {
+  // Neither the altitude, the settings nor the tolerance is a multiple of the step.
+  (file, answer, rounded) = each((copy small, 720, 700), (kinked(), 740, 770))
+  plain = svg_of(file)
+  expect plain.contains(">Carry 800 ft across.<") and plain.count("{answer} ft<") == 2
+  expect svg_of("round 70\n{file}")
+    == plain.replace("Carry 800 ft", "Carry 770 ft").replace("{answer} ft<", "{rounded} ft<")
+}

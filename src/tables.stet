@@ -1,6 +1,7 @@
 // What a simulator builder supplies.
 import ./amounts { Amount, show }
 import ./curves { Curve, is_never_above, keys_rise, never_cross }
+import ./rounding { Step }
 
 pub data Sheet {
   title: Text,
@@ -11,7 +12,8 @@ pub data Sheet {
   tables: List<Table>,  // The takeoff distances, and then each correction.
   example: Conditions,
   questions: List<Question>,
-  slip: Amount,  // How far off a careful pencil can be in one panel.
+  slip: Amount,     // How far off a careful pencil can be in one panel.
+  rounding: Step?,  // What the `round` line gives, if there is one.
 }
 
 // One panel's data.
