@@ -29,11 +29,12 @@ pub fn worksheet_for(sheet: Sheet) -> Worksheet? {
   questions = sheet.questions
   if questions.is_empty() { return none }
 
+  nearest = sheet.rounding.map(step => ", to the nearest {sheet.distance.show(step)}") else ""
   var instructions: List<Text> = [
     "Start on the first panel's reference line, at the question's {sheet.altitude.name}.",
     "Keep your place between the curves, and follow them to the question's value on that panel's axis.",
     "Go across to the next panel's reference line, and do the same. After the last panel, go across to the scale.",
-    "Write the distance that you read there. If the curves run out, write \"off the chart\".",
+    "Write the distance that you read there{nearest}. If the curves run out, write \"off the chart\".",
   ]
   var columns = given_columns(sheet)
   answer = Column {

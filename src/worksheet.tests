@@ -43,6 +43,19 @@ test "the words above the table say how to trace, and what to write if the curve
   expect table.contains("If the curves run out, write &quot;off the chart&quot;.")
 }
 
+test "the words above the table name the step, and it changes nothing else there" {
+  (line, step) = each(("10", "10 ft"), ("0.50", "0.5 ft"), ("1000", "1,000 ft"))
+  plain = page_of(with_questions()).1 else panic("the file has questions")
+  expect plain.contains("Write the distance that you read there. If")
+  expect page_of("round {line}\n{with_questions()}", each(true, false)).1
+    == plain.replace("you read there.", "you read there, to the nearest {step}.")
+}
+
+test "a step alone doesn't change a blank page" {
+  expect page_of(sparrow(["round 10"]), shows_example: false)
+    == page_of(sparrow([]), shows_example: false)
+}
+
 test "questions make the page longer, and change nothing else above them" {
   shows_example = each(true, false)
   (plain, no_table) = page_of(sparrow([]), shows_example)
