@@ -13,6 +13,7 @@ import subprocess
 import xml.etree.ElementTree as xml
 from bisect import bisect
 from collections import Counter, namedtuple
+from fractions import Fraction
 from functools import cache
 
 Table = namedtuple("Table", "columns reference rows")  # rows maps a key to its cells.
@@ -577,15 +578,20 @@ def work_range(guides, tables, key, settings, slip):
     return (low, high), can_run_off
 
 
-def check_answer(line, ends, can_run_off, runway):
+def distances_in(words):
+    return [Fraction(number.replace(",", "")) for number in re.findall(r"(\d[\d,.]*) ft", words)]
+
+
+def check_answer(line, ends, can_run_off, runway, step=1):
     """Checks what a line of the key accepts, and its verdict, and returns which kind of line it is."""
     _, accept, _, *verdict = line.split("; ")
-    written = [Picture.number(number) for number in re.findall(r"([\d,]+) ft", accept)]
+    written = distances_in(accept)
     assert accept.endswith("off the chart") == can_run_off and bool(written) == bool(ends), "the wrong kind of answer"
     words = "can't tell"
     if ends:
         # The program carries thousandths, and this doesn't round.
-        assert -0.01 < ends[0] - written[0] < 1.01 and -0.01 < written[1] - ends[1] < 1.01, "the wrong range"
+        assert all(-0.01 < extra < step + 0.01 for extra in (ends[0] - written[0], written[1] - ends[1])), "the wrong range"
+        assert all(end % step == 0 for end in written), "the range isn't rounded"
         if runway is not None and written[0] > runway:
             words = "too short"
         elif runway is not None and written[1] <= runway and not can_run_off:
@@ -625,6 +631,62 @@ def check_questions(seed):
     ]
 
 
+def check_nearest(words, distances, step):
+    for written, distance in zip(distances_in(words), distances, strict=True):
+        assert written % step == 0 and abs(written - distance) < step / 2 + 0.01, f"wrongly rounded: {words}"
+
+
+def work_readings(families, tables, key, settings):
+    """Lists the distance that leaves each panel, as far as these curves go."""
+    readings = []
+    for family, table, setting in zip(families, tables, settings):
+        key = follow(family, table, key, setting)
+        if key is None:
+            break
+        readings.append(key)
+    return readings
+
+
+def check_rounding(seed):
+    """Checks that a step rounds each distance that's worked out, and changes nothing else."""
+    print("rounding seed", seed)
+    rng = random.Random(seed)
+    tables, slip = make_tables(rng, 2 + seed % 11, 2 + seed % 5), rng.choice([0, 10, 80, 400])
+    typed = rng.choice(["0.003", "0.5", "2.5", "7", "10", "25", "100", "5000"])
+    step, altitudes = Fraction(typed), tables[0].rows
+    example = [rng.randint(min(altitudes), max(altitudes)), *(table.columns[table.reference] for table in tables)]
+    questions = [
+        (rng.randint(0, 9000), [rng.randint(min(t.columns), max(t.columns)) for t in tables], rng.randint(0, 3000))
+        for _ in range(20)
+    ]
+    more = [["slip", slip], *(["question", key, *settings, "runway", runway] for key, settings, runway in questions)]
+    plain = run_program(tables, 25, example, more=more)
+    page = run_program(tables, 25, example, more=[*more, ["round", typed]])
+    answers = run_program(tables, 25, example, "--key", more=[*more, ["round", typed]])
+
+    def unworked(run):
+        lines = [line for line in run.stdout.splitlines() if not re.search("'(pencil|paper) strong'|>Write the", line)]
+        return run.returncode, lines, run.stderr.splitlines()[:-1]
+
+    assert unworked(page) == unworked(plain), "rounding changed the chart"
+    picture = Picture(page.stdout)
+    guides = [exact_guides(picture, panel, table) for panel, table in enumerate(tables)]
+
+    def worked(key, settings):
+        by_tables = work_readings([table.rows for table in tables], tables, key, settings)
+        return work_readings(guides, tables, key, settings), by_tables[len(tables) - 1:]
+
+    readings, by_tables = worked(example[0], example[1:])
+    written = picture.writings("pencil strong") + picture.writings("paper strong")
+    check_nearest(" ".join(writing.words for writing in written), readings + readings[-1:], step)
+    check_nearest(page.stderr.splitlines()[-1], readings + by_tables, step)
+    for line, (key, settings, runway) in zip(answers.stdout.splitlines(), questions, strict=True):
+        for words, distances in zip(line.split("; ")[::2], worked(key, settings), strict=True):
+            check_nearest(words, distances, step)
+        check_answer(line, *work_range(guides, tables, key, settings, slip), runway, step)
+    return page.returncode
+
+
 # In the last two, one label's first choice is the only place for the next.
 for seed in [*range(250), 1186, 7788]:
     check_cramped_chart(seed)
@@ -634,3 +696,5 @@ assert len(kinds) == 5 and min(kinds.values()) >= 10, f"too few panels of one ki
 check_chart(200, row_count=800, column_count=100)
 answers = Counter(kind for seed in range(100) for kind in check_questions(seed))
 assert len(answers) == 6 and min(answers.values()) >= 10, f"too few answers of one kind: {answers}"
+codes = Counter(check_rounding(seed) for seed in range(100))
+assert codes[0] >= 20 and codes[1] >= 20, f"too few rounded charts of one kind: {codes}"

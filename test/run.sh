@@ -85,3 +85,11 @@ expect_exit 0 timeout 40 "$PROGRAM" quiz --key
 expect_text out '10000. 2,000 ->'
 expect_exit 0 timeout 40 "$PROGRAM" quiz --solve 10000
 expect_text out '>10000<'
+
+# The same questions, with the least step and the greatest.
+{ echo 'round 0.001'; cat quiz; } > fine
+expect_exit 0 timeout 40 "$PROGRAM" fine --key
+expect_text out '10000. 1,999.9'
+{ echo 'round 1000000000'; cat quiz; } > coarse
+expect_exit 0 timeout 40 "$PROGRAM" coarse --key
+expect_text out '10000. 0 -> 0 -> 0 -> 0; accept 0 to 1,000,000,000'
