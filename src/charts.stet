@@ -54,6 +54,13 @@ pub fn Chart.new(sheet: Sheet) -> Chart {
   Chart { sheet, scale, legs: trace_example(fitted, sheet.example), panels: fitted }
 }
 
+// Rounding changes no curve, no flag and no part of the example's line.
+pub proof fn rounding_changes_no_line(sheet: Sheet, rounding: Step?) {
+  claim if Chart(sheet) returns one and Chart(Sheet { ..sheet, rounding }) returns other {
+    one.scale == other.scale and one.panels == other.panels and one.legs == other.legs
+  }
+}
+
 // Returns the same chart, with these conditions traced in place of its example.
 pub fn Chart.with_example(take self, example: Conditions) -> Chart {
   claim if succeeds {

@@ -1,7 +1,7 @@
 // What the key accepts for a question, and what it says of the runway.
 import ./amounts { Amount }
 import ./charts { Chart }
-import ./rounding { Step, round_down, round_up }
+import ./rounding { Step, is_multiple, multiples_are_a_step_apart, round_down, round_up }
 import ./slips { Outcomes, Range, has_run_off, is_careful, outcomes }
 import ./tables { Conditions }
 
@@ -21,6 +21,10 @@ pub fn accepted(chart: Chart, conditions: Conditions) -> Outcomes {
     }
   }
 
+  claim if chart.sheet.rounding is some(step) and result.range is some(range) {
+    is_multiple(range.least, step) and is_multiple(range.greatest, step)
+  }
+
   found = outcomes(chart.panels, conditions, chart.sheet.slip)
   Outcomes { ..found, range: found.range.map(range => rounded_out(range, chart.rounding_step())) }
 }
@@ -28,6 +32,7 @@ pub fn accepted(chart: Chart, conditions: Conditions) -> Outcomes {
 fn rounded_out(range: Range, step: Step) -> Range {
   claim 0 <= range.least.units - result.least.units < step.units
   claim 0 <= result.greatest.units - range.greatest.units < step.units
+  claim is_multiple(result.least, step) and is_multiple(result.greatest, step)
 
   Range { least: round_down(range.least, step), greatest: round_up(range.greatest, step) }
 }
@@ -58,5 +63,37 @@ pub proof fn verdicts_are_safe(chart: Chart, conditions: Conditions, runway: Amo
         }
       }
     }
+  }
+}
+
+// Whether `written` is the multiple of the step on one side of a reading or the other.
+spec fn is_rounded_from(written: Amount, reading: Amount, step: Step) -> Bool {
+  is_multiple(written, step) and (written.units - reading.units).abs() < step.units
+}
+
+// Nor may it harm a careful student to round their answer, as the page tells them to. It's still
+// accepted, and the verdict on the runway never contradicts it.
+pub proof fn rounded_answers_are_safe(
+  chart: Chart,
+  conditions: Conditions,
+  runway: Amount,
+  carried: List<Amount>,
+  written: Amount,
+) {
+  require is_careful(carried, chart.panels, conditions, chart.sheet.slip)
+  require carried.size > chart.panels.size
+  require chart.sheet.rounding is some(step)
+    and is_rounded_from(written, carried[chart.panels.size], step)
+  claim if accepted(chart, conditions) returns answers {
+    answers.holds(written) and match judge(answers, runway) {
+      :long_enough => written <= runway
+      :too_short => written > runway
+      :cannot_tell => true
+    }
+  }
+
+  if accepted(chart, conditions) returns answers and answers.range is some(range) {
+    multiples_are_a_step_apart(written, range.least, chart.rounding_step())
+    multiples_are_a_step_apart(range.greatest, written, chart.rounding_step())
   }
 }

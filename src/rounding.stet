@@ -3,18 +3,33 @@ import ./amounts { Amount }
 
 pub type Step = Amount where it > 0
 
+pub spec fn is_multiple(amount: Amount, step: Step) -> Bool { amount.units % step.units == 0 }
+
 pub fn round_down(distance: Amount, step: Step) -> Amount {
+  claim is_multiple(result, step) and 0 <= distance.units - result.units < step.units
+
   step * distance.units.floor_div(step.units)
 }
 
 pub fn round_up(distance: Amount, step: Step) -> Amount {
+  claim is_multiple(result, step) and 0 <= result.units - distance.units < step.units
+
   step * distance.units.ceil_div(step.units)
 }
 
 // Halfway goes up.
 pub fn round_nearest(distance: Amount, step: Step) -> Amount {
+  claim is_multiple(result, step)
+  claim -step.units < 2 * (result.units - distance.units) <= step.units
+
   below = round_down(distance, step)
   if (distance - below) * 2 < step { below } else { below + step }
+}
+
+pub proof fn multiples_are_a_step_apart(lower: Amount, upper: Amount, step: Step) {
+  claim if is_multiple(lower, step) and is_multiple(upper, step) and lower < upper {
+    upper.units - lower.units >= step.units
+  }
 }
 
 expect round_down(689.999, 10) == 680 and round_down(690, 10) == 690 and round_down(9, 10) == 0
