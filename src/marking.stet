@@ -92,6 +92,7 @@ pub proof fn rounded_answers_are_safe(
     }
   }
 
+  // The range's ends are multiples too, so the next one out is a whole step from any reading in it.
   if accepted(chart, conditions) returns answers and answers.range is some(range) {
     multiples_are_a_step_apart(written, range.least, chart.rounding_step())
     multiples_are_a_step_apart(range.greatest, written, chart.rounding_step())
