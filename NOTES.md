@@ -62,11 +62,10 @@ None.
 - A number has at most three decimals and no commas, and is within a billion of zero.
 - The example's readings are rounded where they're written, but carried to the thousandth. With a
   `round` line too, its line and its tag stay at the height that the curves lead to.
-- A step may be of any size above zero, even one so large that a reading is written as 0.
+- A step that's so large that a reading is written as 0 is accepted, without a warning.
 - `--out` replaces an existing file, unless that's the chart file itself. That goes for the key too.
 - A careful student's readings are carried to the thousandth too. They round only their last one.
-- The key's range is rounded outward to the step, and not to the nearest, for rules 9 and 10. A runway
-  is judged by that range, so a coarse step can turn a verdict into `can't tell`.
+- A coarse step widens the key's range, so it can turn a runway's verdict into `can't tell`.
 - A student who comes to a panel above or below all of its curves runs off, even if the setting is
   its reference. One who slips past the end of the scale in the last panel still finishes.
 - A slip or a runway may be zero. A runway is written as it was given, and isn't rounded.

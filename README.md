@@ -42,6 +42,8 @@ question   1000 15 2000 10  runway 700
 question   500 5 1500 10
 # How far off a careful pencil can be in one panel. Without this line, it's the tolerance.
 slip       5
+# Optional. Distances that are worked out are written as multiples of this.
+round      10
 
 # The first panel has the takeoff distances. A row begins with its altitude, and - means no data.
 panel      Temperature (°C)
@@ -76,8 +78,8 @@ Questions go in a table below the chart, with room for the answers. `--key` give
 place of the picture:
 
 ```text
-1. 750 ft -> 750 ft -> 675 ft; accept 661 ft to 689 ft; the tables give 675 ft; runway 700 ft: long enough
-2. 658 ft -> off the chart at Weight; accept off the chart; the tables give no answer
+1. 750 ft -> 750 ft -> 680 ft; accept 660 ft to 690 ft; the tables give 680 ft; runway 700 ft: long enough
+2. 660 ft -> off the chart at Weight; accept off the chart; the tables give no answer
 ```
 
 A careful student follows the drawn curves, and leaves each panel up to the slip above or below where
@@ -89,6 +91,17 @@ or below it and no careful student runs off. Otherwise the key says `can't tell`
 
 `--solve` refuses a question that the curves can't answer, and `--key` needs at least one question.
 Only one of `--blank`, `--key` and `--solve` can be given.
+
+## Rounding
+
+With `round 10`, the captions, the tag, the summary's last line and the key write each distance that's
+worked out as a multiple of 10, and the questions ask for answers to the nearest 10. A reading and the
+tables' answer go to the nearest multiple, and halfway goes up. The key's range goes outward to a
+multiple at each end, and a runway is judged by that range. The step can be any number above zero.
+Without one, the decimals go by the scale.
+
+Only what's written is rounded, and not what's carried to the next panel. What you typed, the numbers
+on the curves and scales, the summary's lines about each panel and the refusals aren't rounded.
 
 ## How sure it is
 
@@ -122,6 +135,10 @@ Proved, of the numbers that the picture is drawn from:
   off, the key accepts that. A runway is never long enough if such a student could read a longer
   distance or run off, and never too short if one could read a distance that fits. These students
   read and slip in whole thousandths.
+- **Rounding.** A `round` line changes no curve, no flag and no part of the example's line. The key's
+  range ends at multiples of the step. A careful student who rounds their answer to the step, up or
+  down, is still in that range, and the verdict on the runway never contradicts what they write.
+  Rounding a reading gives the nearest multiple, and halfway goes up.
 
 The proofs start from the tables as they were read, and stop before anything is drawn or worded.
 They're about the charts that get made, and don't say that a run finishes or that a file is accepted.
@@ -140,6 +157,8 @@ Only tested:
 - That the key accepts no more than it has to, which is proved only of each panel by itself. In 5,000
   tiny charts, the range is compared with every careful student's answer.
 - The key's wording, the tables' answers in it, and which question `--solve` picks.
+- That each reading in the captions, the tag, the summary and the key is rounded, just once, and that
+  nothing else is.
 - That the table of questions gives nothing away, and leaves the chart above it unchanged.
 - The summary, and all of the drawing, including that a height means the same in every panel.
 
@@ -150,4 +169,5 @@ overlap or leave the page, the rings, and the example's line, captions and tag. 
 panels of about 250 cramped charts, where a curve that's shorter than its label needn't be the
 nearest one to it. It estimates the width of text and renders nothing, so a viewer's font could make
 words overlap. For 100 more charts with 20 questions each, it measures the table, and works the key's
-ranges and verdicts from the curves that are drawn.
+ranges and verdicts from the curves that are drawn. For another 100 with a `round` line, it checks
+each distance that's written, and that the rest of the page and the summary are as they were.

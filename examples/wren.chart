@@ -5,6 +5,7 @@ note       An invented airplane, for simulator practice only
 scale      Ground roll (ft)
 curves     Pressure altitude (ft)
 tolerance  10
+round      10
 example    5400 28 2150 12
 
 # Practice questions, and how far off a careful pencil can be in one panel.
