@@ -108,17 +108,16 @@ on the curves and scales, the summary's lines about each panel and the refusals 
 Proved, of the numbers that the picture is drawn from:
 - **Flags.** A panel is flagged exactly when some tabulated point can't be read from its guide curves
   within the file's tolerance. Reading means keeping the same share of the way between two
-  neighboring curves, to the nearest thousandth. This is also proved against exact arithmetic that
-  doesn't use the program's way of reading, to within the half thousandth that's rounded off.
+  neighboring curves. A student with exact arithmetic would agree, to within half a thousandth.
 - **No needless flags.** A panel of up to 200 rows is flagged only if no allowed choice of curves
   matches its table. An allowed choice has the first and last rows, and any other rows and round
   numbers that keep the spacing below.
-- **Moves.** The search for other curves gives an allowed choice that matches. No other that matches
-  drops and adds fewer curves, or as many with fewer curves that aren't rows. All that's said here of
-  a panel holds whether or not its curves were moved.
+- **Moves.** Of the allowed choices that match, the search for other curves finds one that drops and
+  adds the fewest. In a tie, it has the fewest curves that aren't rows. Moved curves keep all the
+  rules in this list.
 - **Enough curves.** Any row that has room for a curve of its own, 1/50 of the scale from the curves
   on both sides, can be read within the tolerance. If a table's rows are all that far apart, all of
-  it can be. Both hold to within the same half thousandth.
+  it can be.
 - **Spacing.** A panel's curves are in order of their numbers, from the table's first row to its
   last. Unless it has only those two, they're at least 1/50 of the scale apart on the reference line.
 - **No invented data.** In any column where a guide curve shows a distance, the table has data on
@@ -129,16 +128,20 @@ Proved, of the numbers that the picture is drawn from:
   never above the other.
 - **The example.** In each panel it starts on the reference line, at its altitude or at exactly the
   distance with which it left the panel before. It keeps its place between the guide curves, bends
-  at each column, and stops at that panel's setting, with each distance to the nearest thousandth.
-  So does a question that's solved in its place.
+  at each column, and stops at that panel's setting. So does a question that's solved in its place.
 - **The key.** A careful student who finishes has a distance in the key's range, and if one can run
   off, the key accepts that. A runway is never long enough if such a student could read a longer
-  distance or run off, and never too short if one could read a distance that fits. These students
-  read and slip in whole thousandths.
-- **Rounding.** A `round` line changes no curve, no flag and no part of the example's line. The key's
-  range ends at multiples of the step. A careful student who rounds their answer to the step, up or
-  down, is still in that range, and the verdict on the runway never contradicts what they write.
-  Rounding a reading gives the nearest multiple, and halfway goes up.
+  distance or run off, and never too short if one could read a distance that fits. This is about the
+  drawn curves, so a runway can be long enough although the tables give a longer distance.
+- **Rounding.** A `round` line changes no curve, no flag and no part of the example's line. Rounding
+  gives the nearest multiple of the step, and halfway goes up. The key's range ends at multiples too.
+  A careful student who rounds only their final answer, up or down, is still in that range, and the
+  verdict on the runway never contradicts what they write. One who also rounds what they carry from
+  panel to panel can be marked wrong.
+
+In all of these, distances are worked to the nearest thousandth at each stage, and it's that number
+which is then rounded to the step. So a reading near halfway can be written one step off: with
+`round 0.01`, 0.6746 becomes 0.675 and then 0.68. That's rare in feet or meters, but not in kilometers.
 
 The proofs start from the tables as they were read, and stop before anything is drawn or worded.
 They're about the charts that get made, and don't say that a run finishes or that a file is accepted.
@@ -154,11 +157,12 @@ Only tested:
 - That the first choice stays unless it misses and another matches, and that the search's curves are
   then the ones drawn. In 4,000 tiny tables, the curves are compared with every allowed choice.
 - Which points are listed and ringed as missed.
-- That the key accepts no more than it has to, which is proved only of each panel by itself. In 5,000
-  tiny charts, the range is compared with every careful student's answer.
+- That the key's range, before it's rounded outward, is no wider than it has to be. That's proved
+  only of each panel by itself. In 5,000 tiny charts, the range is compared with every careful
+  student's answer.
 - The key's wording, the tables' answers in it, and which question `--solve` picks.
-- That each reading in the captions, the tag, the summary and the key is rounded, just once, and that
-  nothing else is.
+- That each reading in the captions, the tag, the summary's last line and the key is rounded to the
+  step, and that nothing else is.
 - That the table of questions gives nothing away, and leaves the chart above it unchanged.
 - The summary, and all of the drawing, including that a height means the same in every panel.
 
