@@ -82,3 +82,101 @@ Each of these follows NOTES.md, but could mislead a student or a teacher.
    600 ft misses the weight panel's lowest curve, although 2,400 lb is its reference.
 5. **Should a `#` after other words begin a comment, or be refused?** `scale Ground roll (ft) # note`
    is accepted as one long name with no unit, so the whole key loses its "ft".
+
+## 2027-01-08, at c05ffc9
+
+### What I tried
+The last review was mostly about the arithmetic, so I looked at the picture, the names and the options.
+- 564 made-up charts like a handbook's, with 2 to 5 panels, and 800 with rows that end early. I measured
+  their words in Chromium, and none overlapped or left the page. In those and 1,200 small ones, I
+  measured what each label covers and which curve it's nearest to.
+- 600 files without a `round` line, with no option and with `--blank`, `--key` and `--solve`, against
+  the program from before the ticket (4d0966e). The output and the exit code were always the same.
+- Parentheses, other scripts and invisible characters in names, other encodings, misplaced lines, and
+  odd or repeated options.
+- A pipe as input or output, a full or closed output, and a save that's cut short, which kept the old
+  file.
+- Noisy tables of up to 100,000 rows, 5,000 columns or 300 panels. The slowest took 8 seconds.
+
+I found two bugs. The last review's is still open.
+
+### Bug 1: a label can rub out the end of its curve, so the curve seems to stop short
+```text
+title T
+scale Roll (ft)
+curves Altitude (ft)
+tolerance 10
+example 0 0 0
+question 2000 20 0
+panel Temperature (C)
+reference 0
+columns 0 20 40
+0 500 540 580
+2000 540 580 -
+4000 580 620 -
+panel Wind (kt)
+reference 0
+columns 0 20
+400 400 320
+1200 1200 960
+```
+
+The 2,000 ft curve should be seen to reach **20 C**, where the table has 580 ft. The panel isn't
+flagged, so by the first rule in NOTES.md every tabulated point can be read from its curves.
+
+With `--blank`, the curves for 1,000, 2,000 and 3,000 ft all stop at **16 C** in Chromium. Each label's
+break takes the rest of its curve, and no line comes out on the other side. It looks just like a label
+that's past the true end of a curve, which the program also draws. The page says "If the curves run
+out, write "off the chart"", but the key says `accept 560 ft to 600 ft`, so a student who does that is
+marked wrong. The exit code is 0.
+
+A break covered a curve's end in 49 of the 800 charts and 216 of the 1,200, which were made to have
+close curves that end early. It did so in none of the 564.
+
+### Bug 2: a unit with parentheses in it is cut in the wrong place
+This one is small, and plain to see. In examples/wren.chart, change `Headwind (kt)` to
+`Wind (kt (tailwind negative))`. The caption should keep the unit, as in "12 kt", or the line should be
+refused. It says `Follow the curves to 12 tailwind negative).` With `scale Ground roll (feet (ft))`,
+every distance has a stray parenthesis, as in `accept 930 ft) to 1,020 ft)`. Both exit 0.
+
+### For the owner to decide
+1. **Should the page or the exit code warn when the panels' errors add up?** Below, both panels say
+   "within 10 ft of the table", and the page's answer is 1,170 ft. The tables give 1,196 ft, which only
+   the summary and the key say. The key also calls the 1,190 ft runway `long enough`, so the last
+   review's second question arises with no flag and exit code 0 too.
+
+   ```text
+   title T
+   scale Roll (ft)
+   curves Altitude (ft)
+   tolerance 10
+   slip 5
+   example 500 15 50
+   question 500 15 50 runway 1190
+   panel Temperature (C)
+   reference 15
+   columns 15 35
+   0 600 700
+   500 660 760
+   1000 700 800
+   8000 1400 1500
+   panel Obstacle (ft)
+   reference 0
+   columns 0 50
+   600 600 1080
+   650 650 1180
+   700 700 1260
+   1500 1500 2700
+   ```
+2. **Should the slip have a least value when it's left out?** The Wren with `tolerance 0`, and no `slip`
+   or `round`, gives `accept 975 ft to 975 ft`. Its curves are about 4 ft thick, so a careful student can
+   hardly be marked right.
+3. **Should there be a warning when a label lands on another curve?** In one of the 800 charts, whose
+   curves zigzag, "3,500 ft" is written on the 3,000 ft curve. README.md allows it, but a student could
+   start at the wrong altitude.
+4. **Should a flag say when no other curves were tried?** A table of 200 rows passed, and with one more
+   row on the same straight line it had `FLAGGED: 28 points`. Nothing says that its length is the reason.
+5. **Are a name's last parentheses always its unit?** `scale Takeoff distance (over a 50 ft obstacle)`
+   gives "Carry 1,500 over a 50 ft obstacle across", and `Ground roll (ft) (dry)` gives "1,500 dry".
+6. **Should a long note wrap?** It shrinks to fit on one line, so one of about 460 characters is under
+   4 pixels high and can't be read.
