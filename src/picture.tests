@@ -138,3 +138,38 @@ test "a step rounds the captions and the tag, and changes nothing else on the pi
   expect svg_of("round 70\n{file}")
     == plain.replace("Carry 800 ft", "Carry 770 ft").replace("{answer} ft<", "{rounded} ft<")
 }
+
+// Returns the x at which each line of this class ends.
+fn right_ends(svg: Str, class: Str) -> List<F64> {
+  lines_of(svg, class).map(line => {
+    line.words().last()?.cut(',').0.to_float() else panic("a line ends at an x and a y")
+  })
+}
+
+test "close curves that end early are seen to reach their last column" {
+  file = """
+    title T
+    scale Roll (ft)
+    curves Altitude (ft)
+    tolerance 10
+    example 0 0 0
+    question 2000 20 0
+    panel Temperature (C)
+    reference 0
+    columns 0 20 40
+    0 500 540 580
+    2000 540 580 -
+    4000 580 620 -
+    panel Wind (kt)
+    reference 0
+    columns 0 20
+    400 400 320
+    1200 1200 960
+    """
+  svg = draw(Chart(read_sheet(file)), shows_example: each(true, false))
+  expect svg.contains(">5 guide curves, within 10 ft of the table<")
+  expect right_ends(svg, "guide")[..5] == [606.0, 351.0, 351.0, 351.0, 351.0]
+
+  // A break's round cap reaches 2.5 past its end, and then 5 more have to show.
+  expect right_ends(svg, "break").filter(x => 351.0 - 7.5 < x < 351.0 + 7.5) == []
+}
