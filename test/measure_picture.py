@@ -59,6 +59,18 @@ def gap_between(one, other):
     return min([gap_to_line(spot, other) for spot in one] + [gap_to_line(spot, one) for spot in other])
 
 
+def first_part(line, length):
+    """The start of a line, as far as this length."""
+    part = [line[0]]
+    for one, other in zip(line, line[1:]):
+        step = math.dist(one, other)
+        if step > length:
+            return part + [tuple(between(length, 0, a, step, b) for a, b in zip(one, other))]
+        part.append(other)
+        length -= step
+    return part
+
+
 def estimated_width(writing):
     return writing.size * sum(CAPITAL_WIDTH if c.isupper() else DIGIT_WIDTH for c in writing.words)
 
@@ -142,6 +154,20 @@ def make_cramped_table(rng):
     keys, rows = [400, *sorted(rng.sample(range(420, 1000, 20), rng.randint(0, 6))), 1000], {}
     for key, span in zip(keys, make_spans(rng, len(keys), len(columns), reference, 0.3)):
         rows[key] = [round(400 + (key - 400) * f) if c in span else None for c, f in enumerate(factors)]
+    return Table(columns, reference, rows)
+
+
+def make_crowded_table(rng):
+    """Makes a table whose curves are too close for a label between them, and mostly end early. Some
+    run together, or bend sharply."""
+    columns = sorted(rng.sample(range(0, 100, 2), rng.randint(3, 5)), reverse=rng.random() < 0.5)
+    reference, gap, row_count = rng.randrange(len(columns)), rng.randint(21, 40), rng.randint(3, 8)
+    shifts = [0 if at == columns[reference] else rng.randint(-1, 1) * rng.randint(0, 150) for at in columns]
+    spreads = [1 if at == columns[reference] else rng.choice([1, 1, 0.5, 0.1]) for at in columns]
+    rows = {}
+    for row, span in enumerate(make_spans(rng, row_count, len(columns), reference, 0.7)):
+        cells = [round(500 + shift + row * gap * spread) for shift, spread in zip(shifts, spreads)]
+        rows[1000 * row] = [cell if c in span else None for c, cell in enumerate(cells)]
     return Table(columns, reference, rows)
 
 
@@ -321,10 +347,21 @@ def check_page(picture):
 
 
 def check_breaks(picture):
-    """Checks that a curve is only rubbed out where a label is written over it."""
-    midlines = [midline(label) for label in picture.writings("label")]
-    for line in picture.lines("break"):
-        assert any(max(map(math.dist, line, other)) < 0.1 for other in midlines), "a break has no label"
+    """Checks that a curve is only rubbed out where a label is written over it, and that no break or
+    its letters hide the first or last 5 pixels of any curve in the panel."""
+    cap, halo = (float(picture.style(name)["stroke-width"]) / 2 for name in ("break", "label"))
+    break_count = 0
+    for panel in range(len(picture.edges)):
+        curves = picture.labeled_curves(panel)
+        ends = [first_part(way, 5) for line, _ in curves for way in (line, line[::-1])]
+        for _, label in curves:
+            for line in picture.lines("break"):
+                if max(map(math.dist, line, midline(label))) < 0.1:
+                    break_count += 1
+                    for end in ends:
+                        assert gap_between(line, end) >= cap, "a break hides the end of a curve"
+                        assert gap_between(outline(label), end) > halo - RULER, "letters hide the end of a curve"
+    assert break_count == len(picture.lines("break")), "a break has no label"
 
 
 def check_ink(picture):
@@ -542,6 +579,17 @@ def check_cramped_chart(seed):
     assert any(curves in w.words and left < w.x < right for w in writings), "the curves have no name"
 
 
+def check_crowded_chart(seed):
+    """Returns how many breaks there are."""
+    print("crowded seed", seed)
+    rng = random.Random(seed)
+    tables = [make_crowded_table(rng), Table([0, 20], 0, {200: [200, 200], 1200: [1200, 960]})]
+    example = [0, *(table.columns[table.reference] for table in tables)]
+    picture = Picture(run_program(tables, 10, example, *rng.choice([[], ["--blank"]])).stdout)
+    check_breaks(picture)
+    return len(picture.lines("break"))
+
+
 def check_worksheet(page, plain, headings, rows):
     """Checks that the table is below an unchanged chart, and that each value is alone in its own cell."""
     chart = [(e.attrib, e.text) for e in page.elements[:-1] if e.get("class") != "paper"]
@@ -686,6 +734,8 @@ def check_rounding(seed):
         check_answer(line, *work_range(guides, tables, key, settings, slip), runway, step)
     return page.returncode
 
+
+assert sum(check_crowded_chart(seed) for seed in range(300)) >= 300, "too few breaks"
 
 # In the last two, one label's first choice is the only place for the next.
 for seed in [*range(250), 1186, 7788]:
