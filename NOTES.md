@@ -24,6 +24,7 @@ None.
     last line and the key is a multiple of the step.
 14. Rounding never changes which curves are drawn, or which panels are flagged.
 15. A file without a `round` line gives the picture, summary and key that it did before there was one.
+16. No break hides an end of its curve.
 
 ## Other rules
 - The student starts on the first panel's reference line, at their altitude.
@@ -48,7 +49,8 @@ None.
 - A curve that never gets clear of the reference line has a dot, wider than that line, at each point.
 - What the first panel's curves stand for is written under it, and along one of them if there's room.
 - A label goes above its curve or in a break in it, and failing that, below it or past one end. A
-  break takes less than half of the curve.
+  break takes less than half of the curve, and neither it nor its letters hide the first or last 5
+  pixels of any curve in the panel. A label goes elsewhere if they would.
 - A label is nearer to its own curve than to any other in its panel, unless there's no such place.
 - A label stays in its own panel and off other words, unless its curve leaves it no such place.
 - A label with no good place is still drawn, without a warning.

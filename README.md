@@ -20,6 +20,9 @@ table of more than 200 rows always keeps its first choice. A summary goes to sta
 The tolerance is for each panel by itself. Errors add up from panel to panel, so a whole trace can be
 off by more, and the summary gives the tables' answer beside the chart's.
 
+A label may go in a break in its curve, but only where that leaves at least 5 pixels of the curve
+showing on each side.
+
 A label with no good place is still drawn, without a warning. On a short curve that's hemmed in by
 others, it may be nearer to another curve, or touch other words.
 
@@ -171,7 +174,10 @@ tables, with and without `--blank`. It checks the curves, the numbers on every a
 that each label is beside its own curve and nearer to it than to the panel's others, that no words
 overlap or leave the page, the rings, and the example's line, captions and tag. It also measures the
 panels of about 250 cramped charts, where a curve that's shorter than its label needn't be the
-nearest one to it. It estimates the width of text and renders nothing, so a viewer's font could make
-words overlap. For 100 more charts with 20 questions each, it measures the table, and works the key's
-ranges and verdicts from the curves that are drawn. For another 100 with a `round` line, it checks
-each distance that's written, and that the rest of the page and the summary are as they were.
+nearest one to it. In all of those, and in 300 with crowded curves that end early, it checks that no
+break hides the end of a curve. It estimates the width of text and renders nothing, so a viewer's font
+could make words overlap.
+
+For 100 more charts with 20 questions each, it measures the table, and works the key's ranges and
+verdicts from the curves that are drawn. For another 100 with a `round` line, it checks each distance
+that's written, and that the rest of the page and the summary are as they were.

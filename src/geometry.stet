@@ -29,6 +29,18 @@ pub fn spot_along(path: [Spot], distance: F64) -> Spot {
   path[path.size - 1]
 }
 
+// Returns the path as far as this distance along it.
+pub fn first_stretch(path: [Spot], distance: F64) -> List<Spot> {
+  var passed = 1, length = 0.0
+  while passed < path.size {
+    length += path[passed - 1].distance_to(path[passed])
+    if length >= distance { break }
+    passed += 1
+  }
+
+  path[..passed] + [spot_along(path, distance)]
+}
+
 pub data Segment { from: Spot, to: Spot }
 
 // Returns how near this comes to the path, which is 0 if they cross.

@@ -1,7 +1,7 @@
 // Writes a label along each guide curve, wherever it's most clear of other lines and labels.
 import markup
 import ./charts { Chart }
-import ./geometry { Segment, Spot, path_length, spot_along }
+import ./geometry { Segment, Spot, first_stretch, path_length, spot_along }
 import ./layout { Frame, text_width }
 import ./pencil
 import ./shapes { Lettering, polyline, text }
@@ -15,6 +15,12 @@ const search_step = 4.0
 const max_step_count = 300  // Enough for any straight curve. A longer one takes longer steps.
 const end_gap = 4.0         // From the end of a curve to a label that's beyond it.
 const clear_lead = 0.5      // How much nearer to its own curve a label has to be than to another.
+const tip_length = 5.0      // How much of each end of a curve a break has to leave showing.
+
+// How far style.svg's white strokes reach, around a break and around letters. The extra hundredth
+// allows for rounding in the SVG.
+const break_reach = 2.51
+const halo_reach = 1.51
 
 // These costs compare with that of a pixel of missing clearance, which is 1.
 const cost_of_breaking_curve = 1.5
@@ -31,13 +37,33 @@ fn Label.offset(self, along: F64, up: F64) -> Spot {
   Spot { x: @center.x + along * cos + up * sin, y: @center.y + along * sin - up * cos }
 }
 
-// The line through the middle of the letters.
-fn Label.spine(self) -> Segment {
+// The line along the letters, this far above their middle.
+fn Label.line_at(self, up: F64) -> Segment {
   reach = text_width(@words, font_size) / 2.0
-  Segment { from: @offset(-reach, 0.0), to: @offset(reach, 0.0) }
+  Segment { from: @offset(-reach, up), to: @offset(reach, up) }
 }
 
+fn Label.spine(self) -> Segment { @line_at(0.0) }
+
 fn Label.ends(self) -> List<Spot> { [@spine().from, @spine().to] }
+
+// Whether a break here, or the letters in it, would hide part of any of these tips.
+fn Label.hides_any(self, tips: [List<Spot>]) -> Bool {
+  (spine, top, bottom) = (@spine(), @line_at(half_height), @line_at(-half_height))
+
+  // Most tips are too far away to be worth measuring.
+  far = @center.distance_to(top.to) + break_reach + tip_length
+  tips.any(tip => {
+    (tip[0].y - @center.y).abs() < far
+      and (tip[0].x - @center.x).abs() < far
+      and (spine.clearance(tip) < break_reach
+        or min(top.clearance(tip), bottom.clearance(tip)) < halo_reach)
+  })
+}
+
+fn tips_of(path: [Spot]) -> List<List<Spot>> {
+  [first_stretch(path, tip_length), first_stretch(path.reversed(), tip_length)]
+}
 
 // Whether this is near the path, and rubs out none of it but a break.
 fn Label.is_beside(self, path: [Spot]) -> Bool {
@@ -123,7 +149,7 @@ fn choose_label(
 ) -> Label {
   neighbors = paths[..own].last_items(1) + paths[own + 1..].first_items(1)
   obstacles = lines + placed.map(label => label.ends()) + neighbors
-  usual = candidates(words, paths[own], frame)
+  usual = candidates(words, paths, own, frame)
   best = usual.min_by(label => cost_of(label, paths[own], obstacles, frame))
     else panic("every curve has a place for a label")
   if best.is_good(paths, own, placed, frame) { return best }
@@ -152,7 +178,7 @@ fn label_words(chart: Chart, index: Size, paths: [List<Spot>], frame: Frame) -> 
   for at in reverse 0..words.size {
     named = "{quantity.name} {words[at]}"
     if text_width(named, font_size) < path_length(paths[at])
-        and candidates(named, paths[at], frame).any(label => label.is_good(paths, at, [], frame)) {
+        and candidates(named, paths, at, frame).any(label => label.is_good(paths, at, [], frame)) {
       words[at] = named
       break
     }
@@ -161,14 +187,16 @@ fn label_words(chart: Chart, index: Size, paths: [List<Spot>], frame: Frame) -> 
   words
 }
 
-// Returns places all along the path. One that's shorter than the words has only its middle.
-fn candidates(words: Str, path: [Spot], frame: Frame) -> List<Label> {
+// Returns places all along `paths[own]`. A path that's shorter than the words has only its middle.
+fn candidates(words: Str, paths: [List<Spot>], own: Size, frame: Frame) -> List<Label> {
   // Each place is measured against every column, so their number mustn't grow with the table.
   claim result.size <= 2 * (max_step_count + 1)
 
+  path = paths[own]
   width = text_width(words, font_size)
   last_start = max(path_length(path) - width, 0.0)
   step = max(search_step, last_start / F64(max_step_count))
+  tips = paths.flat_map(tips_of)
   var found = List<Label>()
   for count in 0..=max_step_count {
     start = step * F64(count)
@@ -179,8 +207,8 @@ fn candidates(words: Str, path: [Spot], frame: Frame) -> List<Label> {
     on_curve = Label { words, center, degrees: from.degrees_to(to), breaks_curve: true }
     found.push(Label { ..on_curve, center: on_curve.offset(0.0, lift), breaks_curve: false })
 
-    // A break mustn't hide most of its curve.
-    if last_start > width { found.push(on_curve) }
+    // A break mustn't hide most of its curve, or make any curve seem to stop short.
+    if last_start > width and not on_curve.hides_any(tips) { found.push(on_curve) }
   }
 
   found

@@ -737,8 +737,9 @@ def check_rounding(seed):
 
 assert sum(check_crowded_chart(seed) for seed in range(300)) >= 300, "too few breaks"
 
-# In the last two, one label's first choice is the only place for the next.
-for seed in [*range(250), 1186, 7788]:
+# In 1186 and 7788, one label's first choice is the only place for the next. In 558 and 2908, a
+# label's first choice is a break that's over the end of another curve.
+for seed in [*range(250), 1186, 7788, 558, 2908]:
     check_cramped_chart(seed)
 codes = Counter(check_chart(seed, 1 + seed % 17, 2 + seed % 7) for seed in range(200))
 assert codes[0] >= 50 and codes[1] >= 25 and codes[2] >= 25, f"too few charts of one kind: {codes}"
