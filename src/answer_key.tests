@@ -1,5 +1,5 @@
 import ./chart_file { read_sheet }
-import ./samples { lark, small, small_with, sparrow }
+import ./samples { lark, small, small_with, sparrow, wren }
 
 fn key_of(file: Str) -> List<Text> {
   write(Chart(read_sheet(file))).lines().map(line => copy line)
@@ -187,4 +187,61 @@ test "a range is rounded outward to the step, and a runway is judged by that" {
 
   file = sparrow(["slip 5", "round {step}", "question 1000 15 2000 10 runway {runway}"])
   expect key_of(file)[0].cut_text("; accept ").1 == ending
+}
+
+fn in_kilometers(lines: [Str]) -> Text {
+  """
+    title T
+    scale Roll (km)
+    curves Altitude (ft)
+    tolerance 0.01
+    example 460 15
+    {lines.join("\n")}
+    panel Temperature (C)
+    reference 15
+    columns 15 35
+    0 0.67 0.8
+    1000 0.68 0.9
+    """
+}
+
+test "a reading just below halfway goes down" {
+  // It's 0.6746.
+  expect key_of(in_kilometers(["round 0.01", "question 460 15"]))
+    == ["1. 0.67 km; accept 0.66 km to 0.69 km; the tables give 0.67 km"]
+}
+
+test "a reading at half a thousandth goes up, and the range holds it even with no slip" {
+  // It's 0.6745, and the scale alone makes the step 0.001.
+  expect key_of(in_kilometers([each("round 0.001", ""), "slip 0", "question 450 15"]))
+    == ["1. 0.675 km; accept 0.674 km to 0.675 km; the tables give 0.675 km"]
+}
+
+test "a third of a foot is carried exactly" {
+  // 708 and a third, times 1.8, is 1,275.
+  file = """
+    title T
+    scale Roll (ft)
+    curves Altitude (ft)
+    tolerance 10
+    round 10
+    example 1000 15 50
+    question 1000 15 50
+    panel Temperature (C)
+    reference 15
+    columns 15 35
+    0 650 750
+    3000 825 950
+    panel Obstacle (ft)
+    reference 0
+    columns 0 50
+    600 600 1080
+    1000 1000 1800
+    """
+  expect key_of(file)
+    == ["1. 710 ft -> 1,280 ft; accept 1,240 ft to 1,310 ft; the tables give 1,280 ft"]
+}
+
+test "the Wren's 1,194.9998 ft is written as 1,190" {
+  expect key_of("question 2900 0 2360 -8\n{wren}")[0].contains(" -> 1,190 ft; accept")
 }
