@@ -171,6 +171,25 @@ def make_crowded_table(rng):
     return Table(columns, reference, rows)
 
 
+def make_fine_tables(rng):
+    """Makes tables of small, round distances, where a thousandth counts and a reading is often halfway.
+    Every correction has data for all that can be carried in."""
+    tables, grain = [], Fraction(1, rng.choice([10, 100, 1000]))
+    for panel in range(rng.randint(1, 5)):
+        columns = sorted(rng.sample(range(0, 42, 6), rng.randint(2, 4)), reverse=rng.random() < 0.5)
+        reference, top = rng.randrange(len(columns)), int(Fraction("1.2") / grain)
+        starts = [grain * count for count in [0, *sorted(rng.sample(range(1, top), rng.randint(0, 4))), top]]
+        factors = [1 if at == columns[reference] else Fraction(rng.randint(5, 10), 10) for at in columns]
+        keys = starts if panel else [0, *sorted(rng.sample(range(300, 3000, 300), len(starts) - 2)), 3000]
+        rows = {key: [grain * round(start * f / grain) for f in factors] for key, start in zip(keys, starts)}
+        tables.append(Table(columns, reference, rows))
+    return tables
+
+
+def as_typed(word):
+    return "-" if word is None else f"{float(word):.3f}" if isinstance(word, Fraction) else word
+
+
 def run_program(tables, tolerance, example, *options, title="T", curves="Altitude", more=()):
     lines = [["title", title], ["scale Roll (ft)"], ["curves", curves, "(ft)"]]
     lines += [["tolerance", tolerance], ["example", *example], *more]
@@ -179,7 +198,7 @@ def run_program(tables, tolerance, example, *options, title="T", curves="Altitud
         lines += [[key, *cells] for key, cells in table.rows.items()]
     with open("made-up.chart", "w") as file:
         for line in lines:
-            print(*("-" if word is None else word for word in line), file=file)
+            print(*map(as_typed, line), file=file)
     return subprocess.run([os.environ["PROGRAM"], "made-up.chart", *options], capture_output=True, text=True)
 
 
@@ -681,7 +700,7 @@ def check_questions(seed):
 
 def check_nearest(words, distances, step):
     for written, distance in zip(distances_in(words), distances, strict=True):
-        assert written % step == 0 and abs(written - distance) < step / 2 + 0.01, f"wrongly rounded: {words}"
+        assert written % step == 0 and -step < 2 * (written - distance) <= step, f"wrongly rounded: {words}"
 
 
 def work_readings(families, tables, key, settings):
@@ -693,6 +712,54 @@ def work_readings(families, tables, key, settings):
             break
         readings.append(key)
     return readings
+
+
+def check_readings(page, answers, tables, example, questions, step):
+    """Checks each written reading against exact fractions, and lists those. The key's range has to hold
+    the last one on its line."""
+    picture, rows, guides = Picture(page.stdout), [], []
+    for panel, table in enumerate(tables):
+        exact = {Fraction(key): [cell and Fraction(cell) for cell in cells] for key, cells in table.rows.items()}
+        drawn = [Fraction(str(key)) for key in picture.guides(panel, table)]
+        rows.append(exact)
+        guides.append({key: [read_family(exact, key, c) for c in range(len(table.columns))] for key in drawn})
+
+    def worked(key, settings):
+        settings = [Fraction(setting) for setting in settings]
+        by_tables = work_readings(rows, tables, key, settings)
+        return work_readings(guides, tables, key, settings), by_tables[len(tables) - 1:]
+
+    readings, by_tables = worked(example[0], example[1:])
+    written = picture.writings("pencil strong") + picture.writings("paper strong")
+    check_nearest(" ".join(writing.words for writing in written), readings + readings[-1:], step)
+    check_nearest(page.stderr.splitlines()[-1], readings + by_tables, step)
+    found = []
+    for line, (key, settings, _) in zip(answers.stdout.splitlines(), questions, strict=True):
+        (working, accept, given, *_), (readings, by_tables) = line.split("; "), worked(key, settings)
+        check_nearest(working, readings, step)
+        check_nearest(given, by_tables, step)
+        if len(readings) == len(tables):
+            least, greatest = distances_in(accept)
+            assert least <= distances_in(working)[-1] <= greatest, "the range leaves out its own reading"
+        found += readings
+    return found
+
+
+def check_fine_chart(seed):
+    """Returns how many readings are just halfway, and how many are within half a thousandth of that."""
+    print("fine seed", seed)
+    rng = random.Random(seed)
+    tables, typed = make_fine_tables(rng), rng.choice([None, "0.001", "0.002", "0.003", "0.01"])
+    asked = [
+        (rng.randrange(0, 3001, 50), [rng.randint(min(t.columns), max(t.columns)) for t in tables], None)
+        for _ in range(40)
+    ]
+    example, step = [asked[0][0], *asked[0][1]], Fraction(typed or "0.001")
+    more = [["slip", rng.choice([0, 0, 0.001])], *(["question", key, *settings] for key, settings, _ in asked)]
+    more += [["round", typed]] if typed else []
+    page, answers = (run_program(tables, 0.02, example, *options, more=more) for options in ([], ["--key"]))
+    gaps = [abs(reading % step - step / 2) for reading in check_readings(page, answers, tables, example, asked, step)]
+    return Counter(halfway=gaps.count(0), nearly=sum(0 < gap < Fraction("0.0005") for gap in gaps))
 
 
 def check_rounding(seed):
@@ -719,18 +786,8 @@ def check_rounding(seed):
     assert unworked(page) == unworked(plain), "rounding changed the chart"
     picture = Picture(page.stdout)
     guides = [exact_guides(picture, panel, table) for panel, table in enumerate(tables)]
-
-    def worked(key, settings):
-        by_tables = work_readings([table.rows for table in tables], tables, key, settings)
-        return work_readings(guides, tables, key, settings), by_tables[len(tables) - 1:]
-
-    readings, by_tables = worked(example[0], example[1:])
-    written = picture.writings("pencil strong") + picture.writings("paper strong")
-    check_nearest(" ".join(writing.words for writing in written), readings + readings[-1:], step)
-    check_nearest(page.stderr.splitlines()[-1], readings + by_tables, step)
+    check_readings(page, answers, tables, example, questions, step)
     for line, (key, settings, runway) in zip(answers.stdout.splitlines(), questions, strict=True):
-        for words, distances in zip(line.split("; ")[::2], worked(key, settings), strict=True):
-            check_nearest(words, distances, step)
         check_answer(line, *work_range(guides, tables, key, settings, slip), runway, step)
     return page.returncode
 
@@ -749,3 +806,5 @@ answers = Counter(kind for seed in range(100) for kind in check_questions(seed))
 assert len(answers) == 6 and min(answers.values()) >= 10, f"too few answers of one kind: {answers}"
 codes = Counter(check_rounding(seed) for seed in range(100))
 assert codes[0] >= 20 and codes[1] >= 20, f"too few rounded charts of one kind: {codes}"
+readings = sum(map(check_fine_chart, range(150)), Counter())
+assert min(readings["halfway"], readings["nearly"]) >= 200, f"too few readings of one kind: {readings}"
