@@ -23,7 +23,8 @@ None.
 13. With a `round` line, every distance that's worked out in the captions, the tag, the summary's
     last line and the key is a multiple of the step.
 14. Rounding never changes which curves are drawn, or which panels are flagged.
-15. A file without a `round` line gives the picture, summary and key that it did before there was one.
+15. Every written reading is the exact one, rounded once, and so is the tables' answer. The key's
+    range holds the final reading on its line.
 16. No break hides an end of its curve.
 
 ## Other rules
@@ -62,11 +63,14 @@ None.
 - A negative distance is refused. So is one that's less than an earlier row's in the same column,
   even if every column falls and no curves would cross.
 - A number has at most three decimals and no commas, and is within a billion of zero.
-- The example's readings are rounded where they're written, but carried to the thousandth. With a
-  `round` line too, its line and its tag stay at the height that the curves lead to.
+- The example's line is drawn to the thousandth, and so are the distances in a refusal. With a `round`
+  line too, the line and its tag stay at the height that the curves lead to.
+- Whether a trace runs off, and whether the tables give an answer, go by thousandths. If the exact
+  distance is just beyond the curves or rows where the thousandths aren't, it follows the nearest one
+  that reaches the setting. At a correction's reference, it's carried on unchanged.
 - A step that's so large that a reading is written as 0 is accepted, without a warning.
 - `--out` replaces an existing file, unless that's the chart file itself. That goes for the key too.
-- A careful student's readings are carried to the thousandth too. They round only their last one.
+- A careful student's readings are carried to the thousandth. They round only their last one.
 - A coarse step widens the key's range, so it can turn a runway's verdict into `can't tell`.
 - A student who comes to a panel above or below all of its curves runs off, even if the setting is
   its reference. One who slips past the end of the scale in the last panel still finishes.

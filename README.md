@@ -87,7 +87,8 @@ place of the picture:
 
 A careful student follows the drawn curves, and leaves each panel up to the slip above or below where
 they lead, but never below zero. The key accepts from the least to the greatest distance that such a
-student can finish with, rounded outward, and `off the chart` if one can run off the curves.
+student can finish with, rounded outward, and `off the chart` if one can run off the curves. Students
+work in thousandths, so the range is widened if it would leave out the key's own final reading.
 
 A runway is `too short` if that range begins above its length, and `long enough` if the range ends at
 or below it and no careful student runs off. Otherwise the key says `can't tell`.
@@ -103,8 +104,9 @@ tables' answer go to the nearest multiple, and halfway goes up. The key's range 
 multiple at each end, and a runway is judged by that range. The step can be any number above zero.
 Without one, the decimals go by the scale.
 
-Only what's written is rounded, and not what's carried to the next panel. What you typed, the numbers
-on the curves and scales, the summary's lines about each panel and the refusals aren't rounded.
+With or without a `round` line, each reading and the tables' answer are worked out exactly from the
+file's numbers, through all the panels, and rounded just once. What you typed, the numbers on the
+curves and scales, the summary's lines about each panel and the refusals aren't rounded to the step.
 
 ## How sure it is
 
@@ -137,14 +139,15 @@ Proved, of the numbers that the picture is drawn from:
   distance or run off, and never too short if one could read a distance that fits. This is about the
   drawn curves, so a runway can be long enough although the tables give a longer distance.
 - **Rounding.** A `round` line changes no curve, no flag and no part of the example's line. Rounding
-  gives the nearest multiple of the step, and halfway goes up. The key's range ends at multiples too.
-  A careful student who rounds only their final answer, up or down, is still in that range, and the
-  verdict on the runway never contradicts what they write. One who also rounds what they carry from
-  panel to panel can be marked wrong.
+  an exact distance gives the nearest multiple of the step, and halfway goes up. The key's range ends
+  at multiples too. A careful student who rounds only their final answer, up or down, is still in that
+  range, and the verdict on the runway never contradicts what they write. One who also rounds what they
+  carry from panel to panel can be marked wrong.
+- **Exact arithmetic.** Reading along a straight line, for a distance that's written, loses nothing.
+  Picking the curves and columns to read between is only tested.
 
-In all of these, distances are worked to the nearest thousandth at each stage, and it's that number
-which is then rounded to the step. So a reading near halfway can be written one step off: with
-`round 0.01`, 0.6746 becomes 0.675 and then 0.68. That's rare in feet or meters, but not in kilometers.
+The curves, the example's line and a careful student's work are all to the nearest thousandth at each
+stage. Only the readings and the tables' answer are exact.
 
 The proofs start from the tables as they were read, and stop before anything is drawn or worded.
 They're about the charts that get made, and don't say that a run finishes or that a file is accepted.
@@ -164,8 +167,9 @@ Only tested:
   only of each panel by itself. In 5,000 tiny charts, the range is compared with every careful
   student's answer.
 - The key's wording, the tables' answers in it, and which question `--solve` picks.
-- That each reading in the captions, the tag, the summary's last line and the key is rounded to the
-  step, and that nothing else is.
+- That each reading in the captions, the tag, the summary's last line and the key is the exact one,
+  rounded to the step, and that nothing else is rounded to it.
+- That the key's range holds the final reading on its line.
 - That the table of questions gives nothing away, and leaves the chart above it unchanged.
 - The summary, and all of the drawing, including that a height means the same in every panel.
 
@@ -180,4 +184,5 @@ could make words overlap.
 
 For 100 more charts with 20 questions each, it measures the table, and works the key's ranges and
 verdicts from the curves that are drawn. For another 100 with a `round` line, it checks each distance
-that's written, and that the rest of the page and the summary are as they were.
+that's written against exact fractions, and that the rest of the page and the summary are as they were.
+It checks the readings of 150 charts with small distances too, where many are halfway or nearly so.

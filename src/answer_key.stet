@@ -1,9 +1,11 @@
 // Writes the key that a teacher marks the questions by.
+import ./amounts { Amount }
 import ./charts { Chart }
 import ./example { trace_example }
 import ./marking { accepted, judge }
+import ./readings { readings_of }
 import ./slips { Outcomes }
-import ./tables { Conditions, Quantity, Question }
+import ./tables { Quantity, Question }
 import ./wording
 
 pub fn write(chart: Chart) -> Text {
@@ -17,11 +19,14 @@ pub fn write(chart: Chart) -> Text {
 
 fn entry(chart: Chart, question: Question) -> Text {
   distance = chart.sheet.distance
-  answers = accepted(chart, question.conditions)
+  conditions = question.conditions
+  legs = trace_example(chart.panels, conditions) catch e { e.legs }
+  readings = readings_of(legs, chart.panels, conditions.altitude, chart.rounding_step())
+  answers = accepted(chart, conditions, reading: readings.get(chart.panels.size - 1))
   var parts: List<Text> = [
-    working(chart, question.conditions),
+    working(chart, readings),
     "accept {describe(answers, distance)}",
-    wording.by_tables(chart, question.conditions),
+    wording.by_tables(chart, conditions),
   ]
   if question.runway is some(runway) {
     parts.push("runway {distance.show(runway)}: {judge(answers, runway).words}")
@@ -31,13 +36,13 @@ fn entry(chart: Chart, question: Question) -> Text {
 }
 
 // Gives the distance that leaves each panel, as far as the curves go.
-fn working(chart: Chart, conditions: Conditions) -> Text {
-  legs = trace_example(chart.panels, conditions) catch e {
-    ending = "off the chart at {chart.sheet.tables[e.panel].axis.name}"
-    return (wording.readings(chart, e.legs) + [ending]).join(" -> ")
+fn working(chart: Chart, readings: [Amount]) -> Text {
+  var steps = readings.map(reading => chart.sheet.distance.show(reading))
+  if chart.sheet.tables.get(readings.size) is some(table) {
+    steps.push("off the chart at {table.axis.name}")
   }
 
-  wording.readings(chart, legs).join(" -> ")
+  steps.join(" -> ")
 }
 
 fn describe(answers: Outcomes, distance: Quantity) -> Text {

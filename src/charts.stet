@@ -2,6 +2,7 @@
 import ./amounts { Amount, round_step }
 import ./example { Leg, is_unbroken, is_worked, trace_example }
 import ./panels { Panel }
+import ./readings { readings_of }
 import ./rounding { Step }
 import ./tables { Conditions, Sheet, Table }
 
@@ -33,6 +34,7 @@ pub type Chart {
   pub readonly scale: Scale,
   pub readonly panels: List<Panel>,
   pub readonly legs: List<Leg>,
+  pub readonly readings: List<Amount>,  // The distance that leaves each leg, as it's written.
 }
   claim @legs.size == @panels.size and is_unbroken(@legs)
   claim is_worked(@legs, @panels, @sheet.example)
@@ -51,7 +53,9 @@ pub fn Chart.new(sheet: Sheet) -> Chart {
   scale = scale_for(sheet.tables)
   min_gap = (scale.high - scale.low).div(gaps_in_scale, :ceiling)
   fitted = sheet.tables.map(table => Panel(table, sheet.tolerance, min_gap))
-  Chart { sheet, scale, legs: trace_example(fitted, sheet.example), panels: fitted }
+  legs = trace_example(fitted, sheet.example)
+  readings = readings_of(legs, fitted, sheet.example.altitude, step_for(sheet, scale))
+  Chart { sheet, scale, panels: fitted, legs, readings }
 }
 
 // Rounding changes no curve, no flag and no part of the example's line.
@@ -67,13 +71,18 @@ pub fn Chart.with_example(take self, example: Conditions) -> Chart {
     result.sheet == Sheet { ..@sheet, example } and result.panels == @panels
   }
 
-  Chart { ..self, sheet: Sheet { ..@sheet, example }, legs: trace_example(@panels, example) }
+  legs = trace_example(@panels, example)
+  readings = readings_of(legs, @panels, example.altitude, @rounding_step())
+  Chart { ..self, sheet: Sheet { ..@sheet, example }, legs, readings }
 }
 
+// Where the example's line meets the scale.
 pub fn Chart.answer(self) -> Amount { @legs[@legs.size - 1].exit.distance }
 
 // A distance that's worked out is written as a multiple of this.
-pub fn Chart.rounding_step(self) -> Step { @sheet.rounding else @scale.reading_step() }
+pub fn Chart.rounding_step(self) -> Step { step_for(@sheet, @scale) }
+
+fn step_for(sheet: Sheet, scale: Scale) -> Step { sheet.rounding else scale.reading_step() }
 
 // Returns a scale that holds every tabulated distance, and begins and ends at round numbers.
 fn scale_for(all_tables: [Table]) -> Scale {

@@ -1,6 +1,7 @@
 import ./chart_file { read_sheet }
-import ./example { OffChart, answer_from_tables }
+import ./example { OffChart }
 import ./lines { Mistake }
+import ./readings { answer_from_tables }
 import ./samples { small, small_with, wren }
 
 fn small_example(conditions: Str) -> Chart {
@@ -18,7 +19,7 @@ test "the scale holds every table, from one round number to another" {
 test "the example carries one distance across, as worked by hand" {
   sheet = read_sheet(small)
   expect Chart(sheet).path() == [(15, 700), (25, 800), (2000, 800), (1900, 720)]
-  expect answer_from_tables(sheet.tables, sheet.example) == 720
+  expect answer_from_tables(sheet.tables, sheet.example)?.compare(720) == 0
 }
 
 test "the line goes back for a setting before the reference, and stays for one on it" {
@@ -34,7 +35,8 @@ test "the example shows the chart's reading, even where the table differs" {
   // The row for 900 is 4 above the straight line from the guide for 800 to the one for 1,000.
   text = small_with("500 500 400\n1000 1000 800", "0 0 0\n800 800 640\n900 900 724\n1000 1000 800")
   sheet = read_sheet(text.replace("500 25 1900", "500 35 1800"))
-  expect Chart(sheet).answer() == 720 and answer_from_tables(sheet.tables, sheet.example) == 724
+  expect Chart(sheet).answer() == 720
+    and answer_from_tables(sheet.tables, sheet.example)?.compare(724) == 0
 }
 
 test "an example may touch the edge of the data" {
@@ -67,7 +69,9 @@ test "the Wren's chart answers a grid of examples within its tolerance of the ta
   sheet.example.settings = [each(-20, 3, 15, 22), each(2290, 2000, 1800), each(-4, 0, 20)]
   by_tables =
     answer_from_tables(sheet.tables, sheet.example) else panic("these are all within the data")
-  expect (Chart(sheet).answer() - by_tables).abs() <= sheet.tolerance
+  answer = Chart(sheet).answer()
+  expect by_tables.compare(answer - sheet.tolerance) >= 0
+  expect by_tables.compare(answer + sheet.tolerance) <= 0
 }
 
 // The scale runs from 0 to 1,000, and the middle row needs a curve of its own.

@@ -106,18 +106,6 @@ spec fn start_at_keys(family: [Curve], reference: Int) -> Bool {
   every curve in family { curve.at(reference) == curve.key }
 }
 
-// Works the example or a question from the tables alone. It can leave the data where the chart's
-// reading stays just inside, and then there's no answer.
-pub fn answer_from_tables(tables: [Table], conditions: Conditions) -> Amount? {
-  var carried = conditions.altitude
-  for index, table in tables {
-    leg = try follow(table, table.rows, carried, conditions.settings[index])
-    carried = leg.exit.distance
-  }
-
-  carried
-}
-
 // Starts at `key` on the reference line, and follows the family's curves as far as `setting`.
 // Returns none if they don't go there.
 pub fn follow(table: Table, family: [Curve], key: Amount, setting: Amount) -> Leg? {

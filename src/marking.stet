@@ -11,8 +11,10 @@ pub table Verdict | words: Str {
   cannot_tell     | "can't tell"
 }
 
-// Returns what careful students can answer, with the range as the key writes it.
-pub fn accepted(chart: Chart, conditions: Conditions) -> Outcomes {
+// Returns what careful students can answer, with the range as the key writes it. `reading` is the
+// key's own answer, if it has one. That's exact, so it can be just outside the students'
+// thousandths.
+pub fn accepted(chart: Chart, conditions: Conditions, reading: Amount?) -> Outcomes {
   // No careful student is marked wrong, whether they finish or run off.
   claim every carried: List<Amount> {
     if is_careful(carried, chart.panels, conditions, chart.sheet.slip) {
@@ -25,8 +27,17 @@ pub fn accepted(chart: Chart, conditions: Conditions) -> Outcomes {
     is_multiple(range.least, step) and is_multiple(range.greatest, step)
   }
 
+  // Nor is the key's own answer.
+  claim if reading is some(distance) and result.range is some(range) { range.holds(distance) }
+
   found = outcomes(chart.panels, conditions, chart.sheet.slip)
-  Outcomes { ..found, range: found.range.map(range => rounded_out(range, chart.rounding_step())) }
+  range = found.range else return found
+  Outcomes { ..found, range: rounded_out(including(range, reading), chart.rounding_step()) }
+}
+
+fn including(range: Range, reading: Amount?) -> Range {
+  distance = reading else return range
+  Range { least: min(range.least, distance), greatest: max(range.greatest, distance) }
 }
 
 fn rounded_out(range: Range, step: Step) -> Range {
@@ -50,8 +61,13 @@ pub fn judge(answers: Outcomes, runway: Amount) -> Verdict {
 
 // The harm to rule out is teaching that a runway will do, when a careful student could find
 // otherwise.
-pub proof fn verdicts_are_safe(chart: Chart, conditions: Conditions, runway: Amount) {
-  claim if accepted(chart, conditions) returns answers {
+pub proof fn verdicts_are_safe(
+  chart: Chart,
+  conditions: Conditions,
+  reading: Amount?,
+  runway: Amount,
+) {
+  claim if accepted(chart, conditions, reading) returns answers {
     every carried: List<Amount> {
       if is_careful(carried, chart.panels, conditions, chart.sheet.slip) {
         has_finished = carried.size > chart.panels.size
@@ -76,6 +92,7 @@ spec fn is_rounded_from(written: Amount, reading: Amount, step: Step) -> Bool {
 pub proof fn rounded_answers_are_safe(
   chart: Chart,
   conditions: Conditions,
+  reading: Amount?,
   runway: Amount,
   carried: List<Amount>,
   written: Amount,
@@ -84,7 +101,7 @@ pub proof fn rounded_answers_are_safe(
   require carried.size > chart.panels.size
   require chart.sheet.rounding is some(step)
     and is_rounded_from(written, carried[chart.panels.size], step)
-  claim if accepted(chart, conditions) returns answers {
+  claim if accepted(chart, conditions, reading) returns answers {
     answers.holds(written) and match judge(answers, runway) {
       :long_enough => written <= runway
       :too_short => written > runway
@@ -93,7 +110,7 @@ pub proof fn rounded_answers_are_safe(
   }
 
   // The range's ends are multiples too, so the next one out is a whole step from any reading in it.
-  if accepted(chart, conditions) returns answers and answers.range is some(range) {
+  if accepted(chart, conditions, reading) returns answers and answers.range is some(range) {
     multiples_are_a_step_apart(written, range.least, chart.rounding_step())
     multiples_are_a_step_apart(range.greatest, written, chart.rounding_step())
   }

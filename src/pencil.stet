@@ -40,14 +40,14 @@ pub fn draw(chart: Chart, index: Size, frame: Frame) -> Html {
   parts.push(circle("turn", frame.spot(leg.entry), 3.6))
   parts.push(circle("turn", frame.spot(leg.exit), 3.6))
   parts.push(caption(chart, index, frame))
-  if index == chart.legs.size - 1 { parts.push(answer_tag(chart, frame)) }
+  if index == chart.legs.size - 1 { parts.push(answer_tag(chart, index, frame)) }
   Html.join(parts)
 }
 
 // Writes the answer where the line meets the scale.
-fn answer_tag(chart: Chart, frame: Frame) -> Html {
+fn answer_tag(chart: Chart, index: Size, frame: Frame) -> Html {
   (left, y, width) = (frame.right + 5.0, frame.page.y(chart.answer()), 66.0)
-  answer = wording.reading(chart, chart.answer())
+  answer = wording.reading(chart, index)
   lettering = Lettering { size: 13.0, max_width: width - 6.0 }
   Html.join([
     rectangle("pencil", Spot { x: left, y: y - tag_height / 2.0 }, width, tag_height),

@@ -1,5 +1,6 @@
 // Rounds a distance to a multiple of a step, for writing. Nothing is ever traced from the result.
 import ./amounts { Amount }
+import ./fractions { Fraction }
 
 pub type Step = Amount where it > 0
 
@@ -18,12 +19,14 @@ pub fn round_up(distance: Amount, step: Step) -> Amount {
 }
 
 // Halfway goes up.
-pub fn round_nearest(distance: Amount, step: Step) -> Amount {
+pub fn round_nearest(distance: Fraction, step: Step) -> Amount {
   claim is_multiple(result, step)
-  claim -step.units < 2 * (result.units - distance.units) <= step.units
+  claim -step.units * distance.denominator.value()
+    <= 2 * distance.excess(result.units)
+    < step.units * distance.denominator.value()
 
-  below = round_down(distance, step)
-  if (distance - below) * 2 < step { below } else { below + step }
+  // Twice a halfway point is whole thousandths, so this floor never takes a distance past one.
+  step * (distance.doubled().floor() + step).units.floor_div(2 * step.units)
 }
 
 pub proof fn multiples_are_a_step_apart(lower: Amount, upper: Amount, step: Step) {
@@ -34,8 +37,8 @@ pub proof fn multiples_are_a_step_apart(lower: Amount, upper: Amount, step: Step
 
 expect round_down(689.999, 10) == 680 and round_down(690, 10) == 690 and round_down(9, 10) == 0
 expect round_up(680.001, 10) == 690 and round_up(690, 10) == 690 and round_up(0, 10) == 0
-expect round_nearest(675, 10) == 680 and round_nearest(674.6, 10) == 670
-expect round_nearest(665, 10) == 670 and round_nearest(753.25, 0.5) == 753.5
+expect round_nearest(Fraction(675), 10) == 680 and round_nearest(Fraction(674.6), 10) == 670
+expect round_nearest(Fraction(665), 10) == 670 and round_nearest(Fraction(753.25), 0.5) == 753.5
 
 // Half of this step isn't a whole number of thousandths.
-expect round_nearest(0.001, 0.003) == 0 and round_nearest(0.002, 0.003) == 0.003
+expect round_nearest(Fraction(0.001), 0.003) == 0 and round_nearest(Fraction(0.002), 0.003) == 0.003

@@ -1,8 +1,8 @@
 // What's said about a chart, in the summary and on the page.
 import ./accuracy { Comparison }
-import ./amounts { Amount }
 import ./charts { Chart }
-import ./example { Leg, OffChart, answer_from_tables }
+import ./example { OffChart }
+import ./readings { answer_from_tables }
 import ./rounding { round_nearest }
 import ./tables { Conditions, Quantity, Sheet }
 
@@ -11,17 +11,15 @@ pub fn key_quantity(sheet: Sheet, panel: Size) -> Quantity {
   if panel == 0 { sheet.altitude } else { sheet.distance }
 }
 
-pub fn reading(chart: Chart, distance: Amount) -> Text {
-  chart.sheet.distance.show(round_nearest(distance, chart.rounding_step()))
-}
-
-pub fn readings(chart: Chart, legs: [Leg]) -> List<Text> {
-  legs.map(leg => reading(chart, leg.exit.distance))
+// The distance with which the example leaves this panel.
+pub fn reading(chart: Chart, index: Size) -> Text {
+  chart.sheet.distance.show(chart.readings[index])
 }
 
 pub fn by_tables(chart: Chart, conditions: Conditions) -> Text {
-  answer = answer_from_tables(chart.sheet.tables, conditions)
-  "the tables give {answer.map(distance => reading(chart, distance)) else "no answer"}"
+  answer =
+    answer_from_tables(chart.sheet.tables, conditions) else return "the tables give no answer"
+  "the tables give {chart.sheet.distance.show(round_nearest(answer, chart.rounding_step()))}"
 }
 
 // What the example does in this panel. The last step is what it finds.
@@ -34,7 +32,7 @@ pub fn steps(chart: Chart, index: Size) -> List<Text> {
     "Go across to the reference line."
   }
 
-  found = reading(chart, leg.exit.distance)
+  found = reading(chart, index)
   [
     "{index + 1}. {start}",
     "Follow the curves to {sheet.tables[index].axis.show(leg.exit.setting)}.",
@@ -79,7 +77,7 @@ pub fn summary(chart: Chart, solved: Int? = none) -> Text {
     }
   }
 
-  carried = readings(chart, chart.legs).join(" -> ")
+  carried = chart.readings.map(distance => chart.sheet.distance.show(distance)).join(" -> ")
   subject = if solved is some(number) { "Question {number}" } else { "Example" }
   lines.push("{subject}: {carried} ({by_tables(chart, chart.sheet.example)})")
   lines.join("\n")

@@ -93,3 +93,18 @@ expect_text out '10000. 1,999.9'
 { echo 'round 1000000000'; cat quiz; } > coarse
 expect_exit 0 timeout 40 "$PROGRAM" coarse --key
 expect_text out '10000. 0 -> 0 -> 0 -> 0; accept 0 to 1,000,000,000'
+
+# An exact distance grows with each panel, and here little cancels. It takes about a second.
+awk 'BEGIN {
+  printf "title T\nscale S\ncurves C\ntolerance 5\nround 0.001"
+  for (line = 0; line <= 200; line++) {
+    printf "\n%s 1000.001", line ? "question" : "example"
+    for (panel = 0; panel < 300; panel++) printf " %d", panel < 299 ? 1 + line % 6 : 0
+  }
+  for (panel = 0; panel < 300; panel++) {
+    printf "\npanel P\nreference 0\ncolumns 0 7\n0 0 0\n%.3f", top = 2000 + panel / 1000
+    printf " %.3f %.3f", top, top - 0.001
+  }
+}' > wide
+expect_exit 0 timeout 40 "$PROGRAM" wide --key
+expect_text out 'the tables give 999.958'
