@@ -245,3 +245,65 @@ test "a third of a foot is carried exactly" {
 test "the Wren's 1,194.9998 ft is written as 1,190" {
   expect key_of("question 2900 0 2360 -8\n{wren}")[0].contains(" -> 1,190 ft; accept")
 }
+
+// No panel is flagged, but at 500 ft their errors add up to 26 ft.
+fn with_obstacle(lines: [Str]) -> Text {
+  """
+    title T
+    scale Roll (ft)
+    curves Altitude (ft)
+    tolerance 10
+    slip 5
+    {lines.join("\n")}
+    panel Temperature (C)
+    reference 15
+    columns 15 35
+    0 600 700
+    500 660 760
+    1000 700 800
+    8000 1400 1500
+    panel Obstacle (ft)
+    reference 0
+    columns 0 50
+    600 600 1080
+    650 650 1180
+    700 700 1260
+    1500 1500 2700
+    """
+}
+
+test "a runway isn't long enough if the tables need more" {
+  (runway, verdict) =
+    each((1190, "can't tell"), (1195, "can't tell"), (1196, "long enough"), (1155, "too short"))
+
+  expect key_of(with_obstacle(["example 500 15 50", "question 500 15 50 runway {runway}"])) == [
+    "1. 650 ft -> 1,170 ft; accept 1,156 ft to 1,184 ft; the tables give 1,196 ft; runway {runway.with_commas()} ft: {verdict}",
+  ]
+}
+
+test "the tables need an answer that fits the runway, both unrounded and as it's written" {
+  file = with_obstacle([
+    "example 500 15 50 0",
+    "round 10",
+    "question 500 15 50 0 runway 1198",
+    "question 500 15 50 0 runway 1200",
+    "question 480 15 50 0 runway 1192",
+    "question 480 15 50 0 runway 1193",
+    "question 500 15 50 10 runway 2000",
+  ])
+  wind = "panel Wind (kt)\nreference 0\ncolumns 0 10\n600 600 540\n1190 1190 1071\n2700 2700 -"
+  expect key_of("{file}\n{wind}") == [
+    "1. 650 ft -> 1,170 ft -> 1,170 ft; accept 1,150 ft to 1,190 ft; the tables give 1,200 ft; runway 1,198 ft: can't tell",
+    "2. 650 ft -> 1,170 ft -> 1,170 ft; accept 1,150 ft to 1,190 ft; the tables give 1,200 ft; runway 1,200 ft: long enough",
+    "3. 650 ft -> 1,170 ft -> 1,170 ft; accept 1,140 ft to 1,190 ft; the tables give 1,190 ft; runway 1,192 ft: can't tell",
+    "4. 650 ft -> 1,170 ft -> 1,170 ft; accept 1,140 ft to 1,190 ft; the tables give 1,190 ft; runway 1,193 ft: long enough",
+    "5. 650 ft -> 1,170 ft -> 1,050 ft; accept 1,030 ft to 1,080 ft; the tables give no answer; runway 2,000 ft: can't tell",
+  ]
+}
+
+test "a runway isn't long enough if the tables need less than a thousandth more" {
+  // They need 0.6744.
+  expect key_of(in_kilometers(["slip 0", "question 440 15 runway 0.674"])) == [
+    "1. 0.674 km; accept 0.674 km to 0.674 km; the tables give 0.674 km; runway 0.674 km: can't tell",
+  ]
+}
