@@ -1,7 +1,10 @@
 // What the key accepts for a question, and what it says of the runway.
 import ./amounts { Amount }
 import ./charts { Chart }
-import ./rounding { Step, is_multiple, multiples_are_a_step_apart, round_down, round_up }
+import ./readings { answer_from_tables }
+import ./rounding {
+  Step, is_multiple, multiples_are_a_step_apart, round_down, round_nearest, round_up,
+}
 import ./slips { Outcomes, Range, has_run_off, is_careful, outcomes }
 import ./tables { Conditions }
 
@@ -79,6 +82,21 @@ pub proof fn verdicts_are_safe(
         }
       }
     }
+  }
+}
+
+// Nor may the key teach that a runway will do, unless the tables say so. That holds whatever the
+// curves and the students come to.
+pub proof fn long_enough_is_backed_by_the_tables(
+  chart: Chart,
+  conditions: Conditions,
+  answers: Outcomes,
+  runway: Amount,
+) {
+  claim if judge(answers, runway) == :long_enough {
+    answer_from_tables(chart.sheet.tables, conditions) is some(needed)
+      and needed.excess(runway.units) <= 0
+      and round_nearest(needed, chart.rounding_step()) <= runway
   }
 }
 
