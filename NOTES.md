@@ -26,6 +26,7 @@ None.
 15. Every written reading is the exact one, rounded once, and so is the tables' answer. The key's
     range holds the final reading on its line.
 16. No break hides an end of its curve.
+17. The key never calls a runway long enough unless the tables say that it is.
 
 ## Other rules
 - The student starts on the first panel's reference line, at their altitude.

@@ -90,8 +90,9 @@ they lead, but never below zero. The key accepts from the least to the greatest 
 student can finish with, rounded outward, and `off the chart` if one can run off the curves. Students
 work in thousandths, so the range is widened if it would leave out the key's own final reading.
 
-A runway is `too short` if that range begins above its length, and `long enough` if the range ends at
-or below it and no careful student runs off. Otherwise the key says `can't tell`.
+A runway is `too short` if that range begins above its length. It's `long enough` if the range ends at
+or below it, no careful student runs off, and the tables give an answer that's at most its length, both
+before it's rounded and as it's written. Otherwise the key says `can't tell`.
 
 `--solve` refuses a question that the curves can't answer, and `--key` needs at least one question.
 Only one of `--blank`, `--key` and `--solve` can be given.
@@ -136,8 +137,9 @@ Proved, of the numbers that the picture is drawn from:
   at each column, and stops at that panel's setting. So does a question that's solved in its place.
 - **The key.** A careful student who finishes has a distance in the key's range, and if one can run
   off, the key accepts that. A runway is never long enough if such a student could read a longer
-  distance or run off, and never too short if one could read a distance that fits. This is about the
-  drawn curves, so a runway can be long enough although the tables give a longer distance.
+  distance or run off, and never too short if one could read a distance that fits. Nor is it long
+  enough unless the tables' answer fits it, both unrounded and rounded. Working that answer out is
+  only tested.
 - **Rounding.** A `round` line changes no curve, no flag and no part of the example's line. Rounding
   an exact distance gives the nearest multiple of the step, and halfway goes up. The key's range ends
   at multiples too. A careful student who rounds only their final answer, up or down, is still in that
@@ -183,6 +185,7 @@ break hides the end of a curve. It estimates the width of text and renders nothi
 could make words overlap.
 
 For 100 more charts with 20 questions each, it measures the table, and works the key's ranges and
-verdicts from the curves that are drawn. For another 100 with a `round` line, it checks each distance
-that's written against exact fractions, and that the rest of the page and the summary are as they were.
-It checks the readings of 150 charts with small distances too, where many are halfway or nearly so.
+verdicts from the curves that are drawn and from the tables. For another 100 with a `round` line, it
+checks each distance that's written against exact fractions, and that the rest of the page and the
+summary are as they were. It checks the readings of 150 charts with small distances too, where many are
+halfway or nearly so.

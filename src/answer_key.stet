@@ -29,7 +29,8 @@ fn entry(chart: Chart, question: Question) -> Text {
     wording.by_tables(chart, conditions),
   ]
   if question.runway is some(runway) {
-    parts.push("runway {distance.show(runway)}: {judge(answers, runway).words}")
+    verdict = judge(chart, conditions, answers, runway)
+    parts.push("runway {distance.show(runway)}: {verdict.words}")
   }
 
   parts.join("; ")

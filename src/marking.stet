@@ -26,12 +26,11 @@ pub fn accepted(chart: Chart, conditions: Conditions, reading: Amount?) -> Outco
     }
   }
 
+  // Nor is the key's own answer.
+  claim if reading is some(distance) and result.range is some(range) { range.holds(distance) }
   claim if chart.sheet.rounding is some(step) and result.range is some(range) {
     is_multiple(range.least, step) and is_multiple(range.greatest, step)
   }
-
-  // Nor is the key's own answer.
-  claim if reading is some(distance) and result.range is some(range) { range.holds(distance) }
 
   found = outcomes(chart.panels, conditions, chart.sheet.slip)
   range = found.range else return found
@@ -51,15 +50,26 @@ fn rounded_out(range: Range, step: Step) -> Range {
   Range { least: round_down(range.least, step), greatest: round_up(range.greatest, step) }
 }
 
-pub fn judge(answers: Outcomes, runway: Amount) -> Verdict {
+pub fn judge(chart: Chart, conditions: Conditions, answers: Outcomes, runway: Amount) -> Verdict {
   claim (result == :too_short) == (answers.range is some(range) and range.least > runway)
   claim if answers.range is some(range) and range.least <= range.greatest {
-    (result == :long_enough) == (range.greatest <= runway and not answers.can_run_off)
+    (result == :long_enough)
+      == (range.greatest <= runway
+        and not answers.can_run_off
+        and fits_by_tables(chart, conditions, runway))
   }
 
   range = answers.range else return :cannot_tell
   if range.least > runway { return :too_short }
-  if range.greatest <= runway and not answers.can_run_off { :long_enough } else { :cannot_tell }
+  if range.greatest > runway or answers.can_run_off { return :cannot_tell }
+  if fits_by_tables(chart, conditions, runway) { :long_enough } else { :cannot_tell }
+}
+
+// The curves' errors add up from panel to panel, so the tables can need more than any student
+// reads.
+fn fits_by_tables(chart: Chart, conditions: Conditions, runway: Amount) -> Bool {
+  needed = answer_from_tables(chart.sheet.tables, conditions) else return false
+  needed.compare(runway) <= 0 and round_nearest(needed, chart.rounding_step()) <= runway
 }
 
 // The harm to rule out is teaching that a runway will do, when a careful student could find
@@ -70,11 +80,12 @@ pub proof fn verdicts_are_safe(
   reading: Amount?,
   runway: Amount,
 ) {
-  claim if accepted(chart, conditions, reading) returns answers {
+  claim if accepted(chart, conditions, reading) returns answers
+      and judge(chart, conditions, answers, runway) returns verdict {
     every carried: List<Amount> {
       if is_careful(carried, chart.panels, conditions, chart.sheet.slip) {
         has_finished = carried.size > chart.panels.size
-        match judge(answers, runway) {
+        match verdict {
           :long_enough => not has_run_off(carried, chart.panels, conditions)
             and (not has_finished or carried[chart.panels.size] <= runway)
           :too_short => not has_finished or carried[chart.panels.size] > runway
@@ -93,7 +104,7 @@ pub proof fn long_enough_is_backed_by_the_tables(
   answers: Outcomes,
   runway: Amount,
 ) {
-  claim if judge(answers, runway) == :long_enough {
+  claim if judge(chart, conditions, answers, runway) == :long_enough {
     answer_from_tables(chart.sheet.tables, conditions) is some(needed)
       and needed.excess(runway.units) <= 0
       and round_nearest(needed, chart.rounding_step()) <= runway
@@ -119,8 +130,9 @@ pub proof fn rounded_answers_are_safe(
   require carried.size > chart.panels.size
   require chart.sheet.rounding is some(step)
     and is_rounded_from(written, carried[chart.panels.size], step)
-  claim if accepted(chart, conditions, reading) returns answers {
-    answers.holds(written) and match judge(answers, runway) {
+  claim if accepted(chart, conditions, reading) returns answers
+      and judge(chart, conditions, answers, runway) returns verdict {
+    answers.holds(written) and match verdict {
       :long_enough => written <= runway
       :too_short => written > runway
       :cannot_tell => true

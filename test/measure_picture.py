@@ -649,9 +649,9 @@ def distances_in(words):
     return [Fraction(number.replace(",", "")) for number in re.findall(r"(\d[\d,.]*) ft", words)]
 
 
-def check_answer(line, ends, can_run_off, runway, step=1):
+def check_answer(line, ends, can_run_off, by_tables, runway, step=1):
     """Checks what a line of the key accepts, and its verdict, and returns which kind of line it is."""
-    _, accept, _, *verdict = line.split("; ")
+    _, accept, given, *verdict = line.split("; ")
     written = distances_in(accept)
     assert accept.endswith("off the chart") == can_run_off and bool(written) == bool(ends), "the wrong kind of answer"
     words = "can't tell"
@@ -662,7 +662,8 @@ def check_answer(line, ends, can_run_off, runway, step=1):
         if runway is not None and written[0] > runway:
             words = "too short"
         elif runway is not None and written[1] <= runway and not can_run_off:
-            words = "long enough"
+            if by_tables and max(by_tables + distances_in(given)) <= runway:
+                words = "long enough"
     assert verdict == ([] if runway is None else [f"runway {runway:,} ft: {words}"]), "the wrong verdict"
     return bool(ends), can_run_off, words
 
@@ -693,7 +694,7 @@ def check_questions(seed):
 
     guides = [exact_guides(picture, panel, table) for panel, table in enumerate(tables)]
     return [
-        check_answer(line, *work_range(guides, tables, key, settings, slip), runway)
+        check_answer(line, *work_range(guides, tables, key, settings, slip), work_tables(tables, key, settings), runway)
         for line, (key, settings, runway) in zip(answers.stdout.splitlines(), questions, strict=True)
     ]
 
@@ -714,20 +715,22 @@ def work_readings(families, tables, key, settings):
     return readings
 
 
+def work_tables(tables, key, settings):
+    """Lists the tables' exact answer, if they have one."""
+    readings = work_readings([table.rows for table in tables], tables, Fraction(key), map(Fraction, settings))
+    return readings[len(tables) - 1:]
+
+
 def check_readings(page, answers, tables, example, questions, step):
     """Checks each written reading against exact fractions, and lists those. The key's range has to hold
     the last one on its line."""
-    picture, rows, guides = Picture(page.stdout), [], []
+    picture, guides = Picture(page.stdout), []
     for panel, table in enumerate(tables):
-        exact = {Fraction(key): [cell and Fraction(cell) for cell in cells] for key, cells in table.rows.items()}
         drawn = [Fraction(str(key)) for key in picture.guides(panel, table)]
-        rows.append(exact)
-        guides.append({key: [read_family(exact, key, c) for c in range(len(table.columns))] for key in drawn})
+        guides.append({key: [read_family(table.rows, key, c) for c in range(len(table.columns))] for key in drawn})
 
     def worked(key, settings):
-        settings = [Fraction(setting) for setting in settings]
-        by_tables = work_readings(rows, tables, key, settings)
-        return work_readings(guides, tables, key, settings), by_tables[len(tables) - 1:]
+        return work_readings(guides, tables, key, map(Fraction, settings)), work_tables(tables, key, settings)
 
     readings, by_tables = worked(example[0], example[1:])
     written = picture.writings("pencil strong") + picture.writings("paper strong")
@@ -788,7 +791,8 @@ def check_rounding(seed):
     guides = [exact_guides(picture, panel, table) for panel, table in enumerate(tables)]
     check_readings(page, answers, tables, example, questions, step)
     for line, (key, settings, runway) in zip(answers.stdout.splitlines(), questions, strict=True):
-        check_answer(line, *work_range(guides, tables, key, settings, slip), runway, step)
+        by_tables = work_tables(tables, key, settings)
+        check_answer(line, *work_range(guides, tables, key, settings, slip), by_tables, runway, step)
     return page.returncode
 
 
