@@ -307,3 +307,30 @@ test "a runway isn't long enough if the tables need less than a thousandth more"
     "1. 0.674 km; accept 0.674 km to 0.674 km; the tables give 0.674 km; runway 0.674 km: can't tell",
   ]
 }
+
+test "the key gives the whole of a unit that has parentheses in it" {
+  file = """
+    title T
+    scale Roll (feet (ft))
+    curves Altitude (ft)
+    tolerance 10
+    round 10
+    example 0 15 50
+    question 0 15 50 runway 1300
+    question 0 15 60
+    panel Temperature (C)
+    reference 15
+    columns 15 35
+    0 650 750
+    3000 825 950
+    panel Obstacle (ft (above the runway))
+    reference 0
+    columns 0 50
+    600 600 1080
+    1000 1000 1800
+    """
+  expect key_of(file) == [
+    "1. 650 feet (ft) -> 1,170 feet (ft); accept 1,140 feet (ft) to 1,200 feet (ft); the tables give 1,170 feet (ft); runway 1,300 feet (ft): long enough",
+    "2. 650 feet (ft) -> off the chart at Obstacle; accept off the chart; the tables give no answer",
+  ]
+}

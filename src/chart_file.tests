@@ -22,6 +22,14 @@ test "a quantity needn't have a unit" {
   expect read_sheet(small_with("Roll (ft)", "Roll")).distance.show(1200) == "1,200"
 }
 
+test "a unit may have parentheses in it" {
+  file = small_with("Roll (ft)", "Roll (feet (ft))")
+    .replace("Weight (lb)", "Wind (kt (tailwind negative))")
+  sheet = read_sheet(file)
+  expect sheet.distance.show(650) == "650 feet (ft)"
+  expect sheet.tables[1].axis == Quantity { name: "Wind", unit: "kt (tailwind negative)" }
+}
+
 fn mistake_with(before: Str, after: Str) -> Text {
   _ = read_sheet(small_with(before, after)) catch e { return "{e.line_number}: {e.message}" }
   "accepted"
