@@ -75,6 +75,11 @@ columns     0    10    20
 Spaces or tabs separate the cells. Columns may rise or fall, and are drawn in the order given. The
 reference is one of them. Rows rise. A row or a column can be blank only at its ends.
 
+A name's unit is all that's inside the pair of parentheses that ends it, so that of `Roll (feet (ft))`
+is "feet (ft)". A name that doesn't end with a matched pair has no unit. Nothing more is guessed: the
+unit of `Roll (ft) (dry)` is "dry". A `#` begins a comment only at the start of a line, and after other
+words it isn't one, so `scale Roll (ft) # note` is one long name with no unit.
+
 ## Questions and the key
 
 Questions go in a table below the chart, with room for the answers. `--key` gives a line for each, in

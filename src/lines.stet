@@ -18,14 +18,25 @@ pub fn Line.phrase(self) -> Text {
   @values.join(" ")
 }
 
-// Reads a name, with its unit in parentheses if it has one.
+// Reads a name. Its unit is all that's inside the pair of parentheses that ends it, if one does.
 pub fn Line.quantity(self) -> Quantity {
   phrase = @phrase()
-  if phrase.cut_last('(') is (name, some(rest)) and rest.strip_suffix(")") is some(unit) {
-    return Quantity { name: name.trim(), unit: unit.trim() }
+  opening = last_pair_start(phrase) else return Quantity { name: phrase, unit: "" }
+  Quantity { name: phrase[..opening].trim(), unit: phrase[opening + 1..phrase.size - 1].trim() }
+}
+
+// If the text ends with a parenthesis that closes another, returns where that one is.
+fn last_pair_start(text: Str) -> Int? {
+  if not text.ends_with(")") { return none }
+
+  var depth = 0
+  for at, byte in reverse text.bytes {
+    if byte == ')' { depth += 1 }
+    if byte == '(' { depth -= 1 }
+    if depth == 0 { return at }
   }
 
-  Quantity { name: phrase, unit: "" }
+  none
 }
 
 pub fn Line.read_amount(self, word: Str) -> Amount {
