@@ -173,3 +173,28 @@ test "close curves that end early are seen to reach their last column" {
   // A break's round cap reaches 2.5 past its end, and then 5 more have to show.
   expect right_ends(svg, "break").filter(x => 351.0 - 7.5 < x < 351.0 + 7.5) == []
 }
+
+// Returns the lines of the notes, each with its type's size.
+fn notes_in(svg: Str) -> List<(Text, Text)> {
+  chart = svg.cut_text("<g class='questions'>").0
+  chart.lines().filter_map(line => {
+    parts =
+      (try line.strip_prefix("<text class='quiet' transform='translate(96 ")).split('\'').list()
+    (copy parts[5].trim_prefix(">").trim_suffix("</text>"), copy parts[2])
+  })
+}
+
+const conditions: List<Text> = [
+  "Flaps 10 degrees, full throttle before brake release, on a paved, level, dry runway.",
+  "Before takeoff from fields above 3,000 ft, lean the mixture to give the most RPM in a full throttle static runup.",
+  "For operation on a dry grass runway, increase the distances by 15% of the ground roll.",
+  "Where a distance has been left out, the climb after lift-off is less than 150 fpm at takeoff speed.",
+  "Use the short field technique that is given in section 4 of the handbook.",
+]
+
+test "a handbook's paragraph of conditions can be read" {
+  (long, short) = (conditions.join(" "), "An invented airplane, for simulator practice only")
+  lines = notes_in(svg_of("note {long}\nnote {short}\n{small}"))
+  expect lines.map(line => line.1) == ["13", "13", "13", "13", "13"]
+  expect lines[..4].map(line => line.0).join(" ") == long and lines[4].0 == short
+}
