@@ -609,6 +609,43 @@ def check_crowded_chart(seed):
     return len(picture.lines("break"))
 
 
+def check_notes(seed):
+    """Checks that all of each note can be read, and returns how many lines were added and shrunk."""
+    print("notes seed", seed)
+    rng = random.Random(seed)
+    tables = make_tables(rng, 3, 3)
+    example = [min(tables[0].rows), *(table.columns[table.reference] for table in tables)]
+    words, weights = ["a", "dry", "runway,", "RPM", "10°", "<&>", "x" * 130, "y" * 150, "z" * 400], [50] * 6 + [1] * 3
+    notes = [rng.choices(words, weights, k=rng.choice([1, 25, 35, 150])) for _ in range(rng.randint(1, 3))]
+
+    def page_with(notes):
+        more = [["question", *example], *(["note", *note] for note in notes)]
+        return run_program(tables, 25, example, more=more).stdout
+
+    page = page_with(notes)
+    picture = Picture(page)
+    check_words(picture)
+    check_page(picture)
+    room, lines = picture.edges[-1][1] - picture.edges[0][0], [w for w in picture.writings("quiet") if w.anchor == "start"]
+    assert lines[-1].y + 30 < picture.scale[3], "a note is over the chart"
+
+    def fits(words):
+        return estimated_width(lines[0]._replace(words=" ".join(words), size=13)) <= room
+
+    unread = iter(lines)
+    for rest in notes:
+        while rest:
+            line = next(unread)
+            shown = line.words.split()
+            assert shown == rest[:len(shown)], "a note has the wrong words"
+            assert (line.size == 13) if fits(shown) else (len(shown) == 1), "a note is shrunk"
+            assert shown == rest or not fits(rest[:len(shown) + 1]), "a note is broken too soon"
+            rest = rest[len(shown):]
+    assert next(unread, None) is None, "there's a line too many"
+    assert page == page_with([line.words] for line in lines), "the page doesn't make room for each line"
+    return Counter(added=len(lines) - len(notes), shrunk=sum(line.size < 13 for line in lines))
+
+
 def check_worksheet(page, plain, headings, rows):
     """Checks that the table is below an unchanged chart, and that each value is alone in its own cell."""
     chart = [(e.attrib, e.text) for e in page.elements[:-1] if e.get("class") != "paper"]
@@ -812,3 +849,5 @@ codes = Counter(check_rounding(seed) for seed in range(100))
 assert codes[0] >= 20 and codes[1] >= 20, f"too few rounded charts of one kind: {codes}"
 readings = sum(map(check_fine_chart, range(150)), Counter())
 assert min(readings["halfway"], readings["nearly"]) >= 200, f"too few readings of one kind: {readings}"
+lines = sum(map(check_notes, range(60)), Counter())
+assert min(lines["added"], lines["shrunk"]) >= 10, f"too few lines of one kind: {lines}"
