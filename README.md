@@ -75,6 +75,9 @@ columns     0    10    20
 Spaces or tabs separate the cells. Columns may rise or fall, and are drawn in the order given. The
 reference is one of them. Rows rise. A row or a column can be blank only at its ends.
 
+A note that's too wide goes on over more lines, broken at spaces, and the chart and the questions move
+down to make room. Only a single word that's wider than a whole line is set smaller.
+
 A name's unit is all that's inside the pair of parentheses that ends it, so that of `Roll (feet (ft))`
 is "feet (ft)". A name that doesn't end with a matched pair has no unit. Nothing more is guessed: the
 unit of `Roll (ft) (dry)` is "dry". A `#` begins a comment only at the start of a line, and after other
@@ -193,4 +196,4 @@ For 100 more charts with 20 questions each, it measures the table, and works the
 verdicts from the curves that are drawn and from the tables. For another 100 with a `round` line, it
 checks each distance that's written against exact fractions, and that the rest of the page and the
 summary are as they were. It checks the readings of 150 charts with small distances too, where many are
-halfway or nearly so.
+halfway or nearly so, and the lines of the notes on 60 pages.

@@ -10,6 +10,7 @@ import ./tables { Table }
 pub const side_margin = 96.0
 pub const title_baseline = 52.0
 pub const line_height = 19.0
+pub const note_size = 13.0
 
 // No other words come this near to a panel's top or bottom, so a curve there can have its label.
 pub const label_margin = 12.0
@@ -24,10 +25,38 @@ pub data Page { scale: Scale, top: F64, panel_width: F64, panel_count: Size }
 pub fn Page.new(chart: Chart) -> Page {
   Page {
     scale: chart.scale,
-    top: title_baseline + line_height * F64(chart.sheet.notes.size) + 48.0,
-    panel_width: max(min_plot_width / F64(chart.panels.size), min_panel_width),
+    top: title_baseline + line_height * F64(note_lines(chart).size) + 48.0,
+    panel_width: panel_width_for(chart),
     panel_count: chart.panels.size,
   }
+}
+
+fn panel_width_for(chart: Chart) -> F64 {
+  max(min_plot_width / F64(chart.panels.size), min_panel_width)
+}
+
+// Returns the notes, broken at spaces into lines that are no wider than the panels. A word that's
+// wider than that has a line to itself.
+pub fn note_lines(chart: Chart) -> List<Text> {
+  room = panel_width_for(chart) * F64(chart.panels.size)
+  var lines = List<Text>()
+  for note in chart.sheet.notes {
+    var line = ""
+    for word in note.words() {
+      if line.is_empty() {
+        line = word
+      } else if text_width("{line} {word}", note_size) <= room {
+        line.add(" {word}")
+      } else {
+        lines.push(line)
+        line = word
+      }
+    }
+
+    lines.push(line)
+  }
+
+  lines
 }
 
 // The left edge of this panel, which is also the right edge of the one before.

@@ -4,7 +4,10 @@ import ./amounts { multiples, round_step, show }
 import ./charts { Chart }
 import ./geometry { Spot }
 import ./labels
-import ./layout { Frame, Page, label_margin, line_height, side_margin, text_width, title_baseline }
+import ./layout {
+  Frame, Page, label_margin, line_height, note_lines, note_size, side_margin, text_width,
+  title_baseline,
+}
 import ./pencil
 import ./shapes { Lettering, circle, horizontal, pixels, polyline, rectangle, text, vertical }
 import ./wording
@@ -64,15 +67,15 @@ pub fn draw(chart: Chart, shows_example: Bool = true) -> Text {
 }
 
 fn heading(chart: Chart, page: Page) -> Html {
-  lettering = Lettering { size: 13.0, anchor: :start, max_width: page.right() - side_margin }
+  lettering = Lettering { size: note_size, anchor: :start, max_width: page.right() - side_margin }
   var at = Spot { x: side_margin, y: title_baseline }
   var parts: List<Html> = [
     text("strong", chart.sheet.title, at, Lettering { ..lettering, size: 26.0 }),
   ]
   at.y += 4.0
-  for note in chart.sheet.notes {
+  for line in note_lines(chart) {
     at.y += line_height
-    parts.push(text("quiet", note, at, lettering))
+    parts.push(text("quiet", line, at, lettering))
   }
 
   Html.join(parts)
