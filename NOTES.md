@@ -1,7 +1,10 @@
 # Notes
 
 ## Open questions
-None.
+- What should be written if a trace stays on the chart only thanks to its thousandths, as when exactly
+  500.0004 ft comes to curves that end at 500 ft? Exact arithmetic has no answer there, but the trace
+  mustn't run off. For now it follows the nearest curve, or for the tables' answer the nearest row,
+  and a runway is judged by that answer. At a correction's reference, it's carried on unchanged.
 
 ## Rules that always hold
 1. If a panel isn't flagged, I can read every tabulated point from its guide curves, and get the
@@ -64,11 +67,9 @@ None.
 - A negative distance is refused. So is one that's less than an earlier row's in the same column,
   even if every column falls and no curves would cross.
 - A number has at most three decimals and no commas, and is within a billion of zero.
-- The example's line is drawn to the thousandth, and so are the distances in a refusal. With a `round`
+- The example's line is traced to the thousandth, and so are the distances in a refusal. With a `round`
   line too, the line and its tag stay at the height that the curves lead to.
-- Whether a trace runs off, and whether the tables give an answer, go by thousandths. If the exact
-  distance is just beyond the curves or rows where the thousandths aren't, it follows the nearest one
-  that reaches the setting. At a correction's reference, it's carried on unchanged.
+- Whether a trace runs off, and whether the tables give an answer, go by thousandths.
 - A step that's so large that a reading is written as 0 is accepted, without a warning.
 - `--out` replaces an existing file, unless that's the chart file itself. That goes for the key too.
 - A careful student's readings are carried to the thousandth. They round only their last one.
