@@ -1,5 +1,5 @@
 import ./chart_file { read_sheet }
-import ./samples { lark, small, small_with, sparrow, wren }
+import ./samples { lark, out_of_reach, small, small_with, sparrow, wren }
 
 fn key_of(file: Str) -> List<Text> {
   write(Chart(read_sheet(file))).lines().map(line => copy line)
@@ -128,8 +128,7 @@ test "a runway isn't rounded, and isn't long enough until it covers the written 
 }
 
 test "the tables can have an answer where a flagged panel's curves have none" {
-  file = small_with("2000 800 1000 -", "1990 798 998 1000\n2000 800 1000 -")
-  expect key_of("question 1990 25 2000\n{file}")
+  expect key_of("question 1990 25 2000\n{out_of_reach()}")
     == ["1. off the chart at Temperature; accept off the chart; the tables give 999 ft"]
 }
 
@@ -305,6 +304,58 @@ test "a runway isn't long enough if the tables need less than a thousandth more"
   // They need 0.6744.
   expect key_of(in_kilometers(["slip 0", "question 440 15 runway 0.674"])) == [
     "1. 0.674 km; accept 0.674 km to 0.674 km; the tables give 0.674 km; runway 0.674 km: can't tell",
+  ]
+}
+
+// From 520 ft, the first panel leads to 500.0004 ft. These corrections come after it.
+fn just_past_500(lines: [Str], corrections: [Str]) -> Text {
+  """
+    title Edge
+    scale Roll (ft)
+    curves Altitude (ft)
+    tolerance 10
+    slip 0
+    round 0.001
+    {lines.join("\n")}
+    panel Temperature (C)
+    reference 0
+    columns 0 40
+    0 499.99 550
+    1000 500.01 600
+    {corrections.join("\n")}
+    """
+}
+
+test "a runway is judged by the nearest row, if a trace stays on only by its thousandths" {
+  file = just_past_500(
+    ["example 0 0 0", "question 520 0 50 runway 1000", "question 530 0 50 runway 2000"],
+    ["panel Obstacle (ft)\nreference 0\ncolumns 0 50\n400 400 800\n500 500 1000"],
+  )
+  expect key_of(file) == [
+    "1. 500 ft -> 1,000 ft; accept 1,000 ft to 1,000 ft; the tables give 1,000 ft; runway 1,000 ft: long enough",
+    "2. 500.001 ft -> off the chart at Obstacle; accept off the chart; the tables give no answer; runway 2,000 ft: can't tell",
+  ]
+}
+
+test "what's less than a thousandth is carried through a reference, and counts for the runway" {
+  file = just_past_500(
+    ["example 0 0 0 0", "question 520 0 0 50 runway 1000"],
+    [
+      "panel Headwind (kt)\nreference 0\ncolumns 0 20\n400 400 320\n500 500 400",
+      "panel Obstacle (ft)\nreference 0\ncolumns 0 50\n300 300 600\n600 600 1200",
+    ],
+  )
+  expect key_of(file) == [
+    "1. 500 ft -> 500 ft -> 1,000.001 ft; accept 1,000 ft to 1,000.001 ft; the tables give 1,000.001 ft; runway 1,000 ft: can't tell",
+  ]
+}
+
+test "a spreadsheet's file has a key, with no unit if words follow the scale's parentheses" {
+  questions = "question 0 0 2000 runway 9000\nquestion 500 25 1900 runway 730"
+  file = "# From a spreadsheet\n{questions}\n{small_with("Roll (ft)", "Roll (ft) # note")}\n"
+  expect key_of("\u{feff}" + file.replace(" ", "\t").replace("\n", "\r\n")) == [
+    "1. 500 -> 500; accept 495 to 510 or off the chart; the tables give 500; runway 9,000: can't tell",
+    "2. 800 -> 720; accept 710 to 730; the tables give 720; runway 730: long enough",
   ]
 }
 

@@ -2,7 +2,7 @@ import ./chart_file { read_sheet }
 import ./example { OffChart }
 import ./lines { Mistake }
 import ./readings { answer_from_tables }
-import ./samples { small, small_with, wren }
+import ./samples { out_of_reach, small, small_with, wren }
 
 fn small_example(conditions: Str) -> Chart {
   Chart(read_sheet(small_with("500 25 1900", conditions)))
@@ -56,11 +56,8 @@ test "there's no chart to trace if guides could pass on both sides of a blank" {
 }
 
 test "an example is refused where a flagged panel has no guides to follow" {
-  text = small_with("2000 800 1000 -", "1990 798 998 1000\n2000 800 1000 -")
-  expect Chart(read_sheet(text.replace("500 25", "1990 25"))) fails OffChart {
-    reason: :no_guides,
-    ..,
-  }
+  text = out_of_reach().replace("500 25", "1990 25")
+  expect Chart(read_sheet(text)) fails OffChart { reason: :no_guides, .. }
 }
 
 test "the Wren's chart answers a grid of examples within its tolerance of the tables" {

@@ -1,6 +1,8 @@
 // These tests run the real main on a simulated machine.
 import server/scenarios { CommandResult, read_file, run_command }
-import ./samples { kinked, lark, small, small_with, sparrow, trainer, trainer_in_wind }
+import ./samples {
+  kinked, lark, out_of_reach, small, small_with, sparrow, trainer, trainer_in_wind,
+}
 
 fn with_chart(text: Str, scene: fn()) {
   scenarios.run(main, autostart: false, files: [("in", text)], scene)
@@ -162,6 +164,19 @@ test "--solve refuses a question that runs off the chart" with scenarios {
   })
 }
 
+test "a question that only the tables reach is in the key, but can't be solved" with scenarios {
+  with_chart("question 1990 25 2000 runway 5000\n{out_of_reach()}", () => {
+    run = run_command("in --key")
+    expect run.exit_code == 1 and run.stderr.contains("the curves don't reach it")
+    expect run.stdout
+      == "1. off the chart at Temperature; accept off the chart; the tables give 999 ft; runway 5,000 ft: can't tell\n"
+
+    place = "from 1,990 ft to 25 C in the panel for Temperature"
+    reason = "there's no room for a guide curve that reaches it"
+    expect run_command("in --solve 1") == refusal("question 1 can't be traced {place}: {reason}")
+  })
+}
+
 test "--solve refuses a question that isn't there" with scenarios {
   number = each(0, 3, -1, Int.min_value())
   with_chart(two_questions(), () => {
@@ -196,7 +211,7 @@ test "--key is refused without questions" with scenarios {
 
 test "the key never replaces the tables" with scenarios {
   with_chart(two_questions(), () => {
-    expect run_command("in --key --out ./in") == CommandResult {
+    expect run_command("in --key --out {each("in", "./in")}") == CommandResult {
       exit_code: 3,
       stderr: "follow-the-line: the key would replace the tables\n",
     }
@@ -244,8 +259,12 @@ test "a step doesn't round the summary's lines about each panel" with scenarios 
 }
 
 test "a step doesn't round the message that refuses a question" with scenarios {
-  with_chart("round 100\n{two_questions()}", () => {
-    place = "from 658.333 ft to 1,500 lb in the panel for Weight"
+  (file, place) = each(
+    (two_questions(), "from 658.333 ft to 1,500 lb in the panel for Weight"),
+    ("question 500 4 1700\n{small}", "from 590 ft to 1,700 lb in the panel for Weight"),
+  )
+
+  with_chart("round 100\n{file}", () => {
     expect run_command("in --solve 1")
       == refusal("question 1 can't be traced {place}: the table has no data there")
   })

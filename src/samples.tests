@@ -32,6 +32,11 @@ pub fn small_with(before: Str, after: Str) -> Text {
 // The weight table jumps between two rows that are too close to have a curve each.
 pub fn kinked() -> Text { small_with("500 500 400", "500 500 400\n505 505 503") }
 
+// The row for 1,990 ft goes farther than the top row, but is too near it to have a curve.
+pub fn out_of_reach() -> Text {
+  small_with("2000 800 1000 -", "1990 798 998 1000\n2000 800 1000 -")
+}
+
 // Returns a chart file whose first panel has these rows, from line 9 on.
 pub fn trainer(example: Str, rows: [Str]) -> Text {
   names = "title Trainer\nscale Ground roll (ft)\ncurves Pressure altitude (ft)"
