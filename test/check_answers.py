@@ -1,0 +1,154 @@
+#!/usr/bin/env python3
+"""Checks the questions, the key and every written distance, for made-up charts, against an exact model."""
+import random
+import re
+from collections import Counter
+from fractions import Fraction
+
+from support.made_up import make_fine_tables, make_tables
+from support.model import exact_guides, read_family, work_range, work_readings, work_tables
+from support.program import run_program
+from support.svg import Picture
+from support.words import check_worksheet
+
+
+def distances_in(words):
+    return [Fraction(number.replace(",", "")) for number in re.findall(r"(\d[\d,.]*) ft", words)]
+
+
+def check_nearest(words, distances, step):
+    for written, distance in zip(distances_in(words), distances, strict=True):
+        assert written % step == 0 and -step < 2 * (written - distance) <= step, f"wrongly rounded: {words}"
+
+
+def check_answer(line, ends, can_run_off, by_tables, runway, step=1):
+    """Checks what a line of the key accepts, and its verdict, and returns which kind of line it is."""
+    _, accept, given, *verdict = line.split("; ")
+    written = distances_in(accept)
+    assert accept.endswith("off the chart") == can_run_off and bool(written) == bool(ends), "the wrong kind of answer"
+    words = "can't tell"
+    if ends:
+        # The program carries thousandths, and this doesn't round.
+        assert all(-0.01 < extra < step + 0.01 for extra in (ends[0] - written[0], written[1] - ends[1])), "the wrong range"
+        assert all(end % step == 0 for end in written), "the range isn't rounded"
+        if runway is not None and written[0] > runway:
+            words = "too short"
+        elif runway is not None and written[1] <= runway and not can_run_off:
+            if by_tables and max(by_tables + distances_in(given)) <= runway:
+                words = "long enough"
+    assert verdict == ([] if runway is None else [f"runway {runway:,} ft: {words}"]), "the wrong verdict"
+    return bool(ends), can_run_off, words
+
+
+def check_readings(page, answers, tables, example, questions, step):
+    """Checks each written reading against exact fractions, and lists those. The key's range has to hold
+    the last one on its line."""
+    picture, guides = Picture(page.stdout), []
+    for panel, table in enumerate(tables):
+        drawn = [Fraction(str(key)) for key in picture.guides(panel, table)]
+        guides.append({key: [read_family(table.rows, key, c) for c in range(len(table.columns))] for key in drawn})
+
+    def worked(key, settings):
+        return work_readings(guides, tables, key, map(Fraction, settings)), work_tables(tables, key, settings)
+
+    readings, by_tables = worked(example[0], example[1:])
+    written = picture.writings("pencil strong") + picture.writings("paper strong")
+    check_nearest(" ".join(writing.words for writing in written), readings + readings[-1:], step)
+    check_nearest(page.stderr.splitlines()[-1], readings + by_tables, step)
+    found = []
+    for line, (key, settings, _) in zip(answers.stdout.splitlines(), questions, strict=True):
+        (working, accept, given, *_), (readings, by_tables) = line.split("; "), worked(key, settings)
+        check_nearest(working, readings, step)
+        check_nearest(given, by_tables, step)
+        if len(readings) == len(tables):
+            least, greatest = distances_in(accept)
+            assert least <= distances_in(working)[-1] <= greatest, "the range leaves out its own reading"
+        found += readings
+    return found
+
+
+def check_questions(seed):
+    """Checks the table of questions, and the key against the curves that are drawn."""
+    print("questions seed", seed)
+    rng = random.Random(seed)
+    tables, slip = make_tables(rng, 2 + seed % 11, 2 + seed % 5), rng.choice([0, 10, 80, 400])
+    example = [min(tables[0].rows), *(table.columns[table.reference] for table in tables)]
+    more, questions, rows = [["slip", slip]], [], []
+    for number in range(1, 21):
+        key, runway = rng.randint(0, 9000), None if number % 5 == 0 else rng.randint(0, 3000)
+        settings = [rng.randint(min(table.columns), max(table.columns)) for table in tables]
+        more.append(["question", key, *settings, *([] if runway is None else ["runway", runway])])
+        questions.append((key, settings, runway))
+        ending = ["–", "", "–"] if runway is None else [f"{runway:,}", "", ""]
+        rows.append([f"{value:,}" for value in [number, key, *settings]] + ending)
+
+    curves, options = "Altitude" + " of the runway" * rng.choice([0, 6]), rng.choice([[], ["--blank"]])
+    plain = run_program(tables, 25, example, *options, curves=curves)
+    page = run_program(tables, 25, example, *options, curves=curves, more=more)
+    answers = run_program(tables, 25, example, "--key", curves=curves, more=more)
+    assert len({(run.returncode, run.stderr) for run in (plain, page, answers)}) == 1, "the summary changed"
+    picture = Picture(page.stdout)
+    headings = ["No.", f"{curves} (ft)", *["P"] * len(tables), "Runway (ft)", "Roll (ft)", "Runway long enough?"]
+    check_worksheet(picture, Picture(plain.stdout), headings, rows)
+
+    guides = [exact_guides(picture, panel, table) for panel, table in enumerate(tables)]
+    return [
+        check_answer(line, *work_range(guides, tables, key, settings, slip), work_tables(tables, key, settings), runway)
+        for line, (key, settings, runway) in zip(answers.stdout.splitlines(), questions, strict=True)
+    ]
+
+
+def check_rounding(seed):
+    """Checks that a step rounds each distance that's worked out, and changes nothing else."""
+    print("rounding seed", seed)
+    rng = random.Random(seed)
+    tables, slip = make_tables(rng, 2 + seed % 11, 2 + seed % 5), rng.choice([0, 10, 80, 400])
+    typed = rng.choice(["0.003", "0.5", "2.5", "7", "10", "25", "100", "5000"])
+    step, altitudes = Fraction(typed), tables[0].rows
+    example = [rng.randint(min(altitudes), max(altitudes)), *(table.columns[table.reference] for table in tables)]
+    questions = [
+        (rng.randint(0, 9000), [rng.randint(min(t.columns), max(t.columns)) for t in tables], rng.randint(0, 3000))
+        for _ in range(20)
+    ]
+    more = [["slip", slip], *(["question", key, *settings, "runway", runway] for key, settings, runway in questions)]
+    plain = run_program(tables, 25, example, more=more)
+    page = run_program(tables, 25, example, more=[*more, ["round", typed]])
+    answers = run_program(tables, 25, example, "--key", more=[*more, ["round", typed]])
+
+    def unworked(run):
+        lines = [line for line in run.stdout.splitlines() if not re.search("'(pencil|paper) strong'|>Write the", line)]
+        return run.returncode, lines, run.stderr.splitlines()[:-1]
+
+    assert unworked(page) == unworked(plain), "rounding changed the chart"
+    picture = Picture(page.stdout)
+    guides = [exact_guides(picture, panel, table) for panel, table in enumerate(tables)]
+    check_readings(page, answers, tables, example, questions, step)
+    for line, (key, settings, runway) in zip(answers.stdout.splitlines(), questions, strict=True):
+        by_tables = work_tables(tables, key, settings)
+        check_answer(line, *work_range(guides, tables, key, settings, slip), by_tables, runway, step)
+    return page.returncode
+
+
+def check_fine_chart(seed):
+    """Returns how many readings are just halfway, and how many are within half a thousandth of that."""
+    print("fine seed", seed)
+    rng = random.Random(seed)
+    tables, typed = make_fine_tables(rng), rng.choice([None, "0.001", "0.002", "0.003", "0.01"])
+    asked = [
+        (rng.randrange(0, 3001, 50), [rng.randint(min(t.columns), max(t.columns)) for t in tables], None)
+        for _ in range(40)
+    ]
+    example, step = [asked[0][0], *asked[0][1]], Fraction(typed or "0.001")
+    more = [["slip", rng.choice([0, 0, 0.001])], *(["question", key, *settings] for key, settings, _ in asked)]
+    more += [["round", typed]] if typed else []
+    page, answers = (run_program(tables, 0.02, example, *options, more=more) for options in ([], ["--key"]))
+    gaps = [abs(reading % step - step / 2) for reading in check_readings(page, answers, tables, example, asked, step)]
+    return Counter(halfway=gaps.count(0), nearly=sum(0 < gap < Fraction("0.0005") for gap in gaps))
+
+
+answers = Counter(kind for seed in range(100) for kind in check_questions(seed))
+assert len(answers) == 6 and min(answers.values()) >= 10, f"too few answers of one kind: {answers}"
+codes = Counter(check_rounding(seed) for seed in range(100))
+assert codes[0] >= 20 and codes[1] >= 20, f"too few rounded charts of one kind: {codes}"
+readings = sum(map(check_fine_chart, range(150)), Counter())
+assert min(readings["halfway"], readings["nearly"]) >= 200, f"too few readings of one kind: {readings}"
