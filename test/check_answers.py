@@ -5,9 +5,9 @@ import re
 from collections import Counter
 from fractions import Fraction
 
-from support.made_up import make_fine_tables, make_tables
-from support.model import exact_guides, read_family, work_range, work_readings, work_tables
-from support.program import run_program
+from support.made_up import make_fine_tables, make_question, make_tables, references
+from support.model import exact_guides, work_range, work_readings, work_tables
+from support.program import question_line, run_program
 from support.svg import Picture
 from support.words import check_worksheet
 
@@ -21,8 +21,17 @@ def check_nearest(words, distances, step):
         assert written % step == 0 and -step < 2 * (written - distance) <= step, f"wrongly rounded: {words}"
 
 
-def check_answer(line, ends, can_run_off, by_tables, runway, step=1):
+def check_tables_answer(words, answer, step):
+    if answer is None:
+        assert words == "the tables give no answer", "the tables have no answer to give"
+    else:
+        check_nearest(words, [answer], step)
+
+
+def check_answer(line, guides, tables, question, slip, step=1):
     """Checks what a line of the key accepts, and its verdict, and returns which kind of line it is."""
+    altitude, settings, runway = question
+    ends, can_run_off = work_range(guides, tables, altitude, settings, slip)
     _, accept, given, *verdict = line.split("; ")
     written = distances_in(accept)
     assert accept.endswith("off the chart") == can_run_off and bool(written) == bool(ends), "the wrong kind of answer"
@@ -34,7 +43,8 @@ def check_answer(line, ends, can_run_off, by_tables, runway, step=1):
         if runway is not None and written[0] > runway:
             words = "too short"
         elif runway is not None and written[1] <= runway and not can_run_off:
-            if by_tables and max(by_tables + distances_in(given)) <= runway:
+            needed = work_tables(tables, altitude, settings)
+            if needed is not None and max([needed, *distances_in(given)]) <= runway:
                 words = "long enough"
     assert verdict == ([] if runway is None else [f"runway {runway:,} ft: {words}"]), "the wrong verdict"
     return bool(ends), can_run_off, words
@@ -43,23 +53,21 @@ def check_answer(line, ends, can_run_off, by_tables, runway, step=1):
 def check_readings(page, answers, tables, example, questions, step):
     """Checks each written reading against exact fractions, and lists those. The key's range has to hold
     the last one on its line."""
-    picture, guides = Picture(page.stdout), []
-    for panel, table in enumerate(tables):
-        drawn = [Fraction(str(key)) for key in picture.guides(panel, table)]
-        guides.append({key: [read_family(table.rows, key, c) for c in range(len(table.columns))] for key in drawn})
-
-    def worked(key, settings):
-        return work_readings(guides, tables, key, map(Fraction, settings)), work_tables(tables, key, settings)
-
-    readings, by_tables = worked(example[0], example[1:])
+    picture = Picture(page.stdout)
+    guides = exact_guides(picture, tables)
+    readings = work_readings(guides, tables, example[0], example[1:])
     written = picture.writings("pencil strong") + picture.writings("paper strong")
     check_nearest(" ".join(writing.words for writing in written), readings + readings[-1:], step)
-    check_nearest(page.stderr.splitlines()[-1], readings + by_tables, step)
+    working, given = page.stderr.splitlines()[-1].removesuffix(")").split(" (")
+    check_nearest(working, readings, step)
+    check_tables_answer(given, work_tables(tables, example[0], example[1:]), step)
+
     found = []
-    for line, (key, settings, _) in zip(answers.stdout.splitlines(), questions, strict=True):
-        (working, accept, given, *_), (readings, by_tables) = line.split("; "), worked(key, settings)
+    for line, (altitude, settings, _) in zip(answers.stdout.splitlines(), questions, strict=True):
+        working, accept, given, *_ = line.split("; ")
+        readings = work_readings(guides, tables, altitude, settings)
         check_nearest(working, readings, step)
-        check_nearest(given, by_tables, step)
+        check_tables_answer(given, work_tables(tables, altitude, settings), step)
         if len(readings) == len(tables):
             least, greatest = distances_in(accept)
             assert least <= distances_in(working)[-1] <= greatest, "the range leaves out its own reading"
@@ -72,15 +80,12 @@ def check_questions(seed):
     print("questions seed", seed)
     rng = random.Random(seed)
     tables, slip = make_tables(rng, 2 + seed % 11, 2 + seed % 5), rng.choice([0, 10, 80, 400])
-    example = [min(tables[0].rows), *(table.columns[table.reference] for table in tables)]
-    more, questions, rows = [["slip", slip]], [], []
-    for number in range(1, 21):
-        key, runway = rng.randint(0, 9000), None if number % 5 == 0 else rng.randint(0, 3000)
-        settings = [rng.randint(min(table.columns), max(table.columns)) for table in tables]
-        more.append(["question", key, *settings, *([] if runway is None else ["runway", runway])])
-        questions.append((key, settings, runway))
+    example = [min(tables[0].rows), *references(tables)]
+    questions = [make_question(rng, tables, has_runway=number % 5 != 0) for number in range(1, 21)]
+    more, rows = [["slip", slip], *map(question_line, questions)], []
+    for number, (altitude, settings, runway) in enumerate(questions, 1):
         ending = ["–", "", "–"] if runway is None else [f"{runway:,}", "", ""]
-        rows.append([f"{value:,}" for value in [number, key, *settings]] + ending)
+        rows.append([f"{value:,}" for value in [number, altitude, *settings]] + ending)
 
     curves, options = "Altitude" + " of the runway" * rng.choice([0, 6]), rng.choice([[], ["--blank"]])
     plain = run_program(tables, 25, example, *options, curves=curves)
@@ -91,10 +96,10 @@ def check_questions(seed):
     headings = ["No.", f"{curves} (ft)", *["P"] * len(tables), "Runway (ft)", "Roll (ft)", "Runway long enough?"]
     check_worksheet(picture, Picture(plain.stdout), headings, rows)
 
-    guides = [exact_guides(picture, panel, table) for panel, table in enumerate(tables)]
+    guides = exact_guides(picture, tables)
     return [
-        check_answer(line, *work_range(guides, tables, key, settings, slip), work_tables(tables, key, settings), runway)
-        for line, (key, settings, runway) in zip(answers.stdout.splitlines(), questions, strict=True)
+        check_answer(line, guides, tables, question, slip)
+        for line, question in zip(answers.stdout.splitlines(), questions, strict=True)
     ]
 
 
@@ -105,12 +110,9 @@ def check_rounding(seed):
     tables, slip = make_tables(rng, 2 + seed % 11, 2 + seed % 5), rng.choice([0, 10, 80, 400])
     typed = rng.choice(["0.003", "0.5", "2.5", "7", "10", "25", "100", "5000"])
     step, altitudes = Fraction(typed), tables[0].rows
-    example = [rng.randint(min(altitudes), max(altitudes)), *(table.columns[table.reference] for table in tables)]
-    questions = [
-        (rng.randint(0, 9000), [rng.randint(min(t.columns), max(t.columns)) for t in tables], rng.randint(0, 3000))
-        for _ in range(20)
-    ]
-    more = [["slip", slip], *(["question", key, *settings, "runway", runway] for key, settings, runway in questions)]
+    example = [rng.randint(min(altitudes), max(altitudes)), *references(tables)]
+    questions = [make_question(rng, tables) for _ in range(20)]
+    more = [["slip", slip], *map(question_line, questions)]
     plain = run_program(tables, 25, example, more=more)
     page = run_program(tables, 25, example, more=[*more, ["round", typed]])
     answers = run_program(tables, 25, example, "--key", more=[*more, ["round", typed]])
@@ -120,12 +122,10 @@ def check_rounding(seed):
         return run.returncode, lines, run.stderr.splitlines()[:-1]
 
     assert unworked(page) == unworked(plain), "rounding changed the chart"
-    picture = Picture(page.stdout)
-    guides = [exact_guides(picture, panel, table) for panel, table in enumerate(tables)]
     check_readings(page, answers, tables, example, questions, step)
-    for line, (key, settings, runway) in zip(answers.stdout.splitlines(), questions, strict=True):
-        by_tables = work_tables(tables, key, settings)
-        check_answer(line, *work_range(guides, tables, key, settings, slip), by_tables, runway, step)
+    guides = exact_guides(Picture(page.stdout), tables)
+    for line, question in zip(answers.stdout.splitlines(), questions, strict=True):
+        check_answer(line, guides, tables, question, slip, step)
     return page.returncode
 
 
@@ -134,12 +134,9 @@ def check_fine_chart(seed):
     print("fine seed", seed)
     rng = random.Random(seed)
     tables, typed = make_fine_tables(rng), rng.choice([None, "0.001", "0.002", "0.003", "0.01"])
-    asked = [
-        (rng.randrange(0, 3001, 50), [rng.randint(min(t.columns), max(t.columns)) for t in tables], None)
-        for _ in range(40)
-    ]
-    example, step = [asked[0][0], *asked[0][1]], Fraction(typed or "0.001")
-    more = [["slip", rng.choice([0, 0, 0.001])], *(["question", key, *settings] for key, settings, _ in asked)]
+    asked = [make_question(rng, tables, range(0, 3001, 50), has_runway=False) for _ in range(40)]
+    example, step = [asked[0].altitude, *asked[0].settings], Fraction(typed or "0.001")
+    more = [["slip", rng.choice([0, 0, 0.001])], *map(question_line, asked)]
     more += [["round", typed]] if typed else []
     page, answers = (run_program(tables, 0.02, example, *options, more=more) for options in ([], ["--key"]))
     gaps = [abs(reading % step - step / 2) for reading in check_readings(page, answers, tables, example, asked, step)]

@@ -8,10 +8,11 @@ import math
 import random
 import re
 from collections import Counter
+from fractions import Fraction
 
 from support.geometry import RULER, are_near, between, first_part, gap_between
-from support.made_up import Table, make_cramped_table, make_crowded_table, make_tables
-from support.model import exact_guides, find_misses, read_family, work_example
+from support.made_up import Table, make_cramped_table, make_crowded_table, make_settings, make_tables, references
+from support.model import exact_guides, find_misses, read_family, work_line
 from support.program import run_program
 from support.svg import DIGIT_HEIGHT, DIGIT_WIDTH, Picture, estimated_width, midline, outline
 from support.words import check_page, check_words
@@ -146,25 +147,24 @@ def check_guides(picture, panel, table, tolerance):
         assert worst < allowed + RULER, "a bad panel isn't flagged"
 
 
-def check_spacing(picture, panel, table, tolerance):
+def check_spacing(picture, guides, table, misses):
     """Checks that curves are 1/50 of the scale apart, and that only this keeps one from a missed row."""
-    guides = exact_guides(picture, panel, table)
     assert (min(guides), max(guides)) == (min(table.rows), max(table.rows)), "an end row isn't drawn"
     low, _, high, _ = picture.scale
-    least_gap = (high - low) / 50
+    least_gap = Fraction(high - low) / 50
     starts = [round(cells[table.reference], 3) for cells in guides.values()]
     gaps = [round(upper - lower, 3) for lower, upper in zip(starts, starts[1:])]
     assert len(guides) == 2 or all(gap >= least_gap for gap in gaps), "two curves are too close"
-    for key, _ in find_misses(guides, table, tolerance):
+    for key, _ in misses:
         room = min(abs(table.rows[key][table.reference] - start) for start in starts)
         assert room < least_gap, "a missed row has room for a curve"
 
 
-def check_rings(picture, tables, tolerance):
+def check_rings(picture, tables, misses):
     missed = [
         (picture.x(panel, table, table.columns[column]), picture.y(table.rows[key][column]))
         for panel, table in enumerate(tables)
-        for key, column in find_misses(exact_guides(picture, panel, table), table, tolerance)
+        for key, column in misses[panel]
     ]
     assert are_near(picture.circles("miss"), missed), "the rings aren't on just the missed points"
 
@@ -225,12 +225,14 @@ def check_panels(run, tables, tolerance, is_cramped=False):
     check_page(picture)
     check_breaks(picture)
     check_ink(picture)
-    check_rings(picture, tables, tolerance)
+    guides = exact_guides(picture, tables)
+    misses = [find_misses(family, table, tolerance) for family, table in zip(guides, tables)]
+    check_rings(picture, tables, misses)
     for panel, table in enumerate(tables):
         check_axis(picture, panel, table)
         check_labels(picture, panel, is_cramped)
         check_guides(picture, panel, table, tolerance)
-        check_spacing(picture, panel, table, tolerance)
+        check_spacing(picture, guides[panel], table, misses[panel])
     return picture
 
 
@@ -254,18 +256,19 @@ def check_chart(seed, row_count, column_count):
 
     # Blanks put some examples beyond the data. One at every reference line is always inside it.
     key = rng.randint(min(tables[0].rows), max(tables[0].rows))
-    settings = asked = [rng.randint(min(table.columns), max(table.columns)) for table in tables]
+    settings = asked = make_settings(rng, tables)
     run = run_program(tables, tolerance, [key, *settings])
     first_code = run.returncode
     if "the example can't be traced" in run.stderr:
-        settings = [table.columns[table.reference] for table in tables]
+        settings = references(tables)
         run = run_program(tables, tolerance, [key, *settings])
 
     picture = check_panels(run, tables, tolerance)
     blank = check_panels(run_program(tables, tolerance, [key, *settings], "--blank"), tables, tolerance)
     check_blank(blank, picture)
-    assert (first_code == 2) == (work_example(picture, tables, key, asked) is None), "wrongly refused or traced"
-    check_captions(picture, key, settings, work_example(picture, tables, key, settings))
+    guides = exact_guides(picture, tables)
+    assert (first_code == 2) == (work_line(guides, tables, key, asked) is None), "wrongly refused or traced"
+    check_captions(picture, key, settings, work_line(guides, tables, key, settings))
     for panel, table in enumerate(tables):
         key = check_example(picture, panel, table, key, settings[panel])
     return first_code
@@ -275,7 +278,7 @@ def check_cramped_chart(seed):
     print("cramped seed", seed)
     rng = random.Random(seed)
     tables = [make_cramped_table(rng) for _ in range(rng.randint(1, 4))]
-    example = [rng.randint(400, 1000), *(table.columns[table.reference] for table in tables)]
+    example = [rng.randint(400, 1000), *references(tables)]
     options = rng.choice([[], ["--blank"]])
     curves = rng.choice(["Altitude", "Altitude of the runway", "Altitude " + "of the runway " * 4 + "in use"])
     title = " ".join(rng.choices(["TAKEOFF", "GROUND", "MAXIMUM", "POWER", "roll"], k=rng.randint(1, 20)))
@@ -291,7 +294,7 @@ def check_crowded_chart(seed):
     print("crowded seed", seed)
     rng = random.Random(seed)
     tables = [make_crowded_table(rng), Table([0, 20], 0, {200: [200, 200], 1200: [1200, 960]})]
-    example = [0, *(table.columns[table.reference] for table in tables)]
+    example = [0, *references(tables)]
     picture = Picture(run_program(tables, 10, example, *rng.choice([[], ["--blank"]])).stdout)
     check_breaks(picture)
     return len(picture.lines("break"))
@@ -302,7 +305,7 @@ def check_notes(seed):
     print("notes seed", seed)
     rng = random.Random(seed)
     tables = make_tables(rng, 3, 3)
-    example = [min(tables[0].rows), *(table.columns[table.reference] for table in tables)]
+    example = [min(tables[0].rows), *references(tables)]
     words, weights = ["a", "dry", "runway,", "RPM", "10°", "<&>", "x" * 130, "y" * 150, "z" * 400], [50] * 6 + [1] * 3
     notes = [rng.choices(words, weights, k=rng.choice([1, 25, 35, 150])) for _ in range(rng.randint(1, 3))]
 

@@ -3,6 +3,7 @@ from collections import namedtuple
 from fractions import Fraction
 
 Table = namedtuple("Table", "columns reference rows")  # rows maps a key to its cells.
+Question = namedtuple("Question", "altitude settings runway")  # runway may be None.
 
 
 def make_spans(rng, row_count, column_count, reference, chance):
@@ -81,3 +82,18 @@ def make_fine_tables(rng):
         rows = {key: [grain * round(start * f / grain) for f in factors] for key, start in zip(keys, starts)}
         tables.append(Table(columns, reference, rows))
     return tables
+
+
+def make_question(rng, tables, altitudes=range(9001), has_runway=True):
+    """Makes a question with settings on every panel's axis. It may still leave the data."""
+    altitude = rng.choice(altitudes)
+    runway = rng.randint(0, 3000) if has_runway else None
+    return Question(altitude, make_settings(rng, tables), runway)
+
+
+def make_settings(rng, tables):
+    return [rng.randint(min(table.columns), max(table.columns)) for table in tables]
+
+
+def references(tables):
+    return [table.columns[table.reference] for table in tables]

@@ -16,19 +16,24 @@ def read_family(family, key, column):
 
 
 def follow(family, table, key, setting):
-    """Follows a family from the reference line to a setting. Gives None if it doesn't go there."""
-    line = {at: [read_family(family, key, column)] for column, at in enumerate(table.columns)}
-    return read_family(line, setting, 0)
+    """Follows a family exactly, from the reference line to a setting. Gives None if it doesn't go there."""
+    line = {at: [read_family(family, Fraction(key), column)] for column, at in enumerate(table.columns)}
+    return read_family(line, Fraction(setting), 0)
 
 
-def exact_guides(picture, panel, table):
-    """Gives the curves that are drawn, with the tables' distances in place of measured heights."""
-    columns = range(len(table.columns))
-    return {key: [read_family(table.rows, key, c) for c in columns] for key in picture.guides(panel, table)}
+def exact_guides(picture, tables):
+    """Lists each panel's drawn curves, with the table's distances in place of measured heights."""
+    families = []
+    for panel, table in enumerate(tables):
+        keys = [Fraction(str(key)) for key in picture.guides(panel, table)]
+        families.append({key: [read_family(table.rows, key, c) for c in range(len(table.columns))] for key in keys})
+    return families
 
 
 def find_misses(guides, table, tolerance):
     """Lists the tabulated points that can't be read well enough, each as its key and column."""
+    # An error counts only to the thousandth, and fractions are too slow for the largest table.
+    guides = {float(key): [None if cell is None else float(cell) for cell in cells] for key, cells in guides.items()}
     misses = []
     for key, cells in table.rows.items():
         for column, cell in enumerate(cells):
@@ -38,20 +43,23 @@ def find_misses(guides, table, tolerance):
     return misses
 
 
-def work_example(picture, tables, key, settings):
-    """Lists the distance that leaves each panel. Gives None if the data or the curves run out."""
-    readings = []
-    for panel, (table, setting) in enumerate(zip(tables, settings)):
-        reading = follow(exact_guides(picture, panel, table), table, key, setting)
-        if reading is None or follow(table.rows, table, key, setting) is None:
+def work_line(guides, tables, key, settings):
+    """Lists the distance at which the drawn line leaves each panel. Gives None if the data or the curves
+    run out. Unlike work_readings, it carries only thousandths, since those decide where the line is
+    drawn and whether an example is refused."""
+    distances = []
+    for family, table, setting in zip(guides, tables, settings):
+        distance = follow(family, table, key, setting)
+        if distance is None or follow(table.rows, table, key, setting) is None:
             return None
-        key = round(reading, 3)
-        readings.append(key)
-    return readings
+        key = round(distance, 3)
+        distances.append(key)
+    return distances
 
 
 def work_readings(families, tables, key, settings):
-    """Lists the distance that leaves each panel, as far as these curves go."""
+    """Lists the exact distance that leaves each panel, as far as these curves go. What's written is
+    rounded from these."""
     readings = []
     for family, table, setting in zip(families, tables, settings):
         key = follow(family, table, key, setting)
@@ -62,9 +70,9 @@ def work_readings(families, tables, key, settings):
 
 
 def work_tables(tables, key, settings):
-    """Lists the tables' exact answer, if they have one."""
-    readings = work_readings([table.rows for table in tables], tables, Fraction(key), map(Fraction, settings))
-    return readings[len(tables) - 1:]
+    """Gives the tables' exact answer, or None if they have none."""
+    readings = work_readings([table.rows for table in tables], tables, key, settings)
+    return readings[-1] if len(readings) == len(tables) else None
 
 
 def work_range(guides, tables, key, settings, slip):

@@ -8,6 +8,11 @@ def as_typed(word):
     return "-" if word is None else f"{float(word):.3f}" if isinstance(word, Fraction) else word
 
 
+def question_line(question):
+    runway = [] if question.runway is None else ["runway", question.runway]
+    return ["question", question.altitude, *question.settings, *runway]
+
+
 def run_program(tables, tolerance, example, *options, title="T", curves="Altitude", more=()):
     lines = [["title", title], ["scale Roll (ft)"], ["curves", curves, "(ft)"]]
     lines += [["tolerance", tolerance], ["example", *example], *more]
