@@ -5,6 +5,7 @@ import re
 from collections import Counter
 from fractions import Fraction
 
+from support.kinds import check_each, require_at_least
 from support.made_up import make_fine_tables, make_question, make_tables, references
 from support.model import exact_guides, work_range, work_readings, work_tables
 from support.program import question_line, run_program
@@ -47,7 +48,8 @@ def check_answer(line, guides, tables, question, slip, step=1):
             if needed is not None and max([needed, *distances_in(given)]) <= runway:
                 words = "long enough"
     assert verdict == ([] if runway is None else [f"runway {runway:,} ft: {words}"]), "the wrong verdict"
-    return bool(ends), can_run_off, words
+    finishers = "none" if not ends else "some" if can_run_off else "all"
+    return f"{finishers} finish: {words}"
 
 
 def check_readings(page, answers, tables, example, questions, step):
@@ -97,10 +99,10 @@ def check_questions(seed):
     check_worksheet(picture, Picture(plain.stdout), headings, rows)
 
     guides = exact_guides(picture, tables)
-    return [
+    return Counter(
         check_answer(line, guides, tables, question, slip)
         for line, question in zip(answers.stdout.splitlines(), questions, strict=True)
-    ]
+    )
 
 
 def check_rounding(seed):
@@ -126,11 +128,11 @@ def check_rounding(seed):
     guides = exact_guides(Picture(page.stdout), tables)
     for line, question in zip(answers.stdout.splitlines(), questions, strict=True):
         check_answer(line, guides, tables, question, slip, step)
-    return page.returncode
+    return Counter([f"exit code {page.returncode}"])
 
 
 def check_fine_chart(seed):
-    """Returns how many readings are just halfway, and how many are within half a thousandth of that."""
+    """Checks small readings, many of which are just halfway or within half a thousandth of that."""
     print("fine seed", seed)
     rng = random.Random(seed)
     tables, typed = make_fine_tables(rng), rng.choice([None, "0.001", "0.002", "0.003", "0.01"])
@@ -140,12 +142,29 @@ def check_fine_chart(seed):
     more += [["round", typed]] if typed else []
     page, answers = (run_program(tables, 0.02, example, *options, more=more) for options in ([], ["--key"]))
     gaps = [abs(reading % step - step / 2) for reading in check_readings(page, answers, tables, example, asked, step)]
-    return Counter(halfway=gaps.count(0), nearly=sum(0 < gap < Fraction("0.0005") for gap in gaps))
+    return Counter({"halfway": gaps.count(0), "nearly halfway": sum(0 < gap < Fraction("0.0005") for gap in gaps)})
 
 
-answers = Counter(kind for seed in range(100) for kind in check_questions(seed))
-assert len(answers) == 6 and min(answers.values()) >= 10, f"too few answers of one kind: {answers}"
-codes = Counter(check_rounding(seed) for seed in range(100))
-assert codes[0] >= 20 and codes[1] >= 20, f"too few rounded charts of one kind: {codes}"
-readings = sum(map(check_fine_chart, range(150)), Counter())
-assert min(readings["halfway"], readings["nearly"]) >= 200, f"too few readings of one kind: {readings}"
+def test_questions():
+    counts = check_each(check_questions, range(100))
+    kinds = {
+        "all finish: long enough", "all finish: too short", "all finish: can't tell",
+        "some finish: too short", "some finish: can't tell",
+        "none finish: can't tell",
+    }
+    assert set(counts) <= kinds, f"an answer of a kind that there shouldn't be: {counts}"
+    require_at_least(10, counts, *kinds)
+
+
+def test_rounding():
+    require_at_least(20, check_each(check_rounding, range(100)), "exit code 0", "exit code 1")
+
+
+def test_fine_readings():
+    require_at_least(200, check_each(check_fine_chart, range(150)), "halfway", "nearly halfway")
+
+
+if __name__ == "__main__":
+    test_questions()
+    test_rounding()
+    test_fine_readings()

@@ -11,13 +11,12 @@ from collections import Counter
 from fractions import Fraction
 
 from support.geometry import RULER, are_near, between, first_part, gap_between
+from support.kinds import check_each, require_at_least
 from support.made_up import Table, make_cramped_table, make_crowded_table, make_settings, make_tables, references
 from support.model import exact_guides, find_misses, read_family, work_line
 from support.program import run_program
 from support.svg import DIGIT_HEIGHT, DIGIT_WIDTH, Picture, estimated_width, midline, outline
 from support.words import check_page, check_words
-
-kinds = Counter()  # How many of the measured panels have each kind of curve or flag.
 
 
 def check_scales(picture):
@@ -121,7 +120,8 @@ def check_ink(picture):
 
 
 def check_guides(picture, panel, table, tolerance):
-    guides = picture.guides(panel, table)
+    """Checks a panel's curves and its flag against its table, and counts the kinds of each."""
+    guides, kinds = picture.guides(panel, table), Counter()
     kinds["a short first curve"] += None in guides[min(guides)]
     kinds["a short last curve"] += None in guides[max(guides)]
     kinds["a short curve between others"] += any(None in guides[key] for key in sorted(guides)[1:-1])
@@ -145,6 +145,7 @@ def check_guides(picture, panel, table, tolerance):
         kinds["a flag for a reading that's off"] += worst < math.inf
     else:
         assert worst < allowed + RULER, "a bad panel isn't flagged"
+    return kinds
 
 
 def check_spacing(picture, guides, table, misses):
@@ -215,11 +216,15 @@ def check_captions(picture, key, settings, readings):
     assert abs(answer.y - answer.size * DIGIT_HEIGHT / 2 - tag) < 2 and answer.x > picture.edges[-1][1]
 
 
-def check_panels(run, tables, tolerance, is_cramped=False):
-    """Checks all that a student needs, which has to be right with or without the example."""
+def picture_from(run):
     assert run.stdout, run.stderr
     picture = Picture(run.stdout)
-    assert run.returncode == (1 if picture.all("flagged") else 0)
+    assert run.returncode == (1 if picture.all("flagged") else 0), "the exit code doesn't match the flags"
+    return picture
+
+
+def check_panels(picture, tables, tolerance, is_cramped=False):
+    """Checks all that a student needs, which has to be right with or without the example."""
     check_scales(picture)
     check_words(picture)
     check_page(picture)
@@ -228,12 +233,13 @@ def check_panels(run, tables, tolerance, is_cramped=False):
     guides = exact_guides(picture, tables)
     misses = [find_misses(family, table, tolerance) for family, table in zip(guides, tables)]
     check_rings(picture, tables, misses)
+    kinds = Counter()
     for panel, table in enumerate(tables):
         check_axis(picture, panel, table)
         check_labels(picture, panel, is_cramped)
-        check_guides(picture, panel, table, tolerance)
+        kinds += check_guides(picture, panel, table, tolerance)
         check_spacing(picture, guides[panel], table, misses[panel])
-    return picture
+    return kinds
 
 
 def check_blank(blank, worked):
@@ -249,7 +255,7 @@ def check_blank(blank, worked):
 
 
 def check_chart(seed, row_count, column_count):
-    """Returns the program's exit code."""
+    """Checks a whole page, with and without its example."""
     print("seed", seed)
     rng = random.Random(seed)
     tables, tolerance = make_tables(rng, row_count, column_count), rng.choice([1, 5, 25])
@@ -263,15 +269,16 @@ def check_chart(seed, row_count, column_count):
         settings = references(tables)
         run = run_program(tables, tolerance, [key, *settings])
 
-    picture = check_panels(run, tables, tolerance)
-    blank = check_panels(run_program(tables, tolerance, [key, *settings], "--blank"), tables, tolerance)
+    picture = picture_from(run)
+    blank = picture_from(run_program(tables, tolerance, [key, *settings], "--blank"))
+    kinds = check_panels(picture, tables, tolerance) + check_panels(blank, tables, tolerance)
     check_blank(blank, picture)
     guides = exact_guides(picture, tables)
     assert (first_code == 2) == (work_line(guides, tables, key, asked) is None), "wrongly refused or traced"
     check_captions(picture, key, settings, work_line(guides, tables, key, settings))
     for panel, table in enumerate(tables):
         key = check_example(picture, panel, table, key, settings[panel])
-    return first_code
+    return kinds + Counter([f"exit code {first_code}"])
 
 
 def check_cramped_chart(seed):
@@ -282,26 +289,25 @@ def check_cramped_chart(seed):
     options = rng.choice([[], ["--blank"]])
     curves = rng.choice(["Altitude", "Altitude of the runway", "Altitude " + "of the runway " * 4 + "in use"])
     title = " ".join(rng.choices(["TAKEOFF", "GROUND", "MAXIMUM", "POWER", "roll"], k=rng.randint(1, 20)))
-    run = run_program(tables, 5, example, *options, title=title, curves=curves)
-    picture = check_panels(run, tables, 5, is_cramped=True)
+    picture = picture_from(run_program(tables, 5, example, *options, title=title, curves=curves))
     left, right = picture.edges[0]
     writings = picture.writings("label") + picture.writings("quiet")
     assert any(curves in w.words and left < w.x < right for w in writings), "the curves have no name"
+    return check_panels(picture, tables, 5, is_cramped=True)
 
 
 def check_crowded_chart(seed):
-    """Returns how many breaks there are."""
     print("crowded seed", seed)
     rng = random.Random(seed)
     tables = [make_crowded_table(rng), Table([0, 20], 0, {200: [200, 200], 1200: [1200, 960]})]
     example = [0, *references(tables)]
     picture = Picture(run_program(tables, 10, example, *rng.choice([[], ["--blank"]])).stdout)
     check_breaks(picture)
-    return len(picture.lines("break"))
+    return Counter({"a break": len(picture.lines("break"))})
 
 
 def check_notes(seed):
-    """Checks that all of each note can be read, and returns how many lines were added and shrunk."""
+    """Checks that all of each note can be read."""
     print("notes seed", seed)
     rng = random.Random(seed)
     tables = make_tables(rng, 3, 3)
@@ -334,18 +340,34 @@ def check_notes(seed):
             rest = rest[len(shown):]
     assert next(unread, None) is None, "there's a line too many"
     assert page == page_with([line.words] for line in lines), "the page doesn't make room for each line"
-    return Counter(added=len(lines) - len(notes), shrunk=sum(line.size < 13 for line in lines))
+    return Counter({"an added line": len(lines) - len(notes), "a shrunk line": sum(line.size < 13 for line in lines)})
 
 
-assert sum(check_crowded_chart(seed) for seed in range(300)) >= 300, "too few breaks"
+def test_breaks():
+    require_at_least(300, check_each(check_crowded_chart, range(300)), "a break")
 
-# In 1186 and 7788, one label's first choice is the only place for the next. In 558 and 2908, a
-# label's first choice is a break that's over the end of another curve.
-for seed in [*range(250), 1186, 7788, 558, 2908]:
-    check_cramped_chart(seed)
-codes = Counter(check_chart(seed, 1 + seed % 17, 2 + seed % 7) for seed in range(200))
-assert codes[0] >= 50 and codes[1] >= 25 and codes[2] >= 25, f"too few charts of one kind: {codes}"
-assert len(kinds) == 5 and min(kinds.values()) >= 10, f"too few panels of one kind: {kinds}"
-check_chart(200, row_count=800, column_count=100)
-lines = sum(map(check_notes, range(60)), Counter())
-assert min(lines["added"], lines["shrunk"]) >= 10, f"too few lines of one kind: {lines}"
+
+def test_panels():
+    # In 1186 and 7788, one label's first choice is the only place for the next. In 558 and 2908, a
+    # label's first choice is a break that's over the end of another curve.
+    counts = check_each(check_cramped_chart, [*range(250), 1186, 7788, 558, 2908])
+    counts += check_each(lambda seed: check_chart(seed, 1 + seed % 17, 2 + seed % 7), range(200))
+    require_at_least(50, counts, "exit code 0")
+    require_at_least(25, counts, "exit code 1", "exit code 2")
+    require_at_least(10, counts, "a short first curve", "a short last curve", "a short curve between others")
+    require_at_least(10, counts, "a flag for a point that's out of reach", "a flag for a reading that's off")
+
+
+def test_largest_tables():
+    check_chart(200, row_count=800, column_count=100)
+
+
+def test_notes():
+    require_at_least(10, check_each(check_notes, range(60)), "an added line", "a shrunk line")
+
+
+if __name__ == "__main__":
+    test_breaks()
+    test_panels()
+    test_largest_tables()
+    test_notes()
