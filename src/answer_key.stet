@@ -1,11 +1,9 @@
 // Writes the key that a teacher marks the questions by.
-import ./amounts { Amount }
 import ./charts { Chart }
-import ./example { trace_example }
 import ./marking { accepted, judge }
-import ./readings { readings_of }
 import ./slips { Outcomes }
-import ./tables { Quantity, Question }
+import ./tables { Quantity, Question, Sheet }
+import ./traces { Trace }
 import ./wording
 
 pub fn write(chart: Chart) -> Text {
@@ -20,11 +18,10 @@ pub fn write(chart: Chart) -> Text {
 fn entry(chart: Chart, question: Question) -> Text {
   distance = chart.sheet.distance
   conditions = question.conditions
-  legs = trace_example(chart.panels, conditions) catch e { e.legs }
-  readings = readings_of(legs, chart.panels, conditions.altitude, chart.rounding_step())
-  answers = accepted(chart, conditions, reading: readings.get(chart.panels.size - 1))
+  trace = Trace(chart.panels, conditions, chart.rounding_step())
+  answers = accepted(chart, conditions, reading: trace.answer())
   var parts: List<Text> = [
-    working(chart, readings),
+    working(chart.sheet, trace),
     "accept {describe(answers, distance)}",
     wording.by_tables(chart, conditions),
   ]
@@ -37,10 +34,10 @@ fn entry(chart: Chart, question: Question) -> Text {
 }
 
 // Gives the distance that leaves each panel, as far as the curves go.
-fn working(chart: Chart, readings: [Amount]) -> Text {
-  var steps = readings.map(reading => chart.sheet.distance.show(reading))
-  if chart.sheet.tables.get(readings.size) is some(table) {
-    steps.push("off the chart at {table.axis.name}")
+fn working(sheet: Sheet, trace: Trace) -> Text {
+  var steps = trace.readings.map(reading => sheet.distance.show(reading))
+  if trace.off_chart is some(stop) {
+    steps.push("off the chart at {sheet.tables[stop.panel].axis.name}")
   }
 
   steps.join(" -> ")

@@ -1,10 +1,10 @@
 // A whole chart, worked out but not yet drawn.
 import ./amounts { Amount, round_step }
-import ./example { Leg, is_unbroken, is_worked, trace_example }
+import ./legs { is_unbroken, is_worked }
 import ./panels { Panel }
-import ./readings { readings_of }
 import ./rounding { Step }
 import ./tables { Conditions, Sheet, Table }
+import ./traces { Trace }
 
 // The vertical scale has about this many numbered steps, at most.
 const scale_step_count = 14
@@ -33,11 +33,10 @@ pub type Chart {
   pub readonly sheet: Sheet,
   pub readonly scale: Scale,
   pub readonly panels: List<Panel>,
-  pub readonly legs: List<Leg>,
-  pub readonly readings: List<Amount>,  // The distance that leaves each leg, as it's written.
+  pub readonly trace: Trace,  // The example's, which always finishes.
 }
-  claim @legs.size == @panels.size and is_unbroken(@legs)
-  claim is_worked(@legs, @panels, @sheet.example)
+  claim @trace.legs.size == @panels.size and is_unbroken(@trace.legs)
+  claim is_worked(@trace.legs, @panels, @sheet.example)
   claim @panels.size == @sheet.tables.size and every i, panel in @panels {
     panel.table == @sheet.tables[i] and panel.tolerance == @sheet.tolerance
   }
@@ -53,15 +52,14 @@ pub fn Chart.new(sheet: Sheet) -> Chart {
   scale = scale_for(sheet.tables)
   min_gap = (scale.high - scale.low).div(gaps_in_scale, :ceiling)
   fitted = sheet.tables.map(table => Panel(table, sheet.tolerance, min_gap))
-  legs = trace_example(fitted, sheet.example)
-  readings = readings_of(legs, fitted, sheet.example.altitude, step_for(sheet, scale))
-  Chart { sheet, scale, panels: fitted, legs, readings }
+  trace = finished_trace(fitted, sheet.example, step_for(sheet, scale))
+  Chart { sheet, scale, panels: fitted, trace }
 }
 
 // Rounding changes no curve, no flag and no part of the example's line.
 pub proof fn rounding_changes_no_line(sheet: Sheet, rounding: Step?) {
   claim if Chart(sheet) returns one and Chart(Sheet { ..sheet, rounding }) returns other {
-    one.scale == other.scale and one.panels == other.panels and one.legs == other.legs
+    one.scale == other.scale and one.panels == other.panels and one.trace.legs == other.trace.legs
   }
 }
 
@@ -71,13 +69,20 @@ pub fn Chart.with_example(take self, example: Conditions) -> Chart {
     result.sheet == Sheet { ..@sheet, example } and result.panels == @panels
   }
 
-  legs = trace_example(@panels, example)
-  readings = readings_of(legs, @panels, example.altitude, @rounding_step())
-  Chart { ..self, sheet: Sheet { ..@sheet, example }, legs, readings }
+  trace = finished_trace(@panels, example, @rounding_step())
+  Chart { ..self, sheet: Sheet { ..@sheet, example }, trace }
 }
 
-// Where the example's line meets the scale.
-pub fn Chart.answer(self) -> Amount { @legs[@legs.size - 1].exit.distance }
+// Fails if the example runs off the chart.
+fn finished_trace(panels: [Panel], example: Conditions, step: Step) -> Trace {
+  trace = Trace(panels, example, step)
+  if trace.off_chart is some(failure) { fail failure }
+  trace
+}
+
+// Where the example's line meets the scale. The answer that's written there can differ, since it's
+// worked exactly and then rounded.
+pub fn Chart.line_end(self) -> Amount { @trace.legs[@panels.size - 1].exit.distance }
 
 // A distance that's worked out is written as a multiple of this.
 pub fn Chart.rounding_step(self) -> Step { step_for(@sheet, @scale) }

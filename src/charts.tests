@@ -1,15 +1,15 @@
 import ./chart_file { read_sheet }
-import ./example { OffChart }
 import ./lines { Mistake }
 import ./readings { answer_from_tables }
 import ./samples { out_of_reach, small, small_with, wren }
+import ./traces { OffChart }
 
 fn small_example(conditions: Str) -> Chart {
   Chart(read_sheet(small_with("500 25 1900", conditions)))
 }
 
 fn Chart.path(self) -> List<(Amount, Amount)> {
-  @legs.flat_map(leg => leg.points().map(point => (point.setting, point.distance)))
+  @trace.legs.flat_map(leg => leg.points().map(point => (point.setting, point.distance)))
 }
 
 test "the scale holds every table, from one round number to another" {
@@ -35,13 +35,13 @@ test "the example shows the chart's reading, even where the table differs" {
   // The row for 900 is 4 above the straight line from the guide for 800 to the one for 1,000.
   text = small_with("500 500 400\n1000 1000 800", "0 0 0\n800 800 640\n900 900 724\n1000 1000 800")
   sheet = read_sheet(text.replace("500 25 1900", "500 35 1800"))
-  expect Chart(sheet).answer() == 720
+  expect Chart(sheet).line_end() == 720
     and answer_from_tables(sheet.tables, sheet.example)?.compare(724) == 0
 }
 
 test "an example may touch the edge of the data" {
-  expect small_example("1000 35 1800").answer() == 800
-  expect small_example("2000 15 2000").answer() == 1000
+  expect small_example("1000 35 1800").line_end() == 800
+  expect small_example("2000 15 2000").line_end() == 1000
 }
 
 test "an example beyond the data is refused" {
@@ -66,9 +66,9 @@ test "the Wren's chart answers a grid of examples within its tolerance of the ta
   sheet.example.settings = [each(-20, 3, 15, 22), each(2290, 2000, 1800), each(-4, 0, 20)]
   by_tables =
     answer_from_tables(sheet.tables, sheet.example) else panic("these are all within the data")
-  answer = Chart(sheet).answer()
-  expect by_tables.compare(answer - sheet.tolerance) >= 0
-  expect by_tables.compare(answer + sheet.tolerance) <= 0
+  line_end = Chart(sheet).line_end()
+  expect by_tables.compare(line_end - sheet.tolerance) >= 0
+  expect by_tables.compare(line_end + sheet.tolerance) <= 0
 }
 
 // The scale runs from 0 to 1,000, and the middle row needs a curve of its own.

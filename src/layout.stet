@@ -3,7 +3,7 @@ import unicode
 import ./amounts { Amount }
 import ./charts { Chart, Scale }
 import ./curves { Curve }
-import ./example { Point, point_at }
+import ./legs { Point, point_at }
 import ./geometry { Spot }
 import ./tables { Table }
 

@@ -20,7 +20,7 @@ test "an example that only the moved curves reach is traced" {
   ]
   chart = Chart(read_sheet(trainer("3050 40", rows)))
   expect chart.panels[0].keys() == [0, 1000, 2000, 3100, 4000, 5000, 6000, 7000, 8000]
-  expect not chart.panels[0].is_flagged() and chart.answer() == 1105
+  expect not chart.panels[0].is_flagged() and chart.line_end() == 1105
 }
 
 test "a correction's curves move too" {
@@ -31,7 +31,7 @@ test "a correction's curves move too" {
 
   // The first choice had 1,000 and 1,040. The second does no harm, so it stays.
   expect chart.panels[1].keys() == [500, 600, 800, 1010, 1040, 1200, 1400, 1600]
-  expect not chart.panels[1].is_flagged() and chart.answer() == 1206
+  expect not chart.panels[1].is_flagged() and chart.line_end() == 1206
 }
 
 // The least gap is 20 ft. The rows for 2,900 and 3,100 ft each need a curve, and the first is

@@ -16,7 +16,7 @@ pub data Strokes {
 }
 
 pub fn strokes(chart: Chart, index: Size, frame: Frame) -> Strokes {
-  leg = chart.legs[index]
+  leg = chart.trace.legs[index]
   (entry, exit) = (frame.spot(leg.entry), frame.spot(leg.exit))
   var line = leg.points().map(point => frame.spot(point))
   if index > 0 { line.insert(0, Spot { x: frame.left, y: entry.y }) }
@@ -27,7 +27,7 @@ pub fn strokes(chart: Chart, index: Size, frame: Frame) -> Strokes {
 
 pub fn draw(chart: Chart, index: Size, frame: Frame) -> Html {
   Strokes { line, riser } = strokes(chart, index, frame)
-  leg = chart.legs[index]
+  leg = chart.trace.legs[index]
   var parts: List<Html> = [polyline("riser", riser), polyline("example", line)]
   for i in 1..line.size {
     if line[i - 1].distance_to(line[i]) >= min_arrow_stretch {
@@ -40,13 +40,13 @@ pub fn draw(chart: Chart, index: Size, frame: Frame) -> Html {
   parts.push(circle("turn", frame.spot(leg.entry), 3.6))
   parts.push(circle("turn", frame.spot(leg.exit), 3.6))
   parts.push(caption(chart, index, frame))
-  if index == chart.legs.size - 1 { parts.push(answer_tag(chart, index, frame)) }
+  if index == chart.panels.size - 1 { parts.push(answer_tag(chart, index, frame)) }
   Html.join(parts)
 }
 
 // Writes the answer where the line meets the scale.
 fn answer_tag(chart: Chart, index: Size, frame: Frame) -> Html {
-  (left, y, width) = (frame.right + 5.0, frame.page.y(chart.answer()), 66.0)
+  (left, y, width) = (frame.right + 5.0, frame.page.y(chart.line_end()), 66.0)
   answer = wording.reading(chart, index)
   lettering = Lettering { size: 13.0, max_width: width - 6.0 }
   Html.join([
@@ -57,7 +57,7 @@ fn answer_tag(chart: Chart, index: Size, frame: Frame) -> Html {
 
 // Whether the answer's tag is in the way of a number at this height on the right-hand scale.
 pub fn tag_covers(chart: Chart, page: Page, y: F64) -> Bool {
-  (page.y(chart.answer()) - y).abs() < tag_height
+  (page.y(chart.line_end()) - y).abs() < tag_height
 }
 
 fn caption(chart: Chart, index: Size, frame: Frame) -> Html {

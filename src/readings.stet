@@ -2,7 +2,7 @@
 // that's drawn is traced in thousandths, and that still decides how far a trace gets.
 import ./amounts { Amount }
 import ./curves { Curve }
-import ./example { Leg, follow }
+import ./legs { Leg, follow }
 import ./fractions { Fraction, interpolate_exactly }
 import ./panels { Panel }
 import ./rounding { Step, round_nearest }
@@ -37,6 +37,9 @@ pub fn answer_from_tables(tables: [Table], conditions: Conditions) -> Fraction? 
 // Returns where the family leads from `key`, at a setting that some of its curves reach. A curve
 // between two rows has its cells in thousandths, so it's read from the rows again.
 fn follow_exactly(table: Table, family: [Curve], key: Fraction, setting: Amount) -> Fraction {
+  // This isn't just a shortcut. A correction changes nothing at its reference, but `read_between`
+  // would move a key that's just beyond the curves onto the nearest, and later panels can magnify
+  // the difference.
   if setting == table.columns[table.reference] and table.is_correction() { return key }
 
   (low, high) = columns_around(table, setting)

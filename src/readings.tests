@@ -5,7 +5,7 @@ import ./charts { Chart }
 fn worked(example: Str, panels: [Str]) -> List<Amount> {
   heading = "title T\nscale S\ncurves C\ntolerance 10\nround 0.001\nexample {example}"
   sheet = read_sheet("{heading}\npanel P\nreference 0\n{panels.join("\npanel P\nreference 0\n")}")
-  var found = Chart(sheet).readings
+  var found = Chart(sheet).trace.readings
   if answer_from_tables(sheet.tables, sheet.example) is some(answer) {
     found.push(round_nearest(answer, 0.001))
   }

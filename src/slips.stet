@@ -3,7 +3,7 @@
 part proofs/slips
 
 import ./amounts { Amount }
-import ./example { follow }
+import ./legs { follow }
 import ./leads { is_enclosed, lead, leads_keep_their_order }
 import ./panels { Panel, guides_never_cross }
 import ./tables { Conditions }

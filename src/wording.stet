@@ -1,10 +1,10 @@
 // What's said about a chart, in the summary and on the page.
 import ./accuracy { Comparison }
 import ./charts { Chart }
-import ./example { OffChart }
 import ./readings { answer_from_tables }
 import ./rounding { round_nearest }
 import ./tables { Conditions, Quantity, Sheet }
+import ./traces { OffChart }
 
 // What picks out a curve in this panel.
 pub fn key_quantity(sheet: Sheet, panel: Size) -> Quantity {
@@ -13,7 +13,7 @@ pub fn key_quantity(sheet: Sheet, panel: Size) -> Quantity {
 
 // The distance with which the example leaves this panel.
 pub fn reading(chart: Chart, index: Size) -> Text {
-  chart.sheet.distance.show(chart.readings[index])
+  chart.sheet.distance.show(chart.trace.readings[index])
 }
 
 pub fn by_tables(chart: Chart, conditions: Conditions) -> Text {
@@ -25,7 +25,7 @@ pub fn by_tables(chart: Chart, conditions: Conditions) -> Text {
 // What the example does in this panel. The last step is what it finds.
 pub fn steps(chart: Chart, index: Size) -> List<Text> {
   sheet = chart.sheet
-  leg = chart.legs[index]
+  leg = chart.trace.legs[index]
   start = if index == 0 {
     "Start at {sheet.altitude.name} {sheet.altitude.show(sheet.example.altitude)}."
   } else {
@@ -36,7 +36,7 @@ pub fn steps(chart: Chart, index: Size) -> List<Text> {
   [
     "{index + 1}. {start}",
     "Follow the curves to {sheet.tables[index].axis.show(leg.exit.setting)}.",
-    if index == chart.legs.size - 1 {
+    if index == chart.panels.size - 1 {
       "{sheet.distance.name}: {found}"
     } else {
       "Carry {found} across."
@@ -77,7 +77,7 @@ pub fn summary(chart: Chart, solved: Int? = none) -> Text {
     }
   }
 
-  carried = chart.readings.map(distance => chart.sheet.distance.show(distance)).join(" -> ")
+  carried = chart.trace.readings.map(distance => chart.sheet.distance.show(distance)).join(" -> ")
   subject = if solved is some(number) { "Question {number}" } else { "Example" }
   lines.push("{subject}: {carried} ({by_tables(chart, chart.sheet.example)})")
   lines.join("\n")

@@ -36,7 +36,7 @@ test "the summary says when the tables' own answer leaves the data" {
 }
 
 test "a refusal says when it's the curves that run out, and not the data" {
-  failure = OffChart { panel: 0, key: 1990, setting: 25, reason: :no_guides, legs: [] }
+  failure = OffChart { panel: 0, key: 1990, setting: 25, reason: :no_guides }
   expect explain(read_sheet(small), failure)
     == "the example can't be traced from 1,990 ft to 25 C in the panel for Temperature: there's no room for a guide curve that reaches it"
 }

@@ -1,4 +1,4 @@
-// Traces the worked example through the panels, as a student's pencil would.
+// Follows one panel's curves, as a student's pencil would, and says how such legs join up.
 import ./amounts { Amount, interpolate, is_on_line }
 import ./curves { Curve, curve_at, is_read_from }
 import ./leads { crossing, lead, walk }
@@ -13,11 +13,6 @@ pub data Point { setting: Amount, distance: Amount }
 pub data Leg { entry: Point, bends: List<Point>, exit: Point }
 
 pub fn Leg.points(self) -> List<Point> { [@entry] + @bends + [@exit] }
-
-// The line can't be traced to `setting` in this panel, which it came to with `key`, by way of
-// `legs`.
-pub data OffChart { panel: Size, key: Amount, setting: Amount, reason: Reason, legs: List<Leg> }
-pub type Reason = no_data | no_guides
 
 pub spec fn is_unbroken(legs: [Leg]) -> Bool {
   every i in 1..legs.size { legs[i - 1].exit.distance == legs[i].entry.distance }
@@ -72,37 +67,7 @@ pub spec fn is_on_stretch(point: Point, table: Table, line: Curve, low: Int, hig
     and is_on_line(point.setting, point.distance, table.columns[low], from, table.columns[high], to)
 }
 
-// Returns a leg for each panel.
-pub fn trace_example(panels: [Panel], conditions: Conditions) -> List<Leg> {
-  require conditions.settings.size == panels.size
-  require every i in 1..panels.size { panels[i].table.is_correction() }
-  claim if succeeds { result.size == panels.size and is_unbroken(result) }
-  claim if succeeds { is_worked(result, panels, conditions) }
-
-  var legs = List<Leg>()
-  for index, panel in panels {
-    key = legs.last()?.exit.distance else conditions.altitude
-    setting = conditions.settings[index]
-
-    // The guides end where the data does too, so the rows are tried first, to give the real reason.
-    if follow(panel.table, panel.table.rows, key, setting) is none {
-      fail OffChart { panel: index, key, setting, reason: :no_data, legs }
-    }
-
-    leg = follow(panel.table, panel.guides, key, setting)
-      else fail OffChart { panel: index, key, setting, reason: :no_guides, legs }
-
-    // A correction's rows start at their own keys, so its guides do, and so does a line between
-    // them.
-    prove if index > 0 { start_at_keys(panel.guides, panel.table.reference) }
-    prove if index > 0 { leg.entry.distance == key }
-    legs.push(leg)
-  }
-
-  legs
-}
-
-spec fn start_at_keys(family: [Curve], reference: Int) -> Bool {
+pub spec fn start_at_keys(family: [Curve], reference: Int) -> Bool {
   every curve in family { curve.at(reference) == curve.key }
 }
 
