@@ -1,4 +1,4 @@
-import ./samples { small, small_with }
+import ./samples { bare_heading, bare_panel, small, small_with }
 import ./tables { Quantity }
 
 test "reads every part of a file" {
@@ -132,8 +132,7 @@ test "a mistake in a table is reported with its line" {
 test "a row is accepted just when its data is one run of columns that has the reference" {
   reference = each(0..5)
   cells = List.filled_by(5, _ => each("9", "-"))
-  heading = "title T\nscale S\ncurves C\ntolerance 0\nexample 0 0"
-  text = "{heading}\npanel P\nreference {reference}\ncolumns 0 1 2 3 4\n0 {cells.join(" ")}"
+  text = bare_heading() + bare_panel("0 1 2 3 4", "0 {cells.join(" ")}", reference)
   if cells[reference] == "9" and not cells.join("").trim_chars("-").contains("-") {
     expect read_sheet(text).tables[0].rows.size == 1
   } else {
@@ -152,8 +151,7 @@ test "a table is accepted just when each column's data is one run of rows" {
   cold = List.filled_by(5, _ => each("9", "-"))
   hot = List.filled_by(5, _ => each("9", "-"))
   rows = List.filled_by(5, row => "{row} {cold[row]} 9 {hot[row]}")
-  heading = "title T\nscale S\ncurves C\ntolerance 0\nexample 0 0"
-  text = "{heading}\npanel P (C)\nreference 15\ncolumns -5 15 35\n{rows.join("\n")}"
+  text = bare_heading() + bare_panel("-5 15 35", rows.join("\n"), reference: 15, name: "P (C)")
   if [restart(cold), restart(hot)].filter_map(row => row).min() is some(first) {
     setting = if restart(cold) == first { "-5 C" } else { "35 C" }
     message = "only a column's ends can be blank, but the data at {setting} starts again"
@@ -161,6 +159,11 @@ test "a table is accepted just when each column's data is one run of rows" {
   } else {
     expect read_sheet(text).tables[0].rows.size == 5
   }
+}
+
+test "a blank that guides could pass on both sides of is refused" {
+  text = small_with("1000 600 800 1000", "500 550 700 900\n700 570 740 -\n1000 600 800 1000")
+  expect read_sheet(text.replace("500 25", "700 25")) fails Mistake { line_number: 12, .. }
 }
 
 test "curves can't cross on either side of a blank" {

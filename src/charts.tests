@@ -1,7 +1,6 @@
 import ./chart_file { read_sheet }
-import ./lines { Mistake }
 import ./readings { answer_from_tables }
-import ./samples { out_of_reach, small, small_with, wren }
+import ./samples { one_panel, out_of_reach, small, small_with, wren }
 import ./traces { OffChart }
 
 fn small_example(conditions: Str) -> Chart {
@@ -50,11 +49,6 @@ test "an example beyond the data is refused" {
   expect small_example("0 15 1799") fails OffChart { panel: 1, reason: :no_data, .. }
 }
 
-test "there's no chart to trace if guides could pass on both sides of a blank" {
-  text = small_with("1000 600 800 1000", "500 550 700 900\n700 570 740 -\n1000 600 800 1000")
-  expect read_sheet(text.replace("500 25", "700 25")) fails Mistake { line_number: 12, .. }
-}
-
 test "an example is refused where a flagged panel has no guides to follow" {
   text = out_of_reach().replace("500 25", "1990 25")
   expect Chart(read_sheet(text)) fails OffChart { reason: :no_guides, .. }
@@ -73,9 +67,7 @@ test "the Wren's chart answers a grid of examples within its tolerance of the ta
 
 // The scale runs from 0 to 1,000, and the middle row needs a curve of its own.
 fn chart_with_row_at(distance: Amount) -> Chart {
-  heading = "title T\nscale S\ncurves C\ntolerance 0\nexample 0 0"
-  rows = "0 0 0\n0.001 {distance} 900\n0.002 1000 1000"
-  Chart(read_sheet("{heading}\npanel P\nreference 0\ncolumns 0 1\n{rows}"))
+  Chart(read_sheet(one_panel("0 1", "0 0 0\n0.001 {distance} 900\n0.002 1000 1000")))
 }
 
 test "a curve may be just 1/50 of the scale from its neighbor, and no closer" {

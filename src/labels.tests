@@ -1,6 +1,6 @@
 import ./chart_file { read_sheet }
 import ./layout { Page }
-import ./samples { small, small_with, wren }
+import ./samples { one_panel, small, small_with, wren }
 
 fn labels_of(chart: Chart, index: Size) -> List<Label> {
   place_labels(chart, index, Page(chart).frame(index, chart.panels[index].table), true)
@@ -35,8 +35,7 @@ test "the Wren's labels lie along their own curves, and clear of everything else
 
 // Returns how far each label is from its own curve, in a chart of one panel.
 fn gaps(columns: Str, rows: Str) -> List<F64> {
-  heading = "title T\nscale S\ncurves Pressure altitude (ft)\ntolerance 0\nexample 0 0"
-  chart = Chart(read_sheet("{heading}\npanel P\nreference 0\ncolumns {columns}\n{rows}"))
+  chart = Chart(read_sheet(one_panel(columns, rows, curves: "Pressure altitude (ft)")))
   panel = chart.panels[0]
   frame = Page(chart).frame(0, panel.table)
   labels = labels_of(chart, 0)
@@ -56,8 +55,7 @@ test "a short, steep curve at the panel's edge has its label beside it" {
 // Returns how far the middle of each label is above its own curve, in a panel of level curves.
 // Keys that are a thousandth apart have no round curves between them.
 fn lifts(rows: Str) -> List<F64> {
-  heading = "title T\nscale S\ncurves C\ntolerance 0\nexample 0 0"
-  chart = Chart(read_sheet("{heading}\npanel P\nreference 0\ncolumns 0 1\n{rows}"))
+  chart = Chart(read_sheet(one_panel("0 1", rows)))
   heights = chart.panels[0].guides.map(guide => Page(chart).y(guide.at(0) else panic("no blank")))
   labels = labels_of(chart, 0)
   List.filled_by(labels.size, at => (10.0 * (heights[at] - labels[at].center.y)).round() / 10.0)

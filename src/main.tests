@@ -1,7 +1,7 @@
 // These tests run the real main on a simulated machine.
 import server/scenarios { CommandResult, read_file, run_command }
 import ./samples {
-  kinked, lark, out_of_reach, small, small_with, sparrow, trainer, trainer_in_wind,
+  kinked, lark, one_panel, out_of_reach, small, small_with, sparrow, trainer, trainer_in_wind,
 }
 
 fn with_chart(text: Str, scene: fn()) {
@@ -305,7 +305,6 @@ test "a file with any one word changed is drawn or refused, and never crashes" {
 
 test "a table whose distances are all the same is drawn" {
   distance = each("0", "0.001", "500", "1000000000")
-  heading = "title T\nscale S\ncurves C\ntolerance 0\nexample 0 0.001"
-  table = "panel P\nreference 0\ncolumns 0 0.001\n0 {distance} {distance}"
-  expect draw_or_refuse("{heading}\n{table}") is some(output) and not output.contains("NaN")
+  file = one_panel("0 0.001", "0 {distance} {distance}", example: "0 0.001")
+  expect draw_or_refuse(file) is some(output) and not output.contains("NaN")
 }

@@ -5,8 +5,6 @@ import ./panels { Panel }
 import ./samples { lark, trainer, trainer_in_wind }
 import ./wording { summary }
 
-fn Panel.keys(self) -> List<Amount> { @guides.map(guide => guide.key) }
-
 test "a curve moves to a round number to clear a flag" {
   chart = Chart(read_sheet(lark))
   expect not chart.panels.any(panel => panel.is_flagged())
@@ -87,7 +85,7 @@ fn tiny_table(edit rng: random.Rng) -> Table {
   table
 }
 
-// Lists every choice that the ticket allows for a tiny table, by trying each set of inner curves.
+// Lists every allowed choice for a tiny table, by trying each set of inner curves.
 fn allowed_choices(table: Table, gap: Amount) -> List<List<Curve>> {
   (first, last) = (table.first_row(), table.last_row())
   var starts: List<List<Curve>> = [[first]]

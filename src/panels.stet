@@ -87,6 +87,8 @@ proof fn moved_guides_match(moved: [Curve], table: Table, tolerance: Amount, gap
   }
 }
 
+pub fn Panel.keys(self) -> List<Amount> { @guides.map(guide => guide.key) }
+
 pub fn Panel.is_flagged(self) -> Bool {
   claim result == not matches_table(@guides, @table.rows, @tolerance)
   claim is_fair(not result, @guides, @table.rows, @tolerance)

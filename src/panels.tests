@@ -5,8 +5,6 @@ fn correction(rows: [(Amount, Amount?)]) -> Table {
   table
 }
 
-fn Panel.keys(self) -> List<Amount> { @guides.map(guide => guide.key) }
-
 test "a proportional correction gets only evenly spaced curves, and the table's edges" {
   panel = Panel(correction([(430, 215), (1000, 500), (1610, 805)]), tolerance: 0, min_gap: 20)
   expect panel.keys() == [430, 600, 800, 1000, 1200, 1400, 1610] and not panel.is_flagged()

@@ -1,5 +1,5 @@
 import ./chart_file { read_sheet }
-import ./samples { kinked, small, small_with, wren }
+import ./samples { kinked, one_panel, small, small_with, wren }
 
 fn svg_of(file: Str) -> Text { draw(Chart(read_sheet(file))) }
 
@@ -30,14 +30,8 @@ test "a curve with data in only one column is a dot" {
   expect not svg_of(small).contains("class='dot'")
 }
 
-// Returns a chart file with one panel and no tolerance. Its example starts at 0.
-fn one_panel(columns: Str, rows: Str) -> Text {
-  heading = "title T\nscale S\ncurves Altitude\ntolerance 0\nexample 0 0"
-  "{heading}\npanel P\nreference 0\ncolumns {columns}\n{rows}"
-}
-
 test "a curve that the reference line would cover has a dot in each column" {
-  svg = svg_of(one_panel("0 1 1020", "0 0 0 1400\n0.001 700 714 -"))
+  svg = svg_of(one_panel("0 1 1020", "0 0 0 1400\n0.001 700 714 -", curves: "Altitude"))
   expect lines_of(svg, "guide")[1] == "96,390 97,384.2"
   expect svg.contains("<circle class='dot' cx='96' cy='390' r='3.4'/>")
   expect svg.contains("<circle class='dot' cx='97' cy='384.2' r='3.4'/>")
@@ -58,18 +52,20 @@ fn baseline_of(svg: Str, class: Str, words: Str) -> F64 {
 
 // Digits are 0.72 of their font's size high, and a label's white edge is 1.5 wide.
 test "a label above the top of the scale stays off the reference line's name" {
-  svg = svg_of(one_panel("0 1", "0 0 0\n0.001 1400 -"))
+  svg = svg_of(one_panel("0 1", "0 0 0\n0.001 1400 -", curves: "Altitude"))
   label_top = baseline_of(svg, "label", "0.001") - 0.72 * 10.5 - 1.5
   expect baseline_of(svg, "strong", "REFERENCE LINE") < label_top
 }
 
 test "a label below the bottom of the scale stays off the axis's numbers" {
-  svg = svg_of(one_panel("0 1 40", "0 0 0 0\n0.001 30 5 5\n0.002 1400 1400 1400"))
+  svg = svg_of(
+    one_panel("0 1 40", "0 0 0 0\n0.001 30 5 5\n0.002 1400 1400 1400", curves: "Altitude")
+  )
   expect baseline_of(svg, "label", "0") + 1.5 < baseline_of(svg, "number", "20") - 0.72 * 12.0
 }
 
 test "a blank chart says what the first panel's numbers are, however short its curves" {
-  chart = Chart(read_sheet(one_panel("0 1 40", "0 500 510 -\n1000 800 820 -")))
+  chart = Chart(read_sheet(one_panel("0 1 40", "0 500 510 -\n1000 800 820 -", curves: "Altitude")))
   expect draw(chart, shows_example: false).contains("Altitude")
 }
 

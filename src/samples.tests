@@ -37,6 +37,20 @@ pub fn out_of_reach() -> Text {
   small_with("2000 800 1000 -", "1990 798 998 1000\n2000 800 1000 -")
 }
 
+// Returns the five lines that every file needs above its panels.
+pub fn bare_heading(example: Str = "0 0", curves: Str = "C", tolerance: Int = 0) -> Text {
+  "title T\nscale S\ncurves {curves}\ntolerance {tolerance}\nexample {example}\n"
+}
+
+pub fn bare_panel(columns: Str, rows: Str, reference: Int = 0, name: Str = "P") -> Text {
+  "panel {name}\nreference {reference}\ncolumns {columns}\n{rows}\n"
+}
+
+// Returns a chart file with no tolerance, and one panel whose reference is 0.
+pub fn one_panel(columns: Str, rows: Str, example: Str = "0 0", curves: Str = "C") -> Text {
+  bare_heading(example, curves) + bare_panel(columns, rows)
+}
+
 // Returns a chart file whose first panel has these rows, from line 9 on.
 pub fn trainer(example: Str, rows: [Str]) -> Text {
   names = "title Trainer\nscale Ground roll (ft)\ncurves Pressure altitude (ft)"

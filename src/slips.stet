@@ -118,8 +118,7 @@ fn cross(panel: Panel, entering: Range, setting: Amount, slip: Amount) -> Outcom
   }
 
   Range { least, greatest } = entering
-  guide_keys = panel.guides.map(guide => guide.key)
-  keys = [least, greatest] + guide_keys.filter(key => least < key < greatest)
+  keys = [least, greatest] + panel.keys().filter(key => least < key < greatest)
   led_to = keys.filter_map(key => follow(panel.table, panel.guides, key, setting)?.exit.distance)
   prove every key in keys {
     if leads_to(panel, key, setting) is some(units) {

@@ -91,7 +91,8 @@ fn Panel.read_by_hand(self, key: Int, setting: Amount) -> Int? {
   read_off(line.sorted_by(point => point.0), setting.units)
 }
 
-// The ticket's words, for every student in turn.
+// A slow model of `outcomes`. It takes each distance that a careful student can come to a panel
+// with, and lets them leave with every one that's within the slip and not below zero.
 fn try_every_student(panels: [Panel], conditions: Conditions, slip: Int) -> Outcomes {
   var carried: List<Int> = [conditions.altitude.units], can_run_off = false
   for index, panel in panels {

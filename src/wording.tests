@@ -1,11 +1,10 @@
 import ./amounts { Amount }
 import ./chart_file { read_sheet }
-import ./samples { small, small_with }
+import ./samples { one_panel, small, small_with }
 
 // Returns how a reading is written on a scale from 0 to `top`.
 fn reading_on_scale(top: Amount, distance: Amount) -> Text {
-  heading = "title T\nscale S\ncurves C\ntolerance 0\nexample 0 {distance}"
-  reading(Chart(read_sheet("{heading}\npanel P\nreference 0\ncolumns 0 {top}\n0 0 {top}")), 0)
+  reading(Chart(read_sheet(one_panel("0 {top}", "0 0 {top}", example: "0 {distance}"))), 0)
 }
 
 test reading_on_scale {
