@@ -11,11 +11,14 @@ const font_size = 10.5
 const half_height = 3.8       // From the middle of a digit to its baseline.
 const lift = 7.5              // From a curve to the middle of a label above it.
 const wanted_clearance = 9.0  // More than `lift`, so that a label is nearest to its own curve.
-const search_step = 4.0
-const max_step_count = 300  // Enough for any straight curve. A longer one takes longer steps.
-const end_gap = 4.0         // From the end of a curve to a label that's beyond it.
-const clear_lead = 0.5      // How much nearer to its own curve a label has to be than to another.
-const tip_length = 5.0      // How much of each end of a curve a break has to leave showing.
+const end_gap = 4.0           // From the end of a curve to a label that's beyond it.
+const clear_lead = 0.5        // How much nearer to its own curve a label has to be than to another.
+const tip_length = 5.0        // How much of each end of a curve a break has to leave showing.
+
+// Places are tried a stride apart along a curve. There are enough of the shortest strides for any
+// straight curve, and a longer curve takes longer ones.
+const min_stride = 4.0
+const max_stride_count = 300
 
 // How far style.svg's white strokes reach, around a break and around letters. The extra hundredth
 // allows for rounding in the SVG.
@@ -61,51 +64,15 @@ fn Label.hides_any(self, tips: [List<Spot>]) -> Bool {
   })
 }
 
-fn tips_of(path: [Spot]) -> List<List<Spot>> {
-  [first_stretch(path, tip_length), first_stretch(path.reversed(), tip_length)]
+// What's drawn in a panel before its labels are.
+data Backdrop {
+  frame: Frame,
+  paths: List<List<Spot>>,  // The guide curves.
+  tips: List<List<Spot>>,   // Both ends of each of those.
+  lines: List<List<Spot>>,  // The panel's edges, its reference line and any example.
 }
 
-// Whether this is near the path, and rubs out none of it but a break.
-fn Label.is_beside(self, path: [Spot]) -> Bool {
-  gap = @spine().clearance(path)
-  gap < wanted_clearance and (@breaks_curve or gap >= half_height)
-}
-
-// Whether a reader would take this for the label of `paths[own]`, and of no other.
-fn Label.names(self, paths: [List<Spot>], own: Size) -> Bool {
-  spine = @spine()
-  gap = spine.clearance(paths[own])
-  every at, path in paths { at == own or spine.clearance(path) > gap + clear_lead }
-}
-
-// Whether this is off all other words. A panel's only words are its labels.
-fn Label.is_legible(self, placed: [Label], frame: Frame) -> Bool {
-  reach = text_width(@words, font_size) / 2.0
-  spine = @spine()
-  is_inside = [-reach, reach].all(along => {
-    [-half_height, half_height].all(up => frame.keeps_for_labels(@offset(along, up)))
-  })
-
-  is_inside and placed.all(other => spine.clearance(other.ends()) > 2.0 * half_height)
-}
-
-fn Label.is_good(self, paths: [List<Spot>], own: Size, placed: [Label], frame: Frame) -> Bool {
-  @is_beside(paths[own]) and @is_legible(placed, frame) and @names(paths, own)
-}
-
-pub fn draw(chart: Chart, index: Size, frame: Frame, shows_example: Bool) -> Html {
-  var parts = List<Html>()
-  for label in place_labels(chart, index, frame, shows_example) {
-    if label.breaks_curve { parts.push(polyline("break", label.ends())) }
-
-    lettering = Lettering { size: font_size, degrees: label.degrees }
-    parts.push(text("label", label.words, label.offset(0.0, -half_height), lettering))
-  }
-
-  Html.join(parts)
-}
-
-fn place_labels(chart: Chart, index: Size, frame: Frame, shows_example: Bool) -> List<Label> {
+fn Backdrop.new(chart: Chart, index: Size, frame: Frame, shows_example: Bool) -> Backdrop {
   var lines = List<List<Spot>>()
   for x in [frame.left, frame.reference_x(), frame.right] {
     lines.push([Spot { x, y: frame.page.top }, Spot { x, y: frame.page.bottom() }])
@@ -122,63 +89,70 @@ fn place_labels(chart: Chart, index: Size, frame: Frame, shows_example: Bool) ->
   }
 
   paths = chart.panels[index].guides.map(guide => frame.path(guide))
+  tips = paths.flat_map(tips_of)
+  Backdrop { frame, paths, tips, lines }
+}
+
+fn tips_of(path: [Spot]) -> List<List<Spot>> {
+  [first_stretch(path, tip_length), first_stretch(path.reversed(), tip_length)]
+}
+
+// One curve, with all that its label has to fit in among.
+data Site {
+  backdrop: read Backdrop,
+  own: Size,                    // Which of the backdrop's paths the label is for.
+  placed: [Label],              // The other curves' labels so far.
+  obstacles: List<List<Spot>>,  // What it costs a label to come near.
+}
+
+fn Site.new(backdrop: Backdrop, own: Size, placed: [Label]) -> Site {
+  neighbors = backdrop.paths[..own].last_items(1) + backdrop.paths[own + 1..].first_items(1)
+  obstacles = backdrop.lines + placed.map(label => label.ends()) + neighbors
+  Site { backdrop, own, placed, obstacles }
+}
+
+fn Site.path(self) -> [Spot] { @backdrop.paths[@own] }
+
+pub fn draw(chart: Chart, index: Size, frame: Frame, shows_example: Bool) -> Html {
+  var parts = List<Html>()
+  for label in place_labels(chart, index, frame, shows_example) {
+    if label.breaks_curve { parts.push(polyline("break", label.ends())) }
+
+    lettering = Lettering { size: font_size, degrees: label.degrees }
+    parts.push(text("label", label.words, label.offset(0.0, -half_height), lettering))
+  }
+
+  Html.join(parts)
+}
+
+fn place_labels(chart: Chart, index: Size, frame: Frame, shows_example: Bool) -> List<Label> {
+  backdrop = Backdrop(chart, index, frame, shows_example)
   var placed = List<Label>()
-  for at, words in label_words(chart, index, paths, frame) {
-    label = choose_label(words, paths, at, lines, placed, frame)
+  for at, words in label_words(chart, index, backdrop) {
+    label = Site(backdrop, at, placed).choose_label(words)
     placed.push(label)
   }
 
   // An early label may have taken the only place for a later one, so it gets to choose again.
   for at in 0..placed.size {
     others = placed[..at] + placed[at + 1..]
-    if not placed[at].is_legible(others, frame) {
-      placed[at] = choose_label(placed[at].words, paths, at, lines, others, frame)
-    }
+    site = Site(backdrop, at, others)
+    if not site.is_legible(placed[at]) { placed[at] = site.choose_label(placed[at].words) }
   }
 
   placed
 }
 
-fn choose_label(
-  words: Str,
-  paths: [List<Spot>],
-  own: Size,
-  lines: [List<Spot>],
-  placed: [Label],
-  frame: Frame,
-) -> Label {
-  neighbors = paths[..own].last_items(1) + paths[own + 1..].first_items(1)
-  obstacles = lines + placed.map(label => label.ends()) + neighbors
-  usual = candidates(words, paths, own, frame)
-  best = usual.min_by(label => cost_of(label, paths[own], obstacles, frame))
-    else panic("every curve has a place for a label")
-  if best.is_good(paths, own, placed, frame) { return best }
-
-  below = usual
-    .filter(label => not label.breaks_curve)
-    .map(label => Label { ..label, center: label.offset(0.0, -2.0 * lift) })
-  places = usual + below + beyond_ends(words, paths[own], frame)
-  ranked = places
-    .filter(label => label.is_beside(paths[own]))
-    .sorted_by(label => cost_of(label, paths[own], obstacles, frame))
-  legible = ranked.filter(label => label.is_legible(placed, frame))
-
-  // Curves that run together may leave no place that's good in both ways.
-  legible.first_where(label => label.names(paths, own))
-    else ranked.first_where(label => label.names(paths, own))
-    else legible.first()
-    else best
-}
-
 // In the first panel, the highest curve with a good place for it also says what its number means.
-fn label_words(chart: Chart, index: Size, paths: [List<Spot>], frame: Frame) -> List<Text> {
+fn label_words(chart: Chart, index: Size, backdrop: Backdrop) -> List<Text> {
   quantity = key_quantity(chart.sheet, index)
   var words = chart.panels[index].guides.map(guide => quantity.show(guide.key))
   if index > 0 { return words }
   for at in reverse 0..words.size {
     named = "{quantity.name} {words[at]}"
-    if text_width(named, font_size) < path_length(paths[at])
-        and candidates(named, paths, at, frame).any(label => label.is_good(paths, at, [], frame)) {
+    site = Site(backdrop, at, placed: [])
+    if text_width(named, font_size) < path_length(site.path())
+        and site.usual_places(named).any(label => site.is_good(label)) {
       words[at] = named
       break
     }
@@ -187,36 +161,109 @@ fn label_words(chart: Chart, index: Size, paths: [List<Spot>], frame: Frame) -> 
   words
 }
 
-// Returns places all along `paths[own]`. A path that's shorter than the words has only its middle.
-fn candidates(words: Str, paths: [List<Spot>], own: Size, frame: Frame) -> List<Label> {
-  // Each place is measured against every column, so their number mustn't grow with the table.
-  claim result.size <= 2 * (max_step_count + 1)
+// What a place that's beside its curve can offer, from the most wanted to the least. Curves that
+// run together may leave none that's good in both ways.
+type Standard = legible_and_unambiguous | unambiguous | legible
 
-  path = paths[own]
+// A label's favorite is the cheapest of its usual places. If that's no good, it takes the best
+// place anywhere beside its curve, and if none meets any standard, it goes in its favorite after
+// all.
+fn Site.choose_label(self, words: Str) -> Label {
+  usual = @usual_places(words)
+  favorite =
+    usual.min_by(label => @cost_of(label)) else panic("every curve has a place for a label")
+  if @is_good(favorite) { return favorite }
+  @best_of(usual + places_below(usual) + @places_beyond_ends(words)) else favorite
+}
+
+// Returns the cheapest of the places that meet the highest standard that any of them does.
+fn Site.best_of(self, places: [Label]) -> Label? {
+  by_cost = places.filter(label => @is_beside(label)).sorted_by(label => @cost_of(label))
+  for standard in Standard.all {
+    if by_cost.first_where(label => @meets(label, standard)) is some(best) { return best }
+  }
+
+  none
+}
+
+fn Site.is_good(self, label: Label) -> Bool {
+  @is_beside(label) and @meets(label, :legible_and_unambiguous)
+}
+
+fn Site.meets(self, label: Label, standard: Standard) -> Bool {
+  match standard {
+    :legible_and_unambiguous => @is_legible(label) and @is_unambiguous(label)
+    :unambiguous => @is_unambiguous(label)
+    :legible => @is_legible(label)
+  }
+}
+
+// Whether the label is near its curve, and rubs out none of it but a break.
+fn Site.is_beside(self, label: Label) -> Bool {
+  gap = label.spine().clearance(@path())
+  gap < wanted_clearance and (label.breaks_curve or gap >= half_height)
+}
+
+// Whether a reader would take this for the label of its own curve, and of no other.
+fn Site.is_unambiguous(self, label: Label) -> Bool {
+  spine = label.spine()
+  gap = spine.clearance(@path())
+  every at, path in @backdrop.paths { at == @own or spine.clearance(path) > gap + clear_lead }
+}
+
+// Whether the label is off all other words. A panel's only words are its labels.
+fn Site.is_legible(self, label: Label) -> Bool {
+  reach = text_width(label.words, font_size) / 2.0
+  spine = label.spine()
+  is_inside = [-reach, reach].all(along => {
+    [-half_height, half_height].all(up => @backdrop.frame.keeps_for_labels(label.offset(along, up)))
+  })
+
+  is_inside and @placed.all(other => spine.clearance(other.ends()) > 2.0 * half_height)
+}
+
+// A break mustn't hide most of its curve, or make any curve seem to stop short. It would take
+// `width` of its curve's length, and leave `rest`.
+fn Site.allows_break(self, label: Label, width: F64, rest: F64) -> Bool {
+  rest > width and not label.hides_any(@backdrop.tips)
+}
+
+// Returns places all along the curve, above it and in any break that's allowed. A curve that's
+// shorter than the words has only its middle.
+fn Site.usual_places(self, words: Str) -> List<Label> {
+  // Each place is measured against every column, so their number mustn't grow with the table.
+  claim result.size <= 2 * (max_stride_count + 1)
+
+  path = @path()
   width = text_width(words, font_size)
-  last_start = max(path_length(path) - width, 0.0)
-  step = max(search_step, last_start / F64(max_step_count))
-  tips = paths.flat_map(tips_of)
+  rest = max(path_length(path) - width, 0.0)
+  stride = max(min_stride, rest / F64(max_stride_count))
   var found = List<Label>()
-  for count in 0..=max_step_count {
-    start = step * F64(count)
-    if start > last_start { break }
+  for count in 0..=max_stride_count {
+    start = stride * F64(count)
+    if start > rest { break }
     (from, to) = (spot_along(path, start), spot_along(path, start + width))
     var center = from.toward(to, 0.5)
-    if last_start == 0.0 { center.x = frame.keep_inside(center.x, width) }
+    if rest == 0.0 { center.x = @backdrop.frame.keep_inside(center.x, width) }
     on_curve = Label { words, center, degrees: from.degrees_to(to), breaks_curve: true }
     found.push(Label { ..on_curve, center: on_curve.offset(0.0, lift), breaks_curve: false })
-
-    // A break mustn't hide most of its curve, or make any curve seem to stop short.
-    if last_start > width and not on_curve.hides_any(tips) { found.push(on_curve) }
+    if @allows_break(on_curve, width, rest) { found.push(on_curve) }
   }
 
   found
 }
 
-// Returns places just past each end of the path. They fan out, so that one fits between sloping
+// Returns a place below the curve for each one that's above it.
+fn places_below(usual: [Label]) -> List<Label> {
+  usual
+    .filter(label => not label.breaks_curve)
+    .map(label => Label { ..label, center: label.offset(0.0, -2.0 * lift) })
+}
+
+// Returns places just past each end of the curve. They fan out, so that one fits between sloping
 // neighbors.
-fn beyond_ends(words: Str, path: [Spot], frame: Frame) -> List<Label> {
+fn Site.places_beyond_ends(self, words: Str) -> List<Label> {
+  path = @path()
   reach = end_gap + text_width(words, font_size) / 2.0
   var found = List<Label>()
   for (end, along) in [(path[0], -reach), (path[path.size - 1], reach)] {
@@ -224,26 +271,27 @@ fn beyond_ends(words: Str, path: [Spot], frame: Frame) -> List<Label> {
       at_end = Label { words, center: end, degrees: F64(degrees), breaks_curve: false }
       label = Label { ..at_end, center: at_end.offset(along, 0.0) }
       Segment { from, to } = label.spine()
-      if frame.holds(from) and frame.holds(to) { found.push(label) }
+      if @backdrop.frame.holds(from) and @backdrop.frame.holds(to) { found.push(label) }
     }
   }
 
   found
 }
 
-fn cost_of(label: Label, own_path: [Spot], obstacles: [List<Spot>], frame: Frame) -> F64 {
+fn Site.cost_of(self, label: Label) -> F64 {
   spine = label.spine()
   var total = if label.breaks_curve {
     cost_of_breaking_curve
   } else {
-    max(half_height + 2.0 - spine.clearance(own_path), 0.0)
+    max(half_height + 2.0 - spine.clearance(@path()), 0.0)
   }
 
-  for obstacle in obstacles {
+  for obstacle in @obstacles {
     total += max(wanted_clearance - spine.clearance(obstacle), 0.0)
   }
 
   // Other things being equal, labels line up in the middle of the reference line's wider side.
+  frame = @backdrop.frame
   far_edge = if frame.reference_x() < frame.middle() { frame.right } else { frame.left }
   total + cost_of_pixel_astray * (label.center.x - (frame.reference_x() + far_edge) / 2.0).abs()
 }
