@@ -3,7 +3,8 @@ import ./layout { Page }
 import ./samples { one_panel, small, small_with, wren }
 
 fn labels_of(chart: Chart, index: Size) -> List<Label> {
-  place_labels(chart, index, Page(chart).frame(index, chart.panels[index].table), true)
+  page = Page(chart, worksheet_height: 0.0)
+  place_labels(chart, index, page.frame(index, chart.panels[index].table), true)
 }
 
 fn first_panel_words(file: Str) -> List<Text> {
@@ -20,7 +21,8 @@ test "the Wren's labels lie along their own curves, and clear of everything else
   chart =
     Chart(read_sheet(wren.replace("5400 28 2150 12", each("5400 28 2150 12", "3200 -3 2100 10"))))
   index = each(0..3)
-  frame = Page(chart).frame(index, chart.panels[index].table)
+  page = Page(chart, worksheet_height: 0.0)
+  frame = page.frame(index, chart.panels[index].table)
   strokes = pencil.strokes(chart, index, frame)
   spines = labels_of(chart, index).map(label => label.spine())
   for at, spine in spines {
@@ -37,7 +39,8 @@ test "the Wren's labels lie along their own curves, and clear of everything else
 fn gaps(columns: Str, rows: Str) -> List<F64> {
   chart = Chart(read_sheet(one_panel(columns, rows, curves: "Pressure altitude (ft)")))
   panel = chart.panels[0]
-  frame = Page(chart).frame(0, panel.table)
+  page = Page(chart, worksheet_height: 0.0)
+  frame = page.frame(0, panel.table)
   labels = labels_of(chart, 0)
   List.filled_by(labels.size, at => labels[at].spine().clearance(frame.path(panel.guides[at])))
 }
@@ -56,7 +59,8 @@ test "a short, steep curve at the panel's edge has its label beside it" {
 // Keys that are a thousandth apart have no round curves between them.
 fn lifts(rows: Str) -> List<F64> {
   chart = Chart(read_sheet(one_panel("0 1", rows)))
-  heights = chart.panels[0].guides.map(guide => Page(chart).y(guide.at(0) else panic("no blank")))
+  page = Page(chart, worksheet_height: 0.0)
+  heights = chart.panels[0].guides.map(guide => page.y(guide.at(0) else panic("no blank")))
   labels = labels_of(chart, 0)
   List.filled_by(labels.size, at => (10.0 * (heights[at] - labels[at].center.y)).round() / 10.0)
 }

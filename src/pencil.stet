@@ -2,7 +2,7 @@
 import markup
 import ./charts { Chart }
 import ./geometry { Spot }
-import ./layout { Frame, Page, line_height }
+import ./layout { Frame, Page }
 import ./shapes { Lettering, arrowhead, circle, polyline, rectangle, text }
 import ./wording
 
@@ -61,15 +61,11 @@ pub fn tag_covers(chart: Chart, page: Page, y: F64) -> Bool {
 }
 
 fn caption(chart: Chart, index: Size, frame: Frame) -> Html {
-  lettering = Lettering { size: 13.0, max_width: frame.page.panel_width - 16.0 }
-  steps = wording.steps(chart, index)
-  var parts = List<Html>()
-  for row, step in steps {
-    at = Spot { x: frame.middle(), y: frame.page.bottom() + 96.0 + line_height * F64(row) }
-    parts.push(
-      text(if row == steps.size - 1 { "pencil strong" } else { "pencil" }, step, at, lettering)
-    )
-  }
-
-  Html.join(parts)
+  lettering = Lettering { size: 13.0, max_width: frame.footer_width() }
+  words = wording.caption(chart, index)
+  Html.join([
+    text("pencil", words.start, frame.footer_spot(:caption_start), lettering),
+    text("pencil", words.follow, frame.footer_spot(:caption_follow), lettering),
+    text("pencil strong", words.finish, frame.footer_spot(:caption_finish), lettering),
+  ])
 }

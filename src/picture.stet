@@ -4,12 +4,11 @@ import ./amounts { multiples, round_step, show }
 import ./charts { Chart }
 import ./geometry { Spot }
 import ./labels
-import ./layout {
-  Frame, Page, label_margin, line_height, note_lines, note_size, side_margin, text_width,
-  title_baseline,
-}
+import ./layout { Frame, Page, label_margin, side_margin, text_width }
 import ./pencil
-import ./shapes { Lettering, circle, horizontal, pixels, polyline, rectangle, text, vertical }
+import ./shapes {
+  Lettering, circle, horizontal, pixels, polyline, rectangle, text, title_block, vertical,
+}
 import ./wording
 import ./worksheet { worksheet_for }
 
@@ -23,14 +22,13 @@ const fine_scale_step_count = 100
 const dot_radius = 3.4
 
 pub fn draw(chart: Chart, shows_example: Bool = true) -> Text {
-  page = Page(chart)
   questions = worksheet_for(chart.sheet)
-  full_height = page.height() + (questions?.height() else 0.0)
+  page = Page(chart, worksheet_height: questions?.height() else 0.0)
   var parts: List<Html> = [
-    rectangle("paper", Spot { x: 0.0, y: 0.0 }, page.width(), full_height),
-    heading(chart, page),
+    rectangle("paper", Spot { x: 0.0, y: 0.0 }, page.width(), page.height()),
+    title_block(page.heading, page.plot_width()),
     shared_scale(chart, page, shows_example),
-    curves_name(chart, page),
+    curves_name(chart, page.frame(0, chart.panels[0].table)),
   ]
 
   // Panels share their edges, so every grid goes down before any ink does.
@@ -56,7 +54,7 @@ pub fn draw(chart: Chart, shows_example: Bool = true) -> Text {
 
   if questions is some(table) { parts.push(table.draw(page)) }
 
-  (width, height) = (pixels(page.width()), pixels(full_height))
+  (width, height) = (pixels(page.width()), pixels(page.height()))
   svg: Html = """
     <svg xmlns='http://www.w3.org/2000/svg' width='{width}' height='{height}' viewBox='0 0 {width} {height}'>
     <title>{chart.sheet.title}</title>
@@ -64,21 +62,6 @@ pub fn draw(chart: Chart, shows_example: Bool = true) -> Text {
 
     """
   svg.xml()
-}
-
-fn heading(chart: Chart, page: Page) -> Html {
-  lettering = Lettering { size: note_size, anchor: :start, max_width: page.right() - side_margin }
-  var at = Spot { x: side_margin, y: title_baseline }
-  var parts: List<Html> = [
-    text("strong", chart.sheet.title, at, Lettering { ..lettering, size: 26.0 }),
-  ]
-  at.y += 4.0
-  for line in note_lines(chart) {
-    at.y += line_height
-    parts.push(text("quiet", line, at, lettering))
-  }
-
-  Html.join(parts)
 }
 
 // Rules the vertical scale across all the panels, and numbers it on both sides.
@@ -125,20 +108,20 @@ fn axis(frame: Frame) -> Html {
   for setting in ticks {
     parts.push(vertical("grid", frame.x(setting), page.top, page.bottom() + 5.0))
     x = frame.keep_inside(frame.x(setting), text_width(show(setting), size))
-    y = page.bottom() + label_margin + 11.0
+    y = frame.footer_spot(:axis_numbers).y
     parts.push(text("number", show(setting), Spot { x, y }, Lettering { size }))
   }
 
-  at = Spot { x: frame.middle(), y: page.bottom() + 42.0 }
-  lettering = Lettering { size: 14.0, max_width: page.panel_width - 16.0 }
+  at = frame.footer_spot(:axis_name)
+  lettering = Lettering { size: 14.0, max_width: frame.footer_width() }
   parts.push(text("strong", frame.table.axis.heading(), at, lettering))
   Html.join(parts)
 }
 
 // Says what the first panel's curves stand for, since none of them may have room to.
-fn curves_name(chart: Chart, page: Page) -> Html {
-  at = Spot { x: page.frame(0, chart.panels[0].table).middle(), y: page.bottom() + 77.0 }
-  lettering = Lettering { max_width: page.panel_width - 16.0 }
+fn curves_name(chart: Chart, frame: Frame) -> Html {
+  at = frame.footer_spot(:curves_name)
+  lettering = Lettering { max_width: frame.footer_width() }
   text("quiet", "Curves: {chart.sheet.altitude.heading()}", at, lettering)
 }
 
@@ -154,8 +137,8 @@ fn guide_curve(path: [Spot], frame: Frame) -> Html {
 fn verdict(chart: Chart, index: Size, frame: Frame) -> Html {
   panel = chart.panels[index]
   words = wording.verdict(chart, index)
-  at = Spot { x: frame.middle(), y: frame.page.bottom() + 61.0 }
-  lettering = Lettering { max_width: frame.page.panel_width - 16.0 }
+  at = frame.footer_spot(:accuracy)
+  lettering = Lettering { max_width: frame.footer_width() }
   if not panel.is_flagged() { return text("quiet", words, at, lettering) }
 
   var parts: List<Html> = [outline("flagged", frame), text("warning strong", words, at, lettering)]

@@ -1,7 +1,7 @@
 // The SVG elements that a chart is made of. style.svg says what each class looks like.
 import markup
 import ./geometry { Spot }
-import ./layout { text_width }
+import ./layout { TitleBlock, note_size, text_width }
 
 pub type Anchor = start | middle | end
 
@@ -52,4 +52,19 @@ pub fn text(class: Str, words: Str, at: Spot, lettering: Lettering = Lettering {
   place = placement(at, lettering.degrees)
   anchor = lettering.anchor.name
   "<text class='{class}' transform='{place}' font-size='{pixels(size)}' text-anchor='{anchor}'>{words}</text>\n"
+}
+
+pub fn title_block(block: TitleBlock, max_width: F64) -> Html {
+  lettering = Lettering { size: note_size, anchor: :start, max_width }
+  var parts: List<Html> = [
+    text("strong", block.title, block.title_spot(), Lettering {
+      ..lettering,
+      size: block.title_size,
+    }),
+  ]
+  for index, line in block.lines {
+    parts.push(text("quiet", line, block.line_spot(index), lettering))
+  }
+
+  Html.join(parts)
 }

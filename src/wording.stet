@@ -22,8 +22,10 @@ pub fn by_tables(chart: Chart, conditions: Conditions) -> Text {
   "the tables give {chart.sheet.distance.show(round_nearest(answer, chart.rounding_step()))}"
 }
 
-// What the example does in this panel. The last step is what it finds.
-pub fn steps(chart: Chart, index: Size) -> List<Text> {
+// The three sentences that say what the example does in one panel.
+pub data Caption { start: Text, follow: Text, finish: Text }
+
+pub fn caption(chart: Chart, index: Size) -> Caption {
   sheet = chart.sheet
   leg = chart.trace.legs[index]
   start = if index == 0 {
@@ -33,15 +35,15 @@ pub fn steps(chart: Chart, index: Size) -> List<Text> {
   }
 
   found = reading(chart, index)
-  [
-    "{index + 1}. {start}",
-    "Follow the curves to {sheet.tables[index].axis.show(leg.exit.setting)}.",
-    if index == chart.panels.size - 1 {
+  Caption {
+    start: "{index + 1}. {start}",
+    follow: "Follow the curves to {sheet.tables[index].axis.show(leg.exit.setting)}.",
+    finish: if index == chart.panels.size - 1 {
       "{sheet.distance.name}: {found}"
     } else {
       "Carry {found} across."
     },
-  ]
+  }
 }
 
 pub fn verdict(chart: Chart, index: Size) -> Text {

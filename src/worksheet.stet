@@ -3,8 +3,8 @@
 import markup
 import ./amounts { show }
 import ./geometry { Spot }
-import ./layout { Page, line_height, side_margin, text_width }
-import ./shapes { Lettering, horizontal, text, vertical }
+import ./layout { Page, TitleBlock, line_height, side_margin, text_width }
+import ./shapes { Lettering, horizontal, text, title_block, vertical }
 import ./tables { Quantity, Sheet }
 
 // It's apart from style.svg, which every picture has.
@@ -92,18 +92,15 @@ fn Worksheet.depth(self, line: Int) -> F64 {
 pub fn Worksheet.height(self) -> F64 { @depth(@question_count + 1) + bottom_margin }
 
 pub fn Worksheet.draw(self, page: Page) -> Html {
-  (top, width) = (page.height(), page.right() - side_margin)
-  lettering = Lettering { size: 13.0, anchor: :start, max_width: width }
-  var at = Spot { x: side_margin, y: top + line_height }
-  var parts: List<Html> = [
-    text("strong", "Practice questions", at, Lettering { ..lettering, size: 18.0 }),
-  ]
-  at.y += 4.0
-  for sentence in @instructions {
-    at.y += line_height
-    parts.push(text("quiet", sentence, at, lettering))
+  (top, width) = (page.worksheet_top(), page.plot_width())
+  heading = TitleBlock {
+    title: "Practice questions",
+    title_size: 18.0,
+    baseline: top + line_height,
+    lines: @instructions,
   }
 
+  var parts: List<Html> = [title_block(heading, width)]
   (first, last) = (top + @depth(0), top + @depth(@question_count + 1))
   for line in 0..=@question_count + 1 {
     parts.push(horizontal("rule", top + @depth(line), side_margin, page.right()))
