@@ -2,13 +2,13 @@
 import ./charts { Chart }
 import ./marking { accepted, judge }
 import ./slips { Outcomes }
-import ./tables { Quantity, Question, Sheet }
+import ./tables { Quantity, Question, Source }
 import ./traces { Trace }
 import ./wording
 
 pub fn write(chart: Chart) -> Text {
   var lines = ""
-  for index, question in chart.sheet.questions {
+  for index, question in chart.source.questions {
     lines.add("{index + 1}. {entry(chart, question)}\n")
   }
 
@@ -16,12 +16,12 @@ pub fn write(chart: Chart) -> Text {
 }
 
 fn entry(chart: Chart, question: Question) -> Text {
-  distance = chart.sheet.distance
+  distance = chart.source.distance
   conditions = question.conditions
   trace = Trace(chart.panels, conditions, chart.rounding_step())
   answers = accepted(chart, conditions, reading: trace.answer())
   var parts: List<Text> = [
-    working(chart.sheet, trace),
+    working(chart.source, trace),
     "accept {describe(answers, distance)}",
     wording.by_tables(chart, conditions),
   ]
@@ -34,10 +34,10 @@ fn entry(chart: Chart, question: Question) -> Text {
 }
 
 // Gives the distance that leaves each panel, as far as the curves go.
-fn working(sheet: Sheet, trace: Trace) -> Text {
-  var steps = trace.readings.map(reading => sheet.distance.show(reading))
+fn working(source: Source, trace: Trace) -> Text {
+  var steps = trace.readings.map(reading => source.distance.show(reading))
   if trace.off_chart is some(stop) {
-    steps.push("off the chart at {sheet.tables[stop.panel].axis.name}")
+    steps.push("off the chart at {source.tables[stop.panel].axis.name}")
   }
 
   steps.join(" -> ")

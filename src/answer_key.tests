@@ -1,8 +1,8 @@
-import ./chart_file { read_sheet }
+import ./chart_file { read_source }
 import ./samples { lark, out_of_reach, small, small_with, sparrow, wren }
 
 fn key_of(file: Str) -> List<Text> {
-  write(Chart(read_sheet(file))).lines().map(line => copy line)
+  write(Chart(read_source(file))).lines().map(line => copy line)
 }
 
 test "each question has a line, which names the panel where it runs off" {

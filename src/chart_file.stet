@@ -3,7 +3,7 @@ import ./amounts { Amount, show }
 import ./curves { Curve, is_never_above }
 import ./lines { Line, Mistake, Section, read_sections }
 import ./rounding { Step }
-import ./tables { Conditions, Question, Sheet, Table, is_axis }
+import ./tables { Conditions, Question, Source, Table, is_axis }
 
 const heading_words: List<Text> = [
   "title", "note", "scale", "curves", "tolerance", "example", "question", "slip", "round",
@@ -11,7 +11,7 @@ const heading_words: List<Text> = [
 
 const panel_words: List<Text> = ["panel", "reference", "columns"]
 
-pub fn read_sheet(text: Str) -> Sheet {
+pub fn read_source(text: Str) -> Source {
   sections = read_sections(text)
   heading = sections[0]
   if heading.lines.first_where(line => not heading_words.has(line.word)) is some(stray) {
@@ -32,7 +32,7 @@ pub fn read_sheet(text: Str) -> Sheet {
   distance = heading.required("scale").quantity()
   altitude = heading.required("curves").quantity()
   tolerance = read_length(heading.required("tolerance"))
-  Sheet {
+  Source {
     title,
     notes,
     distance,

@@ -2,41 +2,41 @@ import ./samples { bare_heading, bare_panel, small, small_with }
 import ./tables { Quantity }
 
 test "reads every part of a file" {
-  sheet =
-    read_sheet(small_with("title Small", "title Small  #2\n\n  # A comment\nnote Dry\nnote Level"))
-  expect sheet.title == "Small #2" and sheet.notes == ["Dry", "Level"] and sheet.tolerance == 5
-  expect sheet.distance == Quantity { name: "Roll", unit: "ft" }
-  expect sheet.altitude == Quantity { name: "Altitude", unit: "ft" }
-  expect sheet.example == Conditions { altitude: 500, settings: [25, 1900] }
-  expect sheet.tables[0].reference == 1
-  expect sheet.tables[0].rows[2] == Curve { key: 2000, cells: [800, 1000, none] }
-  expect sheet.tables[1].columns == [2000, 1800]
+  source =
+    read_source(small_with("title Small", "title Small  #2\n\n  # A comment\nnote Dry\nnote Level"))
+  expect source.title == "Small #2" and source.notes == ["Dry", "Level"] and source.tolerance == 5
+  expect source.distance == Quantity { name: "Roll", unit: "ft" }
+  expect source.altitude == Quantity { name: "Altitude", unit: "ft" }
+  expect source.example == Conditions { altitude: 500, settings: [25, 1900] }
+  expect source.tables[0].reference == 1
+  expect source.tables[0].rows[2] == Curve { key: 2000, cells: [800, 1000, none] }
+  expect source.tables[1].columns == [2000, 1800]
 }
 
 test "a table pasted from a spreadsheet reads the same" {
-  expect read_sheet("\u{feff}" + small.replace(" ", "\t").replace("\n", "\r\n"))
-    == read_sheet(small)
+  expect read_source("\u{feff}" + small.replace(" ", "\t").replace("\n", "\r\n"))
+    == read_source(small)
 }
 
 test "a quantity needn't have a unit" {
-  expect read_sheet(small_with("Roll (ft)", "Roll")).distance.show(1200) == "1,200"
+  expect read_source(small_with("Roll (ft)", "Roll")).distance.show(1200) == "1,200"
 }
 
 test "a unit may have parentheses in it" {
   file = small_with("Roll (ft)", "Roll (feet (ft))")
     .replace("Weight (lb)", "Wind (kt (tailwind negative))")
-  sheet = read_sheet(file)
-  expect sheet.distance.show(650) == "650 feet (ft)"
-  expect sheet.tables[1].axis == Quantity { name: "Wind", unit: "kt (tailwind negative)" }
+  source = read_source(file)
+  expect source.distance.show(650) == "650 feet (ft)"
+  expect source.tables[1].axis == Quantity { name: "Wind", unit: "kt (tailwind negative)" }
 }
 
 fn mistake_with(before: Str, after: Str) -> Text {
-  _ = read_sheet(small_with(before, after)) catch e { return "{e.line_number}: {e.message}" }
+  _ = read_source(small_with(before, after)) catch e { return "{e.line_number}: {e.message}" }
   "accepted"
 }
 
 test "a mistake in the heading is reported with its line" {
-  expect read_sheet("") fails Mistake { message: "there's no `panel`", .. }
+  expect read_source("") fails Mistake { message: "there's no `panel`", .. }
   expect mistake_with("title Small", "") == "1: `title` is missing"
   expect mistake_with("title Small", "title") == "1: `title` needs some words after it"
   expect mistake_with("Small", "S\u{1}") == "1: there's a character here that can't be printed"
@@ -50,17 +50,17 @@ test "a mistake in the heading is reported with its line" {
 test "questions are read in order, each with any runway" {
   lines =
     "question 1 2 3 runway 1500.5\nexample 500 25 1900\nquestion -4 5 6\nquestion 7 8 9 runway 0"
-  expect read_sheet(small_with("example 500 25 1900", lines)).questions == [
+  expect read_source(small_with("example 500 25 1900", lines)).questions == [
     Question { conditions: Conditions { altitude: 1, settings: [2, 3] }, runway: 1500.5 },
     Question { conditions: Conditions { altitude: -4, settings: [5, 6] }, runway: none },
     Question { conditions: Conditions { altitude: 7, settings: [8, 9] }, runway: 0 },
   ]
-  expect read_sheet(small).questions.is_empty()
+  expect read_source(small).questions.is_empty()
 }
 
 test "the slip is the tolerance, unless it's given" {
-  expect read_sheet(small).slip == 5
-  expect read_sheet("slip 15\n{small}").slip == 15 and read_sheet("slip 0\n{small}").slip == 0
+  expect read_source(small).slip == 5
+  expect read_source("slip 15\n{small}").slip == 15 and read_source("slip 0\n{small}").slip == 0
 }
 
 // These lines go below the example, from line 6 on.
@@ -84,9 +84,9 @@ test "a mistake in a runway or a slip is reported with its line" {
 }
 
 test "there's a step to round to only if it's given" {
-  expect read_sheet(small).rounding is none
-  expect read_sheet("round 10\n{small}").rounding == 10
-  expect read_sheet("round 0.001\n{small}").rounding == 0.001
+  expect read_source(small).rounding is none
+  expect read_source("round 10\n{small}").rounding == 10
+  expect read_source("round 0.001\n{small}").rounding == 0.001
 }
 
 test "a mistake in a `round` is reported with its line" {
@@ -134,9 +134,9 @@ test "a row is accepted just when its data is one run of columns that has the re
   cells = List.filled_by(5, _ => each("9", "-"))
   text = bare_heading() + bare_panel("0 1 2 3 4", "0 {cells.join(" ")}", reference)
   if cells[reference] == "9" and not cells.join("").trim_chars("-").contains("-") {
-    expect read_sheet(text).tables[0].rows.size == 1
+    expect read_source(text).tables[0].rows.size == 1
   } else {
-    expect read_sheet(text) fails Mistake { line_number: 9, .. }
+    expect read_source(text) fails Mistake { line_number: 9, .. }
   }
 }
 
@@ -155,15 +155,15 @@ test "a table is accepted just when each column's data is one run of rows" {
   if [restart(cold), restart(hot)].filter_map(row => row).min() is some(first) {
     setting = if restart(cold) == first { "-5 C" } else { "35 C" }
     message = "only a column's ends can be blank, but the data at {setting} starts again"
-    expect read_sheet(text) fails Mistake { line_number: 9 + first, message }
+    expect read_source(text) fails Mistake { line_number: 9 + first, message }
   } else {
-    expect read_sheet(text).tables[0].rows.size == 5
+    expect read_source(text).tables[0].rows.size == 5
   }
 }
 
 test "a blank that guides could pass on both sides of is refused" {
   text = small_with("1000 600 800 1000", "500 550 700 900\n700 570 740 -\n1000 600 800 1000")
-  expect read_sheet(text.replace("500 25", "700 25")) fails Mistake { line_number: 12, .. }
+  expect read_source(text.replace("500 25", "700 25")) fails Mistake { line_number: 12, .. }
 }
 
 test "curves can't cross on either side of a blank" {

@@ -3,7 +3,7 @@ import ./amounts { Amount, round_step }
 import ./legs { is_unbroken, is_worked }
 import ./panels { Panel }
 import ./rounding { Step }
-import ./tables { Conditions, Sheet, Table }
+import ./tables { Conditions, Source, Table }
 import ./traces { Trace }
 
 // The vertical scale has about this many numbered steps, at most.
@@ -30,35 +30,35 @@ pub spec fn Scale.holds(self, table: Table) -> Bool {
 }
 
 pub type Chart {
-  pub readonly sheet: Sheet,
+  pub readonly source: Source,
   pub readonly scale: Scale,
   pub readonly panels: List<Panel>,
   pub readonly trace: Trace,  // The example's, which always finishes.
 }
   claim @trace.legs.size == @panels.size and is_unbroken(@trace.legs)
-  claim is_worked(@trace.legs, @panels, @sheet.example)
-  claim @panels.size == @sheet.tables.size and every i, panel in @panels {
-    panel.table == @sheet.tables[i] and panel.tolerance == @sheet.tolerance
+  claim is_worked(@trace.legs, @panels, @source.example)
+  claim @panels.size == @source.tables.size and every i, panel in @panels {
+    panel.table == @source.tables[i] and panel.tolerance == @source.tolerance
   }
-  claim every table in @sheet.tables { @scale.holds(table) }
+  claim every table in @source.tables { @scale.holds(table) }
   // The least gap is 1/50 of the scale, rounded up to a thousandth.
   claim every panel in @panels {
     0 <= 50 * panel.min_gap.units - (@scale.high.units - @scale.low.units) < 50
   }
 
-pub fn Chart.new(sheet: Sheet) -> Chart {
-  claim if succeeds { result.sheet == sheet }
+pub fn Chart.new(source: Source) -> Chart {
+  claim if succeeds { result.source == source }
 
-  scale = scale_for(sheet.tables)
+  scale = scale_for(source.tables)
   min_gap = (scale.high - scale.low).div(gaps_in_scale, :ceiling)
-  fitted = sheet.tables.map(table => Panel(table, sheet.tolerance, min_gap))
-  trace = finished_trace(fitted, sheet.example, step_for(sheet, scale))
-  Chart { sheet, scale, panels: fitted, trace }
+  fitted = source.tables.map(table => Panel(table, source.tolerance, min_gap))
+  trace = finished_trace(fitted, source.example, step_for(source, scale))
+  Chart { source, scale, panels: fitted, trace }
 }
 
 // Rounding changes no curve, no flag and no part of the example's line.
-pub proof fn rounding_changes_no_line(sheet: Sheet, rounding: Step?) {
-  claim if Chart(sheet) returns one and Chart(Sheet { ..sheet, rounding }) returns other {
+pub proof fn rounding_changes_no_line(source: Source, rounding: Step?) {
+  claim if Chart(source) returns one and Chart(Source { ..source, rounding }) returns other {
     one.scale == other.scale and one.panels == other.panels and one.trace.legs == other.trace.legs
   }
 }
@@ -66,11 +66,11 @@ pub proof fn rounding_changes_no_line(sheet: Sheet, rounding: Step?) {
 // Returns the same chart, with these conditions traced in place of its example.
 pub fn Chart.with_example(take self, example: Conditions) -> Chart {
   claim if succeeds {
-    result.sheet == Sheet { ..@sheet, example } and result.panels == @panels
+    result.source == Source { ..@source, example } and result.panels == @panels
   }
 
   trace = finished_trace(@panels, example, @rounding_step())
-  Chart { ..self, sheet: Sheet { ..@sheet, example }, trace }
+  Chart { ..self, source: Source { ..@source, example }, trace }
 }
 
 // Fails if the example runs off the chart.
@@ -85,9 +85,9 @@ fn finished_trace(panels: [Panel], example: Conditions, step: Step) -> Trace {
 pub fn Chart.line_end(self) -> Amount { @trace.legs[@panels.size - 1].exit.distance }
 
 // A distance that's worked out is written as a multiple of this.
-pub fn Chart.rounding_step(self) -> Step { step_for(@sheet, @scale) }
+pub fn Chart.rounding_step(self) -> Step { step_for(@source, @scale) }
 
-fn step_for(sheet: Sheet, scale: Scale) -> Step { sheet.rounding else scale.reading_step() }
+fn step_for(source: Source, scale: Scale) -> Step { source.rounding else scale.reading_step() }
 
 // Returns a scale that holds every tabulated distance, and begins and ends at round numbers.
 fn scale_for(all_tables: [Table]) -> Scale {

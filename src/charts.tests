@@ -1,10 +1,10 @@
-import ./chart_file { read_sheet }
+import ./chart_file { read_source }
 import ./readings { answer_from_tables }
 import ./samples { one_panel, out_of_reach, small, small_with, wren }
 import ./traces { OffChart }
 
 fn small_example(conditions: Str) -> Chart {
-  Chart(read_sheet(small_with("500 25 1900", conditions)))
+  Chart(read_source(small_with("500 25 1900", conditions)))
 }
 
 fn Chart.path(self) -> List<(Amount, Amount)> {
@@ -12,13 +12,13 @@ fn Chart.path(self) -> List<(Amount, Amount)> {
 }
 
 test "the scale holds every table, from one round number to another" {
-  expect Chart(read_sheet(wren)).scale == Scale { low: 200, high: 2000, step: 200 }
+  expect Chart(read_source(wren)).scale == Scale { low: 200, high: 2000, step: 200 }
 }
 
 test "the example carries one distance across, as worked by hand" {
-  sheet = read_sheet(small)
-  expect Chart(sheet).path() == [(15, 700), (25, 800), (2000, 800), (1900, 720)]
-  expect answer_from_tables(sheet.tables, sheet.example)?.compare(720) == 0
+  source = read_source(small)
+  expect Chart(source).path() == [(15, 700), (25, 800), (2000, 800), (1900, 720)]
+  expect answer_from_tables(source.tables, source.example)?.compare(720) == 0
 }
 
 test "the line goes back for a setting before the reference, and stays for one on it" {
@@ -26,16 +26,16 @@ test "the line goes back for a setting before the reference, and stays for one o
 }
 
 test "the example follows the drawn curves, and bends where they do" {
-  chart = Chart(read_sheet(wren.replace("5400 28", "5500 25")))
+  chart = Chart(read_source(wren.replace("5400 28", "5500 25")))
   expect chart.path()[..3] == [(15, 1362.5), (20, 1420), (25, 1481.25)]
 }
 
 test "the example shows the chart's reading, even where the table differs" {
   // The row for 900 is 4 above the straight line from the guide for 800 to the one for 1,000.
   text = small_with("500 500 400\n1000 1000 800", "0 0 0\n800 800 640\n900 900 724\n1000 1000 800")
-  sheet = read_sheet(text.replace("500 25 1900", "500 35 1800"))
-  expect Chart(sheet).line_end() == 720
-    and answer_from_tables(sheet.tables, sheet.example)?.compare(724) == 0
+  source = read_source(text.replace("500 25 1900", "500 35 1800"))
+  expect Chart(source).line_end() == 720
+    and answer_from_tables(source.tables, source.example)?.compare(724) == 0
 }
 
 test "an example may touch the edge of the data" {
@@ -51,23 +51,23 @@ test "an example beyond the data is refused" {
 
 test "an example is refused where a flagged panel has no guides to follow" {
   text = out_of_reach().replace("500 25", "1990 25")
-  expect Chart(read_sheet(text)) fails OffChart { reason: :no_guides, .. }
+  expect Chart(read_source(text)) fails OffChart { reason: :no_guides, .. }
 }
 
 test "the Wren's chart answers a grid of examples within its tolerance of the tables" {
-  var sheet = read_sheet(wren)
-  sheet.example.altitude = each(0, 2750, 5900)
-  sheet.example.settings = [each(-20, 3, 15, 22), each(2290, 2000, 1800), each(-4, 0, 20)]
+  var source = read_source(wren)
+  source.example.altitude = each(0, 2750, 5900)
+  source.example.settings = [each(-20, 3, 15, 22), each(2290, 2000, 1800), each(-4, 0, 20)]
   by_tables =
-    answer_from_tables(sheet.tables, sheet.example) else panic("these are all within the data")
-  line_end = Chart(sheet).line_end()
-  expect by_tables.compare(line_end - sheet.tolerance) >= 0
-  expect by_tables.compare(line_end + sheet.tolerance) <= 0
+    answer_from_tables(source.tables, source.example) else panic("these are all within the data")
+  line_end = Chart(source).line_end()
+  expect by_tables.compare(line_end - source.tolerance) >= 0
+  expect by_tables.compare(line_end + source.tolerance) <= 0
 }
 
 // The scale runs from 0 to 1,000, and the middle row needs a curve of its own.
 fn chart_with_row_at(distance: Amount) -> Chart {
-  Chart(read_sheet(one_panel("0 1", "0 0 0\n0.001 {distance} 900\n0.002 1000 1000")))
+  Chart(read_source(one_panel("0 1", "0 0 0\n0.001 {distance} 900\n0.002 1000 1000")))
 }
 
 test "a curve may be just 1/50 of the scale from its neighbor, and no closer" {

@@ -145,7 +145,7 @@ fn place_labels(chart: Chart, index: Size, frame: Frame, shows_example: Bool) ->
 
 // In the first panel, the highest curve with a good place for it also says what its number means.
 fn label_words(chart: Chart, index: Size, backdrop: Backdrop) -> List<Text> {
-  quantity = key_quantity(chart.sheet, index)
+  quantity = key_quantity(chart.source, index)
   var words = chart.panels[index].guides.map(guide => quantity.show(guide.key))
   if index > 0 { return words }
   for at in reverse 0..words.size {

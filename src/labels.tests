@@ -1,4 +1,4 @@
-import ./chart_file { read_sheet }
+import ./chart_file { read_source }
 import ./layout { Page }
 import ./samples { one_panel, small, small_with, wren }
 
@@ -8,7 +8,7 @@ fn labels_of(chart: Chart, index: Size) -> List<Label> {
 }
 
 fn first_panel_words(file: Str) -> List<Text> {
-  labels_of(Chart(read_sheet(file)), 0).map(label => label.words)
+  labels_of(Chart(read_source(file)), 0).map(label => label.words)
 }
 
 test "every curve has a label, and the highest with room names the family" {
@@ -19,7 +19,7 @@ test "every curve has a label, and the highest with room names the family" {
 
 test "the Wren's labels lie along their own curves, and clear of everything else" {
   chart =
-    Chart(read_sheet(wren.replace("5400 28 2150 12", each("5400 28 2150 12", "3200 -3 2100 10"))))
+    Chart(read_source(wren.replace("5400 28 2150 12", each("5400 28 2150 12", "3200 -3 2100 10"))))
   index = each(0..3)
   page = Page(chart, worksheet_height: 0.0)
   frame = page.frame(index, chart.panels[index].table)
@@ -37,7 +37,7 @@ test "the Wren's labels lie along their own curves, and clear of everything else
 
 // Returns how far each label is from its own curve, in a chart of one panel.
 fn gaps(columns: Str, rows: Str) -> List<F64> {
-  chart = Chart(read_sheet(one_panel(columns, rows, curves: "Pressure altitude (ft)")))
+  chart = Chart(read_source(one_panel(columns, rows, curves: "Pressure altitude (ft)")))
   panel = chart.panels[0]
   page = Page(chart, worksheet_height: 0.0)
   frame = page.frame(0, panel.table)
@@ -58,7 +58,7 @@ test "a short, steep curve at the panel's edge has its label beside it" {
 // Returns how far the middle of each label is above its own curve, in a panel of level curves.
 // Keys that are a thousandth apart have no round curves between them.
 fn lifts(rows: Str) -> List<F64> {
-  chart = Chart(read_sheet(one_panel("0 1", rows)))
+  chart = Chart(read_source(one_panel("0 1", rows)))
   page = Page(chart, worksheet_height: 0.0)
   heights = chart.panels[0].guides.map(guide => page.y(guide.at(0) else panic("no blank")))
   labels = labels_of(chart, 0)

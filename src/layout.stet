@@ -55,10 +55,10 @@ pub data Page {
 pub fn Page.new(chart: Chart, worksheet_height: F64) -> Page {
   panel_count = chart.panels.size
   panel_width = max(min_plot_width / F64(panel_count), min_panel_width)
-  lines = wrap(chart.sheet.notes, room: panel_width * F64(panel_count))
+  lines = wrap(chart.source.notes, room: panel_width * F64(panel_count))
   Page {
     heading: TitleBlock {
-      title: chart.sheet.title,
+      title: chart.source.title,
       title_size: 26.0,
       baseline: title_baseline,
       lines,

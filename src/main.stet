@@ -3,7 +3,7 @@ import cli
 import io
 import system
 import ./answer_key
-import ./chart_file { read_sheet }
+import ./chart_file { read_source }
 import ./charts { Chart }
 import ./picture
 import ./wording
@@ -52,22 +52,22 @@ fn write(options: Options, output: Str) {
 fn main() -> u8 {
   options = cli.read<Options>("follow-the-line") catch e { return cli.report(e) }
   text = io.read_text(options.file.path()) catch e { return report(exit_bad_input, "{e}") }
-  sheet = read_sheet(text) catch e {
+  source = read_source(text) catch e {
     return report(exit_bad_input, "line {e.line_number}: {e.message}")
   }
 
-  var chart = Chart(sheet) catch e { return report(exit_bad_input, wording.explain(sheet, e)) }
+  var chart = Chart(source) catch e { return report(exit_bad_input, wording.explain(source, e)) }
   if options.solve is some(number) {
-    if not (1 <= number <= sheet.questions.size) {
+    if not (1 <= number <= source.questions.size) {
       return report(exit_bad_input, "there's no question {number}")
     }
 
-    chart = chart.with_example(sheet.questions[number - 1].conditions) catch e {
-      return report(exit_bad_input, wording.explain(sheet, e, solved: number))
+    chart = chart.with_example(source.questions[number - 1].conditions) catch e {
+      return report(exit_bad_input, wording.explain(source, e, solved: number))
     }
   }
 
-  if options.key and sheet.questions.is_empty() {
+  if options.key and source.questions.is_empty() {
     return report(exit_bad_input, "there's no `question` to give a key for")
   }
 

@@ -288,7 +288,7 @@ const odd_words: List<Text> = [
 ]
 
 fn draw_or_refuse(text: Str) -> Text? {
-  chart = Chart(read_sheet(text)) catch _ { return none }
+  chart = Chart(read_source(text)) catch _ { return none }
   picture.draw(chart) + wording.summary(chart) + answer_key.write(chart)
 }
 

@@ -20,7 +20,7 @@ pub table Verdict | words: Str {
 pub fn accepted(chart: Chart, conditions: Conditions, reading: Amount?) -> Outcomes {
   // No careful student is marked wrong, whether they finish or run off.
   claim every carried: List<Amount> {
-    if is_careful(carried, chart.panels, conditions, chart.sheet.slip) {
+    if is_careful(carried, chart.panels, conditions, chart.source.slip) {
       (carried.size <= chart.panels.size or result.holds(carried[chart.panels.size]))
         and (result.can_run_off or not has_run_off(carried, chart.panels, conditions))
     }
@@ -28,11 +28,11 @@ pub fn accepted(chart: Chart, conditions: Conditions, reading: Amount?) -> Outco
 
   // Nor is the key's own answer.
   claim if reading is some(distance) and result.range is some(range) { range.holds(distance) }
-  claim if chart.sheet.rounding is some(step) and result.range is some(range) {
+  claim if chart.source.rounding is some(step) and result.range is some(range) {
     is_multiple(range.least, step) and is_multiple(range.greatest, step)
   }
 
-  found = outcomes(chart.panels, conditions, chart.sheet.slip)
+  found = outcomes(chart.panels, conditions, chart.source.slip)
   range = found.range else return found
   Outcomes { ..found, range: rounded_out(including(range, reading), chart.rounding_step()) }
 }
@@ -68,7 +68,7 @@ pub fn judge(chart: Chart, conditions: Conditions, answers: Outcomes, runway: Am
 // The curves' errors add up from panel to panel, so the tables can need more than any student
 // reads.
 fn fits_by_tables(chart: Chart, conditions: Conditions, runway: Amount) -> Bool {
-  needed = answer_from_tables(chart.sheet.tables, conditions) else return false
+  needed = answer_from_tables(chart.source.tables, conditions) else return false
   needed.compare(runway) <= 0 and round_nearest(needed, chart.rounding_step()) <= runway
 }
 
@@ -83,7 +83,7 @@ pub proof fn verdicts_are_safe(
   claim if accepted(chart, conditions, reading) returns answers
       and judge(chart, conditions, answers, runway) returns verdict {
     every carried: List<Amount> {
-      if is_careful(carried, chart.panels, conditions, chart.sheet.slip) {
+      if is_careful(carried, chart.panels, conditions, chart.source.slip) {
         has_finished = carried.size > chart.panels.size
         match verdict {
           :long_enough => not has_run_off(carried, chart.panels, conditions)
@@ -105,7 +105,7 @@ pub proof fn long_enough_is_backed_by_the_tables(
   runway: Amount,
 ) {
   claim if judge(chart, conditions, answers, runway) == :long_enough {
-    answer_from_tables(chart.sheet.tables, conditions) is some(needed)
+    answer_from_tables(chart.source.tables, conditions) is some(needed)
       and needed.excess(runway.units) <= 0
       and round_nearest(needed, chart.rounding_step()) <= runway
   }
@@ -126,9 +126,9 @@ pub proof fn rounded_answers_are_safe(
   carried: List<Amount>,
   written: Amount,
 ) {
-  require is_careful(carried, chart.panels, conditions, chart.sheet.slip)
+  require is_careful(carried, chart.panels, conditions, chart.source.slip)
   require carried.size > chart.panels.size
-  require chart.sheet.rounding is some(step)
+  require chart.source.rounding is some(step)
     and is_rounded_from(written, carried[chart.panels.size], step)
   claim if accepted(chart, conditions, reading) returns answers
       and judge(chart, conditions, answers, runway) returns verdict {

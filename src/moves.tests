@@ -1,12 +1,12 @@
 import random
-import ./chart_file { read_sheet }
+import ./chart_file { read_source }
 import ./charts { Chart }
 import ./panels { Panel }
 import ./samples { lark, trainer, trainer_in_wind }
 import ./wording { summary }
 
 test "a curve moves to a round number to clear a flag" {
-  chart = Chart(read_sheet(lark))
+  chart = Chart(read_source(lark))
   expect not chart.panels.any(panel => panel.is_flagged())
   expect chart.panels[0].keys() == [0, 2000, 4000, 5200, 7000, 8000]
   expect summary(chart).contains("the tables give 1,604 ft")
@@ -16,7 +16,7 @@ test "an example that only the moved curves reach is traced" {
   rows: List<Str> = [
     "0 600 700 800", "3000 900 1000 1100", "3100 910 1010 1110", "8000 1400 1500 -",
   ]
-  chart = Chart(read_sheet(trainer("3050 40", rows)))
+  chart = Chart(read_source(trainer("3050 40", rows)))
   expect chart.panels[0].keys() == [0, 1000, 2000, 3100, 4000, 5000, 6000, 7000, 8000]
   expect not chart.panels[0].is_flagged() and chart.line_end() == 1105
 }
@@ -25,7 +25,7 @@ test "a correction's curves move too" {
   rows: List<Str> = [
     "500 600 500 400", "1000 1200 1000 800", "1010 1212 1010 808", "1600 - 1600 1280",
   ]
-  chart = Chart(read_sheet(trainer_in_wind("3050 20 -10", rows)))
+  chart = Chart(read_source(trainer_in_wind("3050 20 -10", rows)))
 
   // The first choice had 1,000 and 1,040. The second does no harm, so it stays.
   expect chart.panels[1].keys() == [500, 600, 800, 1010, 1040, 1200, 1400, 1600]
@@ -36,7 +36,7 @@ test "a correction's curves move too" {
 // at 890.
 fn chart_with_bend(second_start: Amount) -> Chart {
   bend: List<Str> = ["2900 890 990 1090", "3000 900 1000 1140", "3100 {second_start} 1010 1190"]
-  Chart(read_sheet(trainer("2000 20", ["0 600 700 800"] + bend + ["8000 1400 1500 1600"])))
+  Chart(read_source(trainer("2000 20", ["0 600 700 800"] + bend + ["8000 1400 1500 1600"])))
 }
 
 test "moved curves may be just 1/50 of the scale apart" {
@@ -57,7 +57,7 @@ fn panel_with_rows(count: Int) -> Panel {
   lower = List.filled_by(count - 3, row => "{row} {600 + row / 10} 700 800")
   rows: List<Str> = ["3000 900 1000 1100", "3100 910 1010 1110", "8000 1400 1500 -"]
   text = trainer("0 0", [lower.join("\n")[..]] + rows).replace("tolerance 5", "tolerance 25")
-  Chart(read_sheet(text)).panels[0]
+  Chart(read_source(text)).panels[0]
 }
 
 test "a table of 200 rows is searched, and a longer one keeps its first choice" {

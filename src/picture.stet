@@ -22,7 +22,7 @@ const fine_scale_step_count = 100
 const dot_radius = 3.4
 
 pub fn draw(chart: Chart, shows_example: Bool = true) -> Text {
-  questions = worksheet_for(chart.sheet)
+  questions = worksheet_for(chart.source)
   page = Page(chart, worksheet_height: questions?.height() else 0.0)
   var parts: List<Html> = [
     rectangle("paper", Spot { x: 0.0, y: 0.0 }, page.width(), page.height()),
@@ -57,7 +57,7 @@ pub fn draw(chart: Chart, shows_example: Bool = true) -> Text {
   (width, height) = (pixels(page.width()), pixels(page.height()))
   svg: Html = """
     <svg xmlns='http://www.w3.org/2000/svg' width='{width}' height='{height}' viewBox='0 0 {width} {height}'>
-    <title>{chart.sheet.title}</title>
+    <title>{chart.source.title}</title>
     {style}{parts}</svg>
 
     """
@@ -85,7 +85,7 @@ fn shared_scale(chart: Chart, page: Page, shows_example: Bool) -> Html {
 
   at = Spot { x: 28.0, y: (page.top + page.bottom()) / 2.0 }
   upright = Lettering { size: 14.0, degrees: -90.0, max_width: page.bottom() - page.top }
-  parts.push(text("strong", chart.sheet.distance.heading(), at, upright))
+  parts.push(text("strong", chart.source.distance.heading(), at, upright))
   Html.join(parts)
 }
 
@@ -122,7 +122,7 @@ fn axis(frame: Frame) -> Html {
 fn curves_name(chart: Chart, frame: Frame) -> Html {
   at = frame.footer_spot(:curves_name)
   lettering = Lettering { max_width: frame.footer_width() }
-  text("quiet", "Curves: {chart.sheet.altitude.heading()}", at, lettering)
+  text("quiet", "Curves: {chart.source.altitude.heading()}", at, lettering)
 }
 
 // The reference line would hide a curve that never gets clear of it, so its points get wider dots.

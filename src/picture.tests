@@ -1,7 +1,7 @@
-import ./chart_file { read_sheet }
+import ./chart_file { read_source }
 import ./samples { kinked, one_panel, small, small_with, wren }
 
-fn svg_of(file: Str) -> Text { draw(Chart(read_sheet(file))) }
+fn svg_of(file: Str) -> Text { draw(Chart(read_source(file))) }
 
 // Returns the points of each line of this class, as they're written.
 fn lines_of(svg: Str, class: Str) -> List<Text> {
@@ -65,7 +65,7 @@ test "a label below the bottom of the scale stays off the axis's numbers" {
 }
 
 test "a blank chart says what the first panel's numbers are, however short its curves" {
-  chart = Chart(read_sheet(one_panel("0 1 40", "0 500 510 -\n1000 800 820 -", curves: "Altitude")))
+  chart = Chart(read_source(one_panel("0 1 40", "0 500 510 -\n1000 800 820 -", curves: "Altitude")))
   expect draw(chart, shows_example: false).contains("Altitude")
 }
 
@@ -108,7 +108,7 @@ test "the example's line leaves one panel where it enters the next" {
 }
 
 test "a flag is on the picture, with or without the example" {
-  svg = draw(Chart(read_sheet(kinked())), shows_example: each(true, false))
+  svg = draw(Chart(read_source(kinked())), shows_example: each(true, false))
   expect svg.count("class='flagged'") == 1 and svg.contains("<rect class='flagged' x='606'")
   expect svg.contains("<circle class='miss' cx='1116' cy='580.43'")
   expect svg.contains(">FLAGGED: 1 point not within 5 ft<")
@@ -116,14 +116,14 @@ test "a flag is on the picture, with or without the example" {
 }
 
 test "a number on the scale gives way to the answer's tag" {
-  chart = Chart(read_sheet(small))
+  chart = Chart(read_source(small))
   expect draw(chart).count(">700<") == 1 and draw(chart, shows_example: false).count(">700<") == 2
 }
 
 test "a blank chart is the same whatever the example, so it gives nothing away" {
   other = wren.replace("5400 28 2150 12", each("0 15 2400 0", "3200 -3 2100 10", "8000 0 1900 -5"))
-  expect draw(Chart(read_sheet(other)), shows_example: false)
-    == draw(Chart(read_sheet(wren)), shows_example: false)
+  expect draw(Chart(read_source(other)), shows_example: false)
+    == draw(Chart(read_source(wren)), shows_example: false)
 }
 
 test "a step rounds the captions and the tag, and changes nothing else on the picture" {
@@ -162,7 +162,7 @@ test "close curves that end early are seen to reach their last column" {
     400 400 320
     1200 1200 960
     """
-  svg = draw(Chart(read_sheet(file)), shows_example: each(true, false))
+  svg = draw(Chart(read_source(file)), shows_example: each(true, false))
   expect svg.contains(">5 guide curves, within 10 ft of the table<")
   expect right_ends(svg, "guide")[..5] == [606.0, 351.0, 351.0, 351.0, 351.0]
 

@@ -1,12 +1,12 @@
-import ./chart_file { read_sheet }
+import ./chart_file { read_source }
 import ./charts { Chart }
 import ./samples { bare_heading, bare_panel }
 
 // Returns the example's readings to the thousandth, and then the tables' answer if there is one.
 fn worked(example: Str, panels: [Text]) -> List<Amount> {
-  sheet = read_sheet("round 0.001\n{bare_heading(example, tolerance: 10)}{panels.join("")}")
-  var found = Chart(sheet).trace.readings
-  if answer_from_tables(sheet.tables, sheet.example) is some(answer) {
+  source = read_source("round 0.001\n{bare_heading(example, tolerance: 10)}{panels.join("")}")
+  var found = Chart(source).trace.readings
+  if answer_from_tables(source.tables, source.example) is some(answer) {
     found.push(round_nearest(answer, 0.001))
   }
 

@@ -1,12 +1,12 @@
 import random
-import ./chart_file { read_sheet }
+import ./chart_file { read_source }
 import ./charts { Chart }
 import ./curves { Curve }
 import ./samples { small, small_with }
 import ./tables { Quantity, Table }
 
 fn outcomes_in(file: Str, altitude: Amount, settings: List<Amount>, slip: Amount) -> Outcomes {
-  outcomes(Chart(read_sheet(file)).panels, Conditions { altitude, settings }, slip)
+  outcomes(Chart(read_source(file)).panels, Conditions { altitude, settings }, slip)
 }
 
 fn all_finish(least: Amount, greatest: Amount) -> Outcomes {

@@ -3,7 +3,7 @@ import ./amounts { Amount, show }
 import ./curves { Curve, is_never_above, keys_rise, never_cross }
 import ./rounding { Step }
 
-pub data Sheet {
+pub data Source {
   title: Text,
   notes: List<Text>,
   distance: Quantity,  // The value that's carried across, on the vertical scale.

@@ -3,33 +3,33 @@ import ./accuracy { Comparison }
 import ./charts { Chart }
 import ./readings { answer_from_tables }
 import ./rounding { round_nearest }
-import ./tables { Conditions, Quantity, Sheet }
+import ./tables { Conditions, Quantity, Source }
 import ./traces { OffChart }
 
 // What picks out a curve in this panel.
-pub fn key_quantity(sheet: Sheet, panel: Size) -> Quantity {
-  if panel == 0 { sheet.altitude } else { sheet.distance }
+pub fn key_quantity(source: Source, panel: Size) -> Quantity {
+  if panel == 0 { source.altitude } else { source.distance }
 }
 
 // The distance with which the example leaves this panel.
 pub fn reading(chart: Chart, index: Size) -> Text {
-  chart.sheet.distance.show(chart.trace.readings[index])
+  chart.source.distance.show(chart.trace.readings[index])
 }
 
 pub fn by_tables(chart: Chart, conditions: Conditions) -> Text {
   answer =
-    answer_from_tables(chart.sheet.tables, conditions) else return "the tables give no answer"
-  "the tables give {chart.sheet.distance.show(round_nearest(answer, chart.rounding_step()))}"
+    answer_from_tables(chart.source.tables, conditions) else return "the tables give no answer"
+  "the tables give {chart.source.distance.show(round_nearest(answer, chart.rounding_step()))}"
 }
 
 // The three sentences that say what the example does in one panel.
 pub data Caption { start: Text, follow: Text, finish: Text }
 
 pub fn caption(chart: Chart, index: Size) -> Caption {
-  sheet = chart.sheet
+  source = chart.source
   leg = chart.trace.legs[index]
   start = if index == 0 {
-    "Start at {sheet.altitude.name} {sheet.altitude.show(sheet.example.altitude)}."
+    "Start at {source.altitude.name} {source.altitude.show(source.example.altitude)}."
   } else {
     "Go across to the reference line."
   }
@@ -37,9 +37,9 @@ pub fn caption(chart: Chart, index: Size) -> Caption {
   found = reading(chart, index)
   Caption {
     start: "{index + 1}. {start}",
-    follow: "Follow the curves to {sheet.tables[index].axis.show(leg.exit.setting)}.",
+    follow: "Follow the curves to {source.tables[index].axis.show(leg.exit.setting)}.",
     finish: if index == chart.panels.size - 1 {
-      "{sheet.distance.name}: {found}"
+      "{source.distance.name}: {found}"
     } else {
       "Carry {found} across."
     },
@@ -49,15 +49,15 @@ pub fn caption(chart: Chart, index: Size) -> Caption {
 pub fn verdict(chart: Chart, index: Size) -> Text {
   panel = chart.panels[index]
   guide_count = panel.guides.size.with_noun("guide curve", "guide curves")
-  tolerance = chart.sheet.distance.show(panel.tolerance)
+  tolerance = chart.source.distance.show(panel.tolerance)
   if not panel.is_flagged() { return "{guide_count}, within {tolerance} of the table" }
   "FLAGGED: {panel.misses.size.with_noun("point", "points")} not within {tolerance}"
 }
 
 fn describe(chart: Chart, index: Size, point: Comparison) -> Text {
   table = chart.panels[index].table
-  distance = chart.sheet.distance
-  row = key_quantity(chart.sheet, index).show(point.key)
+  distance = chart.source.distance
+  row = key_quantity(chart.source, index).show(point.key)
   column = table.axis.show(table.columns[point.column])
   found = if point.reading is some(amount) {
     "give {distance.show(amount)}"
@@ -79,16 +79,16 @@ pub fn summary(chart: Chart, solved: Int? = none) -> Text {
     }
   }
 
-  carried = chart.trace.readings.map(distance => chart.sheet.distance.show(distance)).join(" -> ")
+  carried = chart.trace.readings.map(distance => chart.source.distance.show(distance)).join(" -> ")
   subject = if solved is some(number) { "Question {number}" } else { "Example" }
-  lines.push("{subject}: {carried} ({by_tables(chart, chart.sheet.example)})")
+  lines.push("{subject}: {carried} ({by_tables(chart, chart.source.example)})")
   lines.join("\n")
 }
 
-pub fn explain(sheet: Sheet, failure: OffChart, solved: Int? = none) -> Text {
+pub fn explain(source: Source, failure: OffChart, solved: Int? = none) -> Text {
   subject = if solved is some(number) { "question {number}" } else { "the example" }
-  axis = sheet.tables[failure.panel].axis
-  key = key_quantity(sheet, failure.panel).show(failure.key)
+  axis = source.tables[failure.panel].axis
+  key = key_quantity(source, failure.panel).show(failure.key)
   setting = axis.show(failure.setting)
   reason = match failure.reason {
     :no_data => "the table has no data there"

@@ -5,7 +5,7 @@ import ./amounts { show }
 import ./geometry { Spot }
 import ./layout { Page, TitleBlock, line_height, side_margin, text_width }
 import ./shapes { Lettering, horizontal, text, title_block, vertical }
-import ./tables { Quantity, Sheet }
+import ./tables { Quantity, Source }
 
 // It's apart from style.svg, which every picture has.
 const style: Html = "<style>.rule \{ stroke: #566370; stroke-width: 0.8 }</style>\n"
@@ -25,20 +25,20 @@ data Column { heading: Text, cells: List<Text>, min_width: F64 = 90.0 }
 pub type Worksheet { instructions: List<Text>, columns: List<Column>, question_count: Size }
 
 // Returns none if there are no questions.
-pub fn worksheet_for(sheet: Sheet) -> Worksheet? {
-  questions = sheet.questions
+pub fn worksheet_for(source: Source) -> Worksheet? {
+  questions = source.questions
   if questions.is_empty() { return none }
 
-  nearest = sheet.rounding.map(step => ", to the nearest {sheet.distance.show(step)}") else ""
+  nearest = source.rounding.map(step => ", to the nearest {source.distance.show(step)}") else ""
   var instructions: List<Text> = [
-    "Start on the first panel's reference line, at the question's {sheet.altitude.name}.",
+    "Start on the first panel's reference line, at the question's {source.altitude.name}.",
     "Keep your place between the curves, and follow them to the question's value on that panel's axis.",
     "Go across to the next panel's reference line, and do the same. After the last panel, go across to the scale.",
     "Write the distance that you read there{nearest}. If the curves run out, write \"off the chart\".",
   ]
-  var columns = given_columns(sheet)
+  var columns = given_columns(source)
   answer = Column {
-    heading: sheet.distance.heading(),
+    heading: source.distance.heading(),
     cells: questions.map(_ => ""),
     min_width: 150.0,
   }
@@ -51,7 +51,7 @@ pub fn worksheet_for(sheet: Sheet) -> Worksheet? {
     verdicts: List<Text> =
       questions.map(question => if question.runway is none { no_runway } else { "" })
     columns.push(Column {
-      heading: Quantity { ..sheet.distance, name: "Runway" }.heading(),
+      heading: Quantity { ..source.distance, name: "Runway" }.heading(),
       cells: runways,
     })
 
@@ -65,13 +65,13 @@ pub fn worksheet_for(sheet: Sheet) -> Worksheet? {
 }
 
 // Returns the columns for each question's number, its altitude and its settings.
-fn given_columns(sheet: Sheet) -> List<Column> {
-  asked = sheet.questions.map(question => question.conditions)
+fn given_columns(source: Source) -> List<Column> {
+  asked = source.questions.map(question => question.conditions)
   var columns: List<Column> = [
     Column { heading: "No.", cells: List.filled_by(asked.size, at => "{at + 1}"), min_width: 40.0 },
-    Column { heading: sheet.altitude.heading(), cells: asked.map(given => show(given.altitude)) },
+    Column { heading: source.altitude.heading(), cells: asked.map(given => show(given.altitude)) },
   ]
-  for index, table in sheet.tables {
+  for index, table in source.tables {
     cells = asked.map(given => show(given.settings[index]))
     columns.push(Column { heading: table.axis.heading(), cells })
   }

@@ -1,16 +1,16 @@
-import ./chart_file { read_sheet }
+import ./chart_file { read_source }
 import ./charts { Chart }
 import ./picture
 import ./samples { small, sparrow }
 
 // Returns each row of the table, with bars between its cells.
 fn rows_for(file: Str) -> List<Text> {
-  sheet = worksheet_for(read_sheet(file)) else panic("the file has questions")
+  worksheet = worksheet_for(read_source(file)) else panic("the file has questions")
   rows = List.filled_by(
-    sheet.question_count,
-    row => sheet.columns.map(column => column.cells[row]).join("|"),
+    worksheet.question_count,
+    row => worksheet.columns.map(column => column.cells[row]).join("|"),
   )
-  [sheet.columns.map(column => column.heading).join("|")] + rows
+  [worksheet.columns.map(column => column.heading).join("|")] + rows
 }
 
 test "the table gives each question's values under their names, and room to answer" {
@@ -28,7 +28,7 @@ test "the table has no runway columns if no question has a runway" {
 
 // Returns the picture as far as the table, and then the table.
 fn page_of(file: Str, shows_example: Bool = true) -> (Text, Text?) {
-  svg = picture.draw(Chart(read_sheet(file)), shows_example)
+  svg = picture.draw(Chart(read_source(file)), shows_example)
   (chart, table) = svg.trim_suffix("</svg>\n").cut_text("<g class='questions'>")
   (copy chart, table.map(rest => copy rest))
 }

@@ -63,8 +63,8 @@ class Picture:
         return [float(e.get("y")) + float(e.get("height")) / 2 for e in self.all("pencil") if e.get("height")]
 
     def style(self, name):
-        [sheet] = [e.text for e in self.elements if e.tag.endswith("style")]
-        return dict(re.findall(r"([\w-]+): ([^; ]+)", re.search(rf"\.{name} {{(.*)}}", sheet)[1]))
+        [css] = [e.text for e in self.elements if e.tag.endswith("style")]
+        return dict(re.findall(r"([\w-]+): ([^; ]+)", re.search(rf"\.{name} {{(.*)}}", css)[1]))
 
     @cache
     def writings(self, name):

@@ -39,18 +39,18 @@ def check_worksheet(page, plain, headings, rows):
     """Checks that the table is below an unchanged chart, and that each value is alone in its own cell."""
     chart = [(e.attrib, e.text) for e in page.elements[:-1] if e.get("class") != "paper"]
     assert chart == [(e.attrib, e.text) for e in plain.elements if e.get("class") != "paper"], "the chart changed"
-    sheet = copy.copy(page)
-    sheet.elements = [page.all("paper")[0], *page.elements[-1]]
-    check_words(sheet)
-    check_page(sheet)
-    xs = sorted(x for (x, _), (other, _) in sheet.lines("rule") if x == other)
-    ys = sorted(y for (_, y), (_, other) in sheet.lines("rule") if y == other)
+    worksheet = copy.copy(page)
+    worksheet.elements = [page.all("paper")[0], *page.elements[-1]]
+    check_words(worksheet)
+    check_page(worksheet)
+    xs = sorted(x for (x, _), (other, _) in worksheet.lines("rule") if x == other)
+    ys = sorted(y for (_, y), (_, other) in worksheet.lines("rule") if y == other)
     chart_end, page_end = (float(picture.all("paper")[0].get("height")) for picture in (plain, page))
     assert (xs[0], xs[-1]) == (page.edges[0][0], page.edges[-1][1]) and ys[-1] < page_end, "the table is off the page"
     assert xs[-2] - xs[-3] > 90 and xs[-1] - xs[-2] > 90 and ys[2] - ys[1] > 30, "there's no room to write"
 
     cells = [[""] * (len(xs) - 1) for _ in ys[1:]]
-    for writing in sheet.writings("strong") + sheet.writings("quiet") + sheet.writings("cell"):
+    for writing in worksheet.writings("strong") + worksheet.writings("quiet") + worksheet.writings("cell"):
         assert all(y > chart_end for _, y in outline(writing)), "words are over the chart"
         [(column, row)] = {(bisect(xs, x) - 1, bisect(ys, y) - 1) for x, y in outline(writing) if y > ys[0]} or [(0, -1)]
         if row >= 0:
