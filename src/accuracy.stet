@@ -66,7 +66,8 @@ pub spec fn can_all_be_read(guides: [Curve], rows: [Curve], limit: Int) -> Bool 
   }
 }
 
-// Whether a student would agree with this verdict, but for the half thousandth that's rounded off.
+// Whether a student would agree that the panel passes or doesn't, but for the half thousandth
+// that's rounded off.
 pub spec fn is_fair(passes: Bool, guides: [Curve], rows: [Curve], tolerance: Amount) -> Bool {
   if passes {
     can_all_be_read(guides, rows, 2 * tolerance.units + 1)

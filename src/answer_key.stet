@@ -35,12 +35,12 @@ fn entry(chart: Chart, question: Question) -> Text {
 
 // Gives the distance that leaves each panel, as far as the curves go.
 fn working(source: Source, trace: Trace) -> Text {
-  var steps = trace.readings.map(reading => source.distance.show(reading))
+  var stages = trace.readings.map(reading => source.distance.show(reading))
   if trace.off_chart is some(stop) {
-    steps.push("off the chart at {source.tables[stop.panel].axis.name}")
+    stages.push("off the chart at {source.tables[stop.panel].axis.name}")
   }
 
-  steps.join(" -> ")
+  stages.join(" -> ")
 }
 
 fn describe(answers: Outcomes, distance: Quantity) -> Text {

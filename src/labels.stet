@@ -165,9 +165,10 @@ fn label_words(chart: Chart, index: Size, backdrop: Backdrop) -> List<Text> {
 // run together may leave none that's good in both ways.
 type Standard = legible_and_unambiguous | unambiguous | legible
 
-// A label's favorite is the cheapest of its usual places. If that's no good, it takes the best
-// place anywhere beside its curve, and if none meets any standard, it goes in its favorite after
-// all.
+// In order of preference, a label takes:
+// 1. its favorite, which is the cheapest of its usual places, if that's good;
+// 2. the best place anywhere beside its curve, by the standards above;
+// 3. its favorite after all.
 fn Site.choose_label(self, words: Str) -> Label {
   usual = @usual_places(words)
   favorite =

@@ -3,8 +3,8 @@ import unicode
 import ./amounts { Amount }
 import ./charts { Chart, Scale }
 import ./curves { Curve }
-import ./legs { Point, point_at }
 import ./geometry { Spot }
+import ./legs { Point, point_at }
 import ./tables { Table }
 
 pub const side_margin = 96.0

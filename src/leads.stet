@@ -21,14 +21,14 @@ pub spec fn walk(
   key: Amount,
   setting: Amount,
   column: Int,
-  step: Int,
+  direction: Int,
 ) -> Int? {
-  decreases if step > 0 { columns.size - column } else { column }
+  decreases if direction > 0 { columns.size - column } else { column }
 
-  next = if step > 0 { column + 1 } else { column - 1 }
+  next = if direction > 0 { column + 1 } else { column - 1 }
   (x0, x1) = (try columns.get(column), try columns.get(next))
   (y0, y1) = (try crossing(family, key, column), try crossing(family, key, next))
-  if not is_between(setting, x0, x1) { return walk(columns, family, key, setting, next, step) }
+  if not is_between(setting, x0, x1) { return walk(columns, family, key, setting, next, direction) }
   if x0 < x1 { height(setting, x0, y0, x1, y1) } else { height(setting, x1, y1, x0, y0) }
 }
 
@@ -36,8 +36,8 @@ pub spec fn walk(
 pub spec fn lead(table: Table, family: [Curve], key: Amount, setting: Amount) -> Int? {
   start = table.columns[table.reference]
   if setting == start { return crossing(family, key, table.reference) }
-  step = if (setting > start) == (table.columns[0] < table.columns[1]) { 1 } else { -1 }
-  walk(table.columns, family, key, setting, table.reference, step)
+  direction = if (setting > start) == (table.columns[0] < table.columns[1]) { 1 } else { -1 }
+  walk(table.columns, family, key, setting, table.reference, direction)
 }
 
 // Whether the middle one of three pencils gets somewhere just when the outer two do, and is then
@@ -115,22 +115,22 @@ proof fn walks_keep_their_order(
   high: Amount,
   setting: Amount,
   column: Int,
-  step: Int,
+  direction: Int,
 ) {
   require keys_rise(family), never_cross(family), share_a_band(family, low, key, high)
-  decreases if step > 0 { columns.size - column } else { column }
+  decreases if direction > 0 { columns.size - column } else { column }
   claim is_enclosed(
-    walk(columns, family, low, setting, column, step),
-    walk(columns, family, key, setting, column, step),
-    walk(columns, family, high, setting, column, step),
+    walk(columns, family, low, setting, column, direction),
+    walk(columns, family, key, setting, column, direction),
+    walk(columns, family, high, setting, column, direction),
   )
 
-  next = if step > 0 { column + 1 } else { column - 1 }
+  next = if direction > 0 { column + 1 } else { column - 1 }
   (some(x0), some(x1)) = (columns.get(column), columns.get(next)) else return
   crossings_keep_their_order(family, low, key, high, column)
   crossings_keep_their_order(family, low, key, high, next)
   if not is_between(setting, x0, x1) {
-    walks_keep_their_order(columns, family, low, key, high, setting, next, step)
+    walks_keep_their_order(columns, family, low, key, high, setting, next, direction)
     return
   }
 

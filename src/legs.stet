@@ -1,4 +1,4 @@
-// Follows one panel's curves, as a student's pencil would, and says how such legs join up.
+// The legs of a traced line. Each follows one panel's curves, as a student's pencil would.
 import ./amounts { Amount, interpolate, is_on_line }
 import ./curves { Curve, curve_at, is_read_from }
 import ./leads { crossing, lead, walk }
@@ -38,16 +38,16 @@ pub spec fn is_traced(leg: Leg, table: Table, family: [Curve], key: Amount) -> B
 }
 
 // Whether the leg starts where `line` crosses the reference, bends with it at every column on its
-// way, and stops on it. `step` is 1 to the right, and -1 to the left.
-pub spec fn runs_along(leg: Leg, table: Table, line: Curve, step: Int) -> Bool {
-  last = table.reference + step * leg.bends.size
+// way, and stops on it. `direction` is 1 to the right, and -1 to the left.
+pub spec fn runs_along(leg: Leg, table: Table, line: Curve, direction: Int) -> Bool {
+  last = table.reference + direction * leg.bends.size
   is_corner(leg.entry, table, line, table.reference)
     and (every i, bend in leg.bends {
-      is_corner(bend, table, line, table.reference + step * (i + 1))
+      is_corner(bend, table, line, table.reference + direction * (i + 1))
     })
     and (leg.bends.is_empty() and leg.exit == leg.entry
-      or is_on_stretch(leg.exit, table, line, last, last + step)
-      or is_on_stretch(leg.exit, table, line, last + step, last))
+      or is_on_stretch(leg.exit, table, line, last, last + direction)
+      or is_on_stretch(leg.exit, table, line, last + direction, last))
 }
 
 pub spec fn is_corner(point: Point, table: Table, line: Curve, column: Int) -> Bool {

@@ -43,7 +43,7 @@ pub fn draw(chart: Chart, shows_example: Bool = true) -> Text {
   for index, panel in chart.panels {
     frame = page.frame(index, panel.table)
     parts.push(labels.draw(chart, index, frame, shows_example))
-    parts.push(verdict(chart, index, frame))
+    parts.push(accuracy_marks(chart, index, frame))
   }
 
   if shows_example {
@@ -134,9 +134,9 @@ fn guide_curve(path: [Spot], frame: Frame) -> Html {
 
 // Says how well a panel matches its table. A flagged one is tinted, and its missed points are
 // ringed.
-fn verdict(chart: Chart, index: Size, frame: Frame) -> Html {
+fn accuracy_marks(chart: Chart, index: Size, frame: Frame) -> Html {
   panel = chart.panels[index]
-  words = wording.verdict(chart, index)
+  words = wording.accuracy_line(chart, index)
   at = frame.footer_spot(:accuracy)
   lettering = Lettering { max_width: frame.footer_width() }
   if not panel.is_flagged() { return text("quiet", words, at, lettering) }

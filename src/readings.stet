@@ -2,8 +2,8 @@
 // that's drawn is traced in thousandths, and that still decides how far a trace gets.
 import ./amounts { Amount }
 import ./curves { Curve }
-import ./legs { Leg, follow }
 import ./fractions { Fraction, interpolate_exactly }
+import ./legs { Leg, follow }
 import ./panels { Panel }
 import ./rounding { Step, round_nearest }
 import ./tables { Conditions, Table }

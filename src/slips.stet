@@ -3,8 +3,8 @@
 part proofs/slips
 
 import ./amounts { Amount }
-import ./legs { follow }
 import ./leads { is_enclosed, lead, leads_keep_their_order }
+import ./legs { follow }
 import ./panels { Panel, guides_never_cross }
 import ./tables { Conditions }
 

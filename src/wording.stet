@@ -46,7 +46,8 @@ pub fn caption(chart: Chart, index: Size) -> Caption {
   }
 }
 
-pub fn verdict(chart: Chart, index: Size) -> Text {
+// Says how well a panel matches its table.
+pub fn accuracy_line(chart: Chart, index: Size) -> Text {
   panel = chart.panels[index]
   guide_count = panel.guides.size.with_noun("guide curve", "guide curves")
   tolerance = chart.source.distance.show(panel.tolerance)
@@ -72,7 +73,7 @@ fn describe(chart: Chart, index: Size, point: Comparison) -> Text {
 pub fn summary(chart: Chart, solved: Int? = none) -> Text {
   var lines = List<Text>()
   for index, panel in chart.panels {
-    lines.push("{panel.table.axis.name}: {verdict(chart, index)}")
+    lines.push("{panel.table.axis.name}: {accuracy_line(chart, index)}")
     for miss in panel.misses { lines.push("  missed: {describe(chart, index, miss)}") }
     if not panel.is_flagged() and panel.worst.is_miss(tolerance: 0) {
       lines.push("  worst: {describe(chart, index, panel.worst)}")

@@ -96,22 +96,22 @@ proof fn no_choice_beats_its_route(
   search: Search,
   routes: [Route?],
   choice: [Curve],
-  step: Int,
+  position: Int,
   at: Int,
 ) {
   require routes.size == search.curves.size and search.are_routes(routes)
   require lists_allowed_curves(search.curves, search.table)
   require is_allowed(choice, search.table, search.min_gap)
   require matches_in_bands(choice, search.table.rows, search.tolerance)
-  require 0 <= step < choice.size, 0 <= at < routes.size, search.curves[at] == choice[step]
-  decreases step
-  claim routes[at] is some(route) and search.is_at_most(route.cost, choice[..step + 1])
+  require 0 <= position < choice.size, 0 <= at < routes.size, search.curves[at] == choice[position]
+  decreases position
+  claim routes[at] is some(route) and search.is_at_most(route.cost, choice[..position + 1])
 
-  if step > 0 {
-    prove search.curves.has(choice[step - 1])
-    if search.curves.find(choice[step - 1]) is some(previous) {
-      no_choice_beats_its_route(search, routes, choice, step - 1, previous)
-      prove search.are_pair(choice[step - 1], choice[step])
+  if position > 0 {
+    prove search.curves.has(choice[position - 1])
+    if search.curves.find(choice[position - 1]) is some(previous) {
+      no_choice_beats_its_route(search, routes, choice, position - 1, previous)
+      prove search.are_pair(choice[position - 1], choice[position])
     }
   }
 }
