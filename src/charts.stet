@@ -52,7 +52,7 @@ pub fn Chart.new(source: Source) -> Chart {
   scale = scale_for(source.tables)
   min_gap = (scale.high - scale.low).div(gaps_in_scale, :ceiling)
   fitted = source.tables.map(table => Panel(table, source.tolerance, min_gap))
-  trace = finished_trace(fitted, source.example, step_for(source, scale))
+  trace = Trace.finished(fitted, source.example, step_for(source, scale))
   Chart { source, scale, panels: fitted, trace }
 }
 
@@ -69,15 +69,8 @@ pub fn Chart.with_example(take self, example: Conditions) -> Chart {
     result.source == Source { ..@source, example } and result.panels == @panels
   }
 
-  trace = finished_trace(@panels, example, @rounding_step())
+  trace = Trace.finished(@panels, example, @rounding_step())
   Chart { ..self, source: Source { ..@source, example }, trace }
-}
-
-// Fails if the example runs off the chart.
-fn finished_trace(panels: [Panel], example: Conditions, step: Step) -> Trace {
-  trace = Trace(panels, example, step)
-  if trace.off_chart is some(failure) { fail failure }
-  trace
 }
 
 // Where the example's line meets the scale. The answer that's written there can differ, since it's

@@ -18,10 +18,22 @@ pub type Trace {
 pub data OffChart { panel: Size, key: Amount, setting: Amount, reason: Reason }
 pub type Reason = no_data | no_guides
 
+// Traces as far as the curves go.
 pub fn Trace.new(panels: [Panel], conditions: Conditions, step: Step) -> Trace {
   (legs, off_chart) = trace_line(panels, conditions)
-  readings = readings_of(legs, panels, conditions.altitude, step)
-  Trace { legs, readings, off_chart }
+  Trace { ..read_along(legs, panels, conditions.altitude, step), off_chart }
+}
+
+// Traces through every panel, or fails without working out any readings.
+pub fn Trace.finished(panels: [Panel], conditions: Conditions, step: Step) -> Trace {
+  (legs, off_chart) = trace_line(panels, conditions)
+  if off_chart is some(failure) { fail failure }
+  read_along(legs, panels, conditions.altitude, step)
+}
+
+fn read_along(take legs: List<Leg>, panels: [Panel], altitude: Amount, step: Step) -> Trace {
+  readings = readings_of(legs, panels, altitude, step)
+  Trace { legs, readings, off_chart: none }
 }
 
 // The answer as it's written. A trace that runs off has none.
