@@ -41,6 +41,7 @@
   rows in at most 100 spaces.
 - In a panel's first choice of curves, one at a round number gives way to a row that's too close to
   be drawn beside it.
+- A tabulated point that no guide curves reach is a miss, whatever the tolerance.
 - A curve that never gets clear of the reference line has a dot, wider than that line, at each point.
 
 ### Labels
