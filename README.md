@@ -1,35 +1,15 @@
 # Follow the Line
 
-Turns an invented airplane's takeoff tables into an SVG chart that a student traces with a pencil.
-Adjoining panels share a vertical scale, each has a reference line and labeled guide curves, and a
-worked example runs through them all. The page can have practice questions, with a key to mark them by.
+This command makes practice charts for an invented training airplane. You give it a table of takeoff
+distances, and tables of corrections for things such as weight and wind. It draws an SVG chart that a
+student traces with a pencil, carrying one distance from panel to panel.
 
-    stet build
-    tmp/main examples/wren.chart --out tmp/wren.svg
-    tmp/main examples/wren.chart --blank > tmp/practice.svg   # without the example
-    tmp/main examples/wren.chart --key                        # the answers to its questions
-    tmp/main examples/wren.chart --solve 3 > tmp/solved.svg   # question 3 in place of the example
-    tmp/main examples/heron.chart --out tmp/heron.svg         # has a flagged panel
+The panels share a vertical scale. Each has a reference line and labeled guide curves, and a worked
+example runs through them all. The page can also have practice questions, with a key to mark them by.
 
-Curves start at round, even spacing. More are added until reading between them matches every
-tabulated point within the tolerance. If they'd get too close for a pencil first, they're moved to
-other rows or round numbers that do match, with as few changes as possible. If there are none, the
-panel keeps its first choice and is flagged: it's tinted red, and the missed points are ringed. A
-table of more than 200 rows always keeps its first choice. A summary goes to standard error.
+## An example
 
-The tolerance is for each panel by itself. Errors add up from panel to panel, so a whole trace can be
-off by more, and the summary gives the tables' answer beside the chart's.
-
-A label may go in a break in its curve, but only where that leaves at least 5 pixels of the curve
-showing on each side.
-
-A label with no good place is still drawn, without a warning. On a short curve that's hemmed in by
-others, it may be nearer to another curve, or touch other words.
-
-The exit code is 0 for a good chart, 1 for one that was written with a flagged panel, 2 for input
-that's refused, and 3 if the picture or the key couldn't be written.
-
-## A chart file
+This file is examples/sparrow.chart:
 
 ```text
 title      Sparrow Takeoff
@@ -72,6 +52,57 @@ columns     0    10    20
 1000     1000   900   800
 ```
 
+In the project's top folder, build the program and draw the chart:
+
+```sh
+stet build
+tmp/main examples/sparrow.chart --out tmp/sparrow.svg
+```
+
+That saves a picture, which you can open in a browser. It also prints a summary to standard error,
+which says how well each panel matches its table, and what the example comes to:
+
+```text
+Temperature: 9 guide curves, within 10 ft of the table
+Weight: 9 guide curves, within 10 ft of the table
+Headwind: 8 guide curves, within 10 ft of the table
+Example: 860 ft -> 770 ft -> 690 ft (the tables give 690 ft)
+```
+
+The file's two questions go in a table below the chart, with room for the answers. To mark them, ask
+for the key:
+
+```sh
+tmp/main examples/sparrow.chart --key
+```
+
+That prints a line for each question, and then the same summary:
+
+```text
+1. 750 ft -> 750 ft -> 680 ft; accept 660 ft to 690 ft; the tables give 680 ft; runway 700 ft: long enough
+2. 660 ft -> off the chart at Weight; accept off the chart; the tables give no answer
+```
+
+There are two more files to try. examples/wren.chart has fuller tables, and examples/heron.chart has a
+panel that's flagged, because its curves can't match its table.
+
+## The command
+
+With no options, the command prints the picture to standard output.
+
+- `--out FILE` saves the picture or the key, and doesn't print it.
+- `--blank` leaves the example off the picture, for a student to trace.
+- `--key` gives the answers in place of the picture. It needs at least one question.
+- `--solve NUMBER` traces that question in place of the example. It refuses one that the curves can't
+  answer.
+
+Only one of `--blank`, `--key` and `--solve` can be given.
+
+The exit code is 0 for a good chart, 1 for one that was written with a flagged panel, 2 for input
+that's refused, and 3 if the picture or the key couldn't be written.
+
+## Writing a chart file
+
 Spaces or tabs separate the cells. Columns may rise or fall, and are drawn in the order given. The
 reference is one of them. Rows rise. A row or a column can be blank only at its ends.
 
@@ -83,15 +114,24 @@ is "feet (ft)". A name that doesn't end with a matched pair has no unit. Nothing
 unit of `Roll (ft) (dry)` is "dry". A `#` begins a comment only at the start of a line, and after other
 words it isn't one, so `scale Roll (ft) # note` is one long name with no unit.
 
-## Questions and the key
+## Curves, flags and labels
 
-Questions go in a table below the chart, with room for the answers. `--key` gives a line for each, in
-place of the picture:
+Curves start at round, even spacing. More are added until reading between them matches every
+tabulated point within the tolerance. If they'd get too close for a pencil first, they're moved to
+other rows or round numbers that do match, with as few changes as possible. If there are none, the
+panel keeps its first choice and is flagged: it's tinted red, and the missed points are ringed. A
+table of more than 200 rows always keeps its first choice.
 
-```text
-1. 750 ft -> 750 ft -> 680 ft; accept 660 ft to 690 ft; the tables give 680 ft; runway 700 ft: long enough
-2. 660 ft -> off the chart at Weight; accept off the chart; the tables give no answer
-```
+The tolerance is for each panel by itself. Errors add up from panel to panel, so a whole trace can be
+off by more, and the summary gives the tables' answer beside the chart's.
+
+A label may go in a break in its curve, but only where that leaves at least 5 pixels of the curve
+showing on each side.
+
+A label with no good place is still drawn, without a warning. On a short curve that's hemmed in by
+others, it may be nearer to another curve, or touch other words.
+
+## What the key accepts
 
 A careful student follows the drawn curves, and leaves each panel up to the slip above or below where
 they lead, but never below zero. The key accepts from the least to the greatest distance that such a
@@ -101,9 +141,6 @@ work in thousandths, so the range is widened if it would leave out the key's own
 A runway is `too short` if that range begins above its length. It's `long enough` if the range ends at
 or below it, no careful student runs off, and the tables give an answer that's at most its length, both
 before it's rounded and as it's written. Otherwise the key says `can't tell`.
-
-`--solve` refuses a question that the curves can't answer, and `--key` needs at least one question.
-Only one of `--blank`, `--key` and `--solve` can be given.
 
 ## Rounding
 
@@ -117,9 +154,10 @@ With or without a `round` line, each reading and the tables' answer are worked o
 file's numbers, through all the panels, and rounded just once. What you typed, the numbers on the
 curves and scales, the summary's lines about each panel and the refusals aren't rounded to the step.
 
-## How sure it is
+## What is proved
 
-Proved, of the numbers that the picture is drawn from:
+`stet prove` proves these rules of the numbers that the picture is drawn from.
+
 - **Flags.** A panel is flagged exactly when some tabulated point can't be read from its guide curves
   within the file's tolerance. Reading means keeping the same share of the way between two
   neighboring curves. A student with exact arithmetic would agree, to within half a thousandth.
@@ -162,38 +200,42 @@ stage. Only the readings and the tables' answer are exact.
 The proofs start from the tables as they were read, and stop before anything is drawn or worded.
 They're about the charts that get made, and don't say that a run finishes or that a file is accepted.
 
-Checked on every run: that each correction changes nothing at its reference, which the example's
-proof needs, and that the example stays within the data.
+Two things are checked on every run. One is that each correction changes nothing at its reference,
+which the example's proof needs. The other is that the example stays within the data.
 
-Only tested:
-- That the scale is no longer than it needs to be. A longer one would leave less room for curves.
-- Reading the file, and that an example is refused only if the data or the curves run out.
-- Which numbers count as round, which of them the first choice has, and that it adds a curve only for
-  a miss.
-- That the first choice stays unless it misses and another matches, and that the search's curves are
-  then the ones drawn. In 4,000 tiny tables, the curves are compared with every allowed choice.
-- Which points are listed and ringed as missed.
-- That the key's range, before it's rounded outward, is no wider than it has to be. That's proved
-  only of each panel by itself. In 5,000 tiny charts, the range is compared with every careful
-  student's answer.
-- The key's wording, the tables' answers in it, and which question `--solve` picks.
-- That each reading in the captions, the tag, the summary's last line and the key is the exact one,
-  rounded to the step, and that nothing else is rounded to it.
-- That the key's range holds the final reading on its line.
-- That the table of questions gives nothing away, and leaves the chart above it unchanged.
-- The summary, and all of the drawing, including that a height means the same in every panel.
+## What is only tested
 
-test/measure_picture.py, which needs Python 3, measures the finished SVG for 200 made-up sets of
+`stet test --scripts` runs all the tests, and needs Python 3. These things are tested, but not proved:
+
+- The file is read correctly, and an example is refused only if the data or the curves run out.
+- The scale is no longer than it needs to be. A longer one would leave less room for curves.
+- The right numbers count as round. The first choice of curves has the right ones among them, and adds
+  a curve only for a miss.
+- The first choice stays unless it misses and another matches, and the search's curves are then the
+  ones drawn. In 4,000 tiny tables, the curves are compared with every allowed choice.
+- The points that are listed and ringed are just the ones that were missed.
+- The key's range, before it's rounded outward, is no wider than it has to be. That's proved only of
+  each panel by itself. In 5,000 tiny charts, the range is compared with every careful student's answer.
+- The key's range holds the final reading on its line.
+- The key has the right wording and the right answers from the tables, and `--solve` picks the right
+  question.
+- Each reading in the captions, the tag, the summary's last line and the key is the exact one, rounded
+  to the step, and nothing else is rounded to it.
+- The table of questions gives nothing away, and leaves the chart above it unchanged. A file without
+  questions has no table.
+- The summary and all of the drawing are right, and a height means the same in every panel.
+
+The script test/measure_picture.py measures the finished SVG for each of 200 made-up sets of
 tables, with and without `--blank`. It checks the curves, the numbers on every axis and both scales,
 that each label is beside its own curve and nearer to it than to the panel's others, that no words
 overlap or leave the page, the rings, and the example's line, captions and tag. It also measures the
 panels of about 250 cramped charts, where a curve that's shorter than its label needn't be the
 nearest one to it. In all of those, and in 300 with crowded curves that end early, it checks that no
-break hides the end of a curve. It estimates the width of text and renders nothing, so a viewer's font
-could make words overlap.
+break hides the end of a curve. It checks the lines of the notes on 60 more pages. It estimates the
+width of text and renders nothing, so a viewer's font could make words overlap.
 
-For 100 more charts with 20 questions each, it measures the table, and works the key's ranges and
-verdicts from the curves that are drawn and from the tables. For another 100 with a `round` line, it
-checks each distance that's written against exact fractions, and that the rest of the page and the
-summary are as they were. It checks the readings of 150 charts with small distances too, where many are
-halfway or nearly so, and the lines of the notes on 60 pages.
+The script test/check_answers.py makes up 100 charts with 20 questions each. It measures the table of
+questions, and works the key's ranges and verdicts from the curves that are drawn and from the tables.
+For another 100 with a `round` line, it checks each distance that's written against exact fractions,
+and that the rest of the page and the summary are as they were. It checks the readings of 150 charts
+with small distances too, where many are halfway or nearly so.

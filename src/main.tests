@@ -24,6 +24,19 @@ test "the summary gives each panel's accuracy, and the example" with scenarios {
   })
 }
 
+const readme: Str = embed "../README.md"
+const readme_chart: Str = embed "../examples/sparrow.chart"
+
+test "the example in README.md runs as it's shown" with scenarios {
+  with_chart(readme_chart, () => {
+    (drawing, key) = (run_command("in --out chart.svg"), run_command("in --key"))
+    expect drawing.exit_code == 0 and key.exit_code == 0 and key.stderr == drawing.stderr
+    expect readme.contains("```text\n{readme_chart}```")
+    expect readme.contains("```text\n{drawing.stderr}```")
+    expect readme.contains("```text\n{key.stdout}```")
+  })
+}
+
 test "a flagged panel's misses are listed, and the exit code is 1" with scenarios {
   with_chart(kinked(), () => {
     run = run_command("in")
